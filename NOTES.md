@@ -1,0 +1,24 @@
+# Notes
+
+## Open questions
+- **Which trains are "related"?** Those that share cars, directly or through other trains. Together
+  they make a *turn*. They may share a platform and need no margin between them, but only one of
+  them moves at a time.
+- **What gives way when not everything fits?** A whole turn is left out, since its cars have to go
+  somewhere. So a holiday train that joins a regular one stands or falls with it. Regular trains
+  come before holiday trains, and fitting a train comes before keeping another in its usual place.
+- **Is a wrong car count a train that doesn't fit, or a mistake in the input?** It's taken as a
+  mistake: the timetable is refused, and no plan is printed.
+- **What about cars that stay overnight?** Every car has to arrive and leave within the timetable.
+  Hours go on past 24, so a timetable can begin the evening before and end the morning after.
+- **Are all platforms dead ends?** They're taken to be, so the cars that came last leave first.
+
+## Rules that must always hold
+1. No two unrelated trains hold the same track section within the margin.
+2. A train only stands at a platform, or in a siding, that's long enough for all the cars there.
+3. When trains join or divide, no car appears or vanishes.
+4. Published times are never changed.
+5. A train can really follow its plan: each path starts where its cars are, after their last move
+   has ended.
+6. No train is dropped silently. Each is in the plan, or is listed as left out.
+7. Trains are only said to be unable to all fit if no plan at all could hold them.
