@@ -1,0 +1,35 @@
+// The station's layout and its rules for timing.
+import ./clock { Seconds }
+import ./input { Cars }
+
+pub type PlaceId = index of Station.places
+pub type PathId = index of Station.paths
+
+// A line is where trains come from and go to. The other kinds are track sections that trains hold.
+pub type Kind = line | section | platform(Cars) | siding(Cars)
+
+pub data Place { name: Text, kind: Kind }
+
+// A way in one direction. A train holds every section in `via` for all the time that it takes.
+pub data TrackPath { name: Text, from: PlaceId, to: PlaceId, via: List<PlaceId>, takes: Seconds }
+
+pub data Station {
+  places: List<Place>,
+  paths: List<TrackPath>,
+  margin: Seconds,   // between one train's leaving a section and an unrelated one's taking it
+  dwell: Seconds,    // the least time at a platform before or after a trip to a siding
+  layover: Seconds,  // a wait this long is better spent in a siding
+}
+
+pub fn Station.find(self, name: Str) -> PlaceId? {
+  PlaceId.at(@places, try @places.find_where(place => place.name == name))
+}
+
+// Platforms and sidings are the tracks where a train can stand.
+pub fn Place.is_track(self) -> Bool { @kind is :platform(_) | :siding(_) }
+
+pub fn Place.is_platform_for(self, cars: Int) -> Bool {
+  @kind is :platform(length) and cars <= length
+}
+
+pub fn Place.is_siding_for(self, cars: Int) -> Bool { @kind is :siding(length) and cars <= length }

@@ -1,0 +1,69 @@
+import ./input { Mistake }
+
+const layout = """
+  margin 90s  # on every section
+  lines Main
+  sections A B
+
+  platform 1 12 cars
+  siding S 8 cars
+  path M1 between Main and 1 takes 1m via A B
+  path 1S from 1 to S takes 45s via B
+  """
+
+fn describe_paths(station: Station) -> List<Text> {
+  station.paths.map(path => {
+    via = path.via.map(section => station.places[section].name).join(" ")
+    "{path.name} {station.places[path.from].name}>{station.places[path.to].name} {path.takes} {via}"
+  })
+}
+
+test "a station is read, and a path between two places goes both ways" {
+  station = parse(layout)
+  expect (station.margin, station.dwell, station.layover) == (90, 180, 1800)
+  expect station.places.map(place => place.kind)
+    == [:line, :section, :section, :platform(12), :siding(8)]
+  expect describe_paths(station) == ["M1 Main>1 60 A B", "M1 1>Main 60 A B", "1S 1>S 45 B"]
+}
+
+test "the dwell and the layover can be set" {
+  station = parse("{layout}\ndwell 2m\nlayover 1h")
+  expect (station.dwell, station.layover) == (120, 3600)
+}
+
+test "full-width text, CR LF and a byte-order mark are understood" {
+  typed = "\u{feff}" + layout.replace("\n", "\r\n").replace("platform 1 12", "platform　１　１２")
+  expect parse(typed) == parse(layout)
+}
+
+test "the margin has no default" { expect parse("lines Main") fails Mistake { line: none, .. } }
+
+fn mistake_in(line: Str) -> Text {
+  _ = parse("{layout}\n{line}") catch mistake {
+    expect mistake.line == 9
+    return mistake.message
+  }
+
+  "no mistake"
+}
+
+test "each mistake is named with its line" {
+  expect mistake_in("track 2").starts_with("\"track\" isn't one of margin, ")
+  expect mistake_in("margin 1m") == "the margin is given twice"
+  expect mistake_in("dwell 60") == "\"60\" isn't a time such as 90s, 3m or 1h"
+  expect mistake_in("platform 2") == "expected \"platform NAME 12 cars\""
+  expect mistake_in("platform 2 0 cars") == "\"0\" isn't a number of cars from 1 to 9999"
+  expect mistake_in("siding A 4 cars") == "A is declared twice"
+  expect mistake_in("lines \u{1b}[2J") == "a name has a control character in it"
+}
+
+test "a path has to make sense" {
+  expect mistake_in("path M1 from Main to 1 takes 1m via A") == "path M1 is declared twice"
+  expect mistake_in("path P from Main to 1 takes 1m via C") == "C isn't declared above this line"
+  expect mistake_in("path P from Main to 1 takes 1m via").starts_with("expected \"path NAME")
+  expect mistake_in("path P from Main to 1 takes 0s via A") == "a path has to take at least 1s"
+  expect mistake_in("path P from Main to S takes 1m via A")
+    == "a path has to join a platform to a line or a siding"
+  expect mistake_in("path P from 1 to S takes 1m via Main") == "Main is a line, not a track section"
+  expect mistake_in("path P from 1 to S takes 1m via S").starts_with("S is an end of the path")
+}
