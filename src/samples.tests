@@ -1,0 +1,28 @@
+// A small station that several modules' tests share.
+import ./clock
+import ./station { Station }
+import ./station_file
+
+// Both platforms are reached over section X, and platform 2 has a slower way round by Y.
+pub const small_layout = """
+  margin 1m
+  dwell 2m
+  layover 30m
+  lines Main Branch
+  sections X Y Z
+  platform 1 12 cars
+  platform 2 8 cars
+  siding S 8 cars
+  path M1 between Main and 1 takes 1m via X
+  path M2 between Main and 2 takes 1m via X
+  path M2y between Main and 2 takes 2m via Y
+  path B2 between Branch and 2 takes 1m via Y
+  path 1S between 1 and S takes 1m via Z
+  path 2S between 2 and S takes 1m via Z
+  """
+
+pub const header = "train,event,time,line,cars,from,usual\n"
+
+pub fn small_station() -> Station { station_file.parse(small_layout) }
+
+pub fn at(time: Str) -> Int { clock.parse_time(time) else panic("the test gives a time") }

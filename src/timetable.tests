@@ -1,0 +1,52 @@
+import ./samples { at, header, small_station }
+
+test "an arrival and a departure are read, and may share a name" {
+  station = small_station()
+  trains = parse("{header}1M,arrive,9:00,Main,8,,2\n1M,depart,9:10:30,Branch,4,1M + 3M,\n", station)
+  expect trains.map(train => (train.name, train.event, Int(train.time), Int(train.cars)))
+    == [("1M", :arrive, at("9:00"), 8), ("1M", :depart, at("9:10:30"), 4)]
+  expect trains[0].usual == station.find("2") and trains[1].usual is none
+  expect station.find("Branch") == trains[1].line
+  expect trains[1].formed_from == ["1M", "3M"]
+}
+
+test "a spreadsheet's file is read, with its own columns, empty rows and full-width text" {
+  text = "\u{feff}Note,Usual,From,Cars,Line,Time,Event,Train\r\n,,,,,,,\r\n"
+    + "holiday,,,８,Main,９：００,Arrive, はやぶさ１号 \r\n"
+  trains = parse(text, small_station())
+  expect trains.map(train => (train.name, Int(train.time), train.row))
+    == [("はやぶさ1号", 32400, 3)]
+}
+
+test "every column is needed, so that a misspelled one isn't ignored" {
+  expect parse("train,event,time,line,cars,from,usaul\n", small_station()) fails Mistake {
+    line: 1,
+    message: "the header has no column called \"usual\"",
+  }
+
+  expect parse("", small_station()) fails Mistake { .. }
+}
+
+fn mistake_in(row: Str) -> Text {
+  _ = parse("{header}1M,arrive,9:00,Main,8,,\n{row}\n", small_station()) catch mistake {
+    expect mistake.line == 3
+    return mistake.message
+  }
+
+  "no mistake"
+}
+
+test "each mistake is named with its line" {
+  expect mistake_in("1M,arrive,9:30,Main,8,,") == "1M is listed to arrive twice"
+  expect mistake_in(",arrive,9:30,Main,8,,") == "a name is missing"
+  expect mistake_in("2+3,arrive,9:30,Main,8,,") == "a train's name can't have a + in it"
+  expect mistake_in("2M,pass,9:30,Main,8,,") == "\"pass\" isn't arrive or depart"
+  expect mistake_in("2M,arrive,930,Main,8,,").starts_with("\"930\" isn't a time")
+  expect mistake_in("2M,arrive,9:30,X,8,,") == "\"X\" isn't one of the station's lines"
+  expect mistake_in("2M,arrive,9:30,Main,-8,,").starts_with("\"-8\" isn't a number of cars")
+  expect mistake_in("2M,arrive,9:30,Main,8,,S") == "\"S\" isn't one of the station's platforms"
+  expect mistake_in("2M,arrive,9:30,Main,8,1M,") == "an arrival has to leave \"from\" empty"
+  expect mistake_in("2M,depart,9:30,Main,8,,").starts_with("\"from\" has to name the arrivals")
+  expect mistake_in("2M,depart,9:30,Main,8,1M+1M,") == "\"from\" names 1M twice"
+  expect mistake_in("2M,depart,9:30") != "no mistake"
+}
