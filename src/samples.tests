@@ -2,6 +2,8 @@
 import ./clock
 import ./station { Station }
 import ./station_file
+import ./timetable
+import ./turn { Turn }
 
 // Both platforms are reached over section X, and platform 2 has a slower way round by Y.
 pub const small_layout = """
@@ -26,3 +28,7 @@ pub const header = "train,event,time,line,cars,from,usual\n"
 pub fn small_station() -> Station { station_file.parse(small_layout) }
 
 pub fn at(time: Str) -> Int { clock.parse_time(time) else panic("the test gives a time") }
+
+pub fn turns_of(station: Station, rows: Str) -> List<Turn> {
+  turn.group(timetable.parse("{header}{rows}", station))
+}

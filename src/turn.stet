@@ -1,0 +1,148 @@
+// Groups the trains that share cars, and checks that those cars add up.
+import graph
+import ./clock
+import ./input { Mistake }
+import ./timetable { Event, Train }
+
+// Related trains, in order of time: an arrival and the departure that it becomes, or all the trains
+// that join or divide with each other. Their cars stand together between one train and the next.
+pub type Turn { pub readonly trains: List<Train> }
+  claim @trains.size > 0
+  // As many cars leave as arrive.
+  claim cars_brought(@trains) == 0
+  // No train leaves with more cars than have arrived by then.
+  claim every count in 0..=@trains.size { cars_brought(@trains[..count]) >= 0 }
+
+pub spec fn cars_brought(trains: [Train]) -> Int {
+  trains.sum(train => if train.event is :arrive { Int(train.cars) } else { -Int(train.cars) })
+}
+
+fn cars_left_by(trains: [Train]) -> Int {
+  claim result == cars_brought(trains)
+
+  var cars = 0
+  for index, train in trains {
+    invariant cars == cars_brought(trains[..index])
+
+    cars += if train.event is :arrive { Int(train.cars) } else { -Int(train.cars) }
+  }
+
+  cars
+}
+
+// The cars in the station once the first `count` trains have come or gone.
+pub fn Turn.cars_after(self, count: Size) -> Int {
+  require count <= @trains.size
+  claim result == cars_brought(@trains[..count])
+
+  cars_left_by(@trains[..count])
+}
+
+pub fn Turn.first_time(self) -> Int { @trains[0].time }
+
+pub fn Turn.last_time(self) -> Int { @trains[@trains.size - 1].time }
+
+// Such as "1M+3M > 2M".
+pub fn Turn.title(self) -> Text {
+  runs = @trains.chunks_by(train => train.event)
+  runs.map(run => run.map(train => train.name).join("+")).join(" > ")
+}
+
+// Returns the turns in order of their first arrivals.
+pub fn group(trains: [Train]) -> List<Turn> {
+  var arrivals = Map<Text, Size>(), related = graph.UnionFind.new()
+  for index, train in trains {
+    if train.event is :arrive { arrivals[train.name] = index }
+  }
+
+  for index, train in trains {
+    for name in train.formed_from {
+      source = arrivals.get(name) else fail mistake(train, "no train called {name} arrives")
+      check_arrives_first(trains[source], train)
+      _ = related.union(index, source)
+    }
+  }
+
+  var groups = Map<Size, List<Train>>()
+  for index, train in trains { groups.get_or_insert(related.find(index), []).push(train) }
+
+  var turns = List<Turn>()
+  for _, members in groups {
+    turns.push(Turn.of(members.sorted_by(train => (train.time, train.event is :depart))))
+  }
+
+  turns.sort_by(turn => turn.first_time())
+  turns
+}
+
+fn mistake(train: Train, message: Str) -> Mistake { Mistake { line: train.row, message } }
+
+fn check_arrives_first(arrival: Train, departure: Train) {
+  if arrival.time <= departure.time { return }
+  fail mistake(
+    departure,
+    "{departure.name} leaves before {arrival.name} arrives at {clock.format_time(arrival.time)}"
+      + " (write 0:10 of the next day as 24:10)",
+  )
+}
+
+fn Turn.of(take trains: List<Train>) -> Turn {
+  require trains.size > 0
+
+  if cars_left_by(trains) != 0 { fail unequal_cars(trains) }
+  for count in 0..trains.size {
+    invariant every done in 0..=count { cars_brought(trains[..done]) >= 0 }
+
+    if cars_left_by(trains[..count + 1]) < 0 {
+      fail mistake(trains[count], "{trains[count].name} needs more cars than have arrived by then")
+    }
+  }
+
+  check_order_of_cars(trains)
+  Turn { trains }
+}
+
+fn unequal_cars(trains: [Train]) -> Mistake {
+  last = trains[trains.size - 1]
+  if trains.size == 1 {
+    return mistake(last, "no departure takes the cars of {last.name}")
+  }
+
+  mistake(
+    last,
+    "the cars don't match: {list_cars(trains, :arrive)} in, but {list_cars(trains, :depart)} out",
+  )
+}
+
+fn list_cars(trains: [Train], event: Event) -> Text {
+  chosen = trains.filter(train => train.event == event)
+  chosen.map(train => "{train.name} ({train.cars})").join(" + ")
+}
+
+// A platform is a dead end, so a departure can only take the cars that came in last. Those have to
+// be from just the arrivals that it names.
+fn check_order_of_cars(trains: [Train]) {
+  var standing = List<(Str, Int)>()  // The first is at the buffer stop.
+  for train in trains {
+    if train.event is :arrive {
+      standing.push((train.name, train.cars))
+      continue
+    }
+
+    var needed = Int(train.cars), sources = List<Text>()
+    while needed > 0 {
+      (name, cars) = standing.pop() else panic("enough cars have arrived")
+      if cars > needed { standing.push((name, cars - needed)) }
+      needed -= min(cars, needed)
+      sources.push(name)
+    }
+
+    if sources.sorted() != train.formed_from.sorted() {
+      fail mistake(
+        train,
+        "{train.name} can't be formed from {train.formed_from.join("+")}, since the "
+          + "{train.cars} cars nearest the way out are from {sources.reversed().join("+")}",
+      )
+    }
+  }
+}
