@@ -1,0 +1,85 @@
+import ./samples { at, small_station, turns_of }
+import ./station { PathId }
+
+fn place(name: Str) -> PlaceId {
+  small_station().find(name) else panic("the test names a place")
+}
+
+// The move along the named path that leaves `from` at this time.
+fn move(name: Str, from: Str, start: Str) -> Move {
+  station = small_station()
+  index = station.paths.find_where(path => path.name == name and path.from == place(from))
+    else panic("the test names a path")
+  path = PathId.at(station.paths, index)
+  Move { path, start: at(start), end: at(start) + station.paths[path].takes }
+}
+
+fn stop(platform: Str, move: Move, trip: Trip? = none) -> Stop {
+  Stop { move, platform: place(platform), trip }
+}
+
+fn trip(out: Move, back: Move) -> Trip { Trip { out, siding: place("S"), back } }
+
+fn is_accepted(rows: Str, itineraries: List<Itinerary>) -> Bool {
+  turns = turns_of(small_station(), rows)
+  entries =
+    List.filled_by(turns.size, index => Entry { turn: turns[index], stops: itineraries[index] })
+  Plan.checked(small_station(), entries) is not none
+}
+
+fn turnaround(cars: Int) -> Text {
+  "A,arrive,9:00,Main,{cars},,\nX,depart,10:00,Main,{cars},A,\n"
+}
+
+fn arrival() -> Stop { stop("1", move("M1", "Main", "8:59")) }
+
+fn departure() -> Stop { stop("1", move("M1", "1", "10:00")) }
+
+test "a train keeps its times, its line and its platform" {
+  rows = turnaround(8)
+  expect is_accepted(rows, [[arrival(), departure()]])
+  expect not is_accepted(rows, [[arrival()]])
+  expect not is_accepted(rows, [[stop("1", move("M1", "Main", "8:59:01")), departure()]])
+  expect not is_accepted(rows, [[arrival(), stop("1", move("M1", "1", "10:00:01"))]])
+  expect not is_accepted(rows, [[arrival(), stop("1", move("1S", "1", "10:00"))]])
+  expect not is_accepted(rows, [[arrival(), stop("2", move("M2", "2", "10:00"))]])
+}
+
+test "a platform has to be long enough for joined trains" {
+  cars = each(4, 5)
+  rows = "A,arrive,9:00,Main,4,,\nB,arrive,9:10,Main,{cars},,\nX,depart,10:00,Main,{4 + cars},A+B,"
+  stops: Itinerary = [
+    stop("2", move("M2", "Main", "8:59")),
+    stop("2", move("M2", "Main", "9:09")),
+    stop("2", move("M2", "2", "10:00")),
+  ]
+  expect is_accepted(rows, [stops]) == (cars == 4)
+}
+
+fn accepts_trip(cars: Int, out: Str, back: Str) -> Bool {
+  first = Stop { ..arrival(), trip: trip(move("1S", "1", out), move("1S", "S", back)) }
+  is_accepted(turnaround(cars), [[first, departure()]])
+}
+
+test "a trip needs a long enough siding, and time to get there and back" {
+  expect accepts_trip(8, "9:02", "9:57") and accepts_trip(8, "9:30", "9:31")
+  expect not accepts_trip(9, "9:02", "9:57")
+  expect not accepts_trip(8, "9:01:59", "9:57") and not accepts_trip(8, "9:02", "9:57:01")
+  expect not accepts_trip(8, "9:30", "9:30:59")
+}
+
+test "an unrelated train can take a section once the margin has passed, and no sooner" {
+  (start, arrives, is_clear) = each(("9:01", "9:02", true), ("9:00:59", "9:01:59", false))
+  rows = turnaround(8) + "B,arrive,{arrives},Main,8,,\nY,depart,9:30,Main,8,B,"
+  second: Itinerary = [stop("2", move("M2", "Main", start)), stop("2", move("M2", "2", "9:30"))]
+  expect is_accepted(rows, [[arrival(), departure()], second]) == is_clear
+}
+
+test "a platform is held all the time that a train stands there" {
+  rows = turnaround(8) + "B,arrive,9:20,Main,4,,\nY,depart,9:30,Main,4,B,"
+  second: Itinerary = [stop("1", move("M1", "Main", "9:19")), stop("1", move("M1", "1", "9:30"))]
+  expect not is_accepted(rows, [[arrival(), departure()], second])
+
+  away = Stop { ..arrival(), trip: trip(move("1S", "1", "9:02"), move("1S", "S", "9:57")) }
+  expect is_accepted(rows, [[away, departure()], second])
+}
