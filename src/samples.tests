@@ -1,5 +1,6 @@
 // A small station that several modules' tests share.
 import ./clock
+import ./itinerary { Itinerary, moves }
 import ./station { Station }
 import ./station_file
 import ./timetable
@@ -31,4 +32,14 @@ pub fn at(time: Str) -> Int { clock.parse_time(time) else panic("the test gives 
 
 pub fn turns_of(station: Station, rows: Str) -> List<Turn> {
   turn.group(timetable.parse("{header}{rows}", station))
+}
+
+// Each move's path and start, such as "M1 08:59, M1 10:00".
+pub fn describe(station: Station, itinerary: Itinerary?) -> Text {
+  stops = itinerary else return "left out"
+  described = moves(stops).map(move => {
+    "{station.paths[move.path].name} {clock.format_time(move.start)}"
+  })
+
+  described.join(", ")
 }

@@ -1,0 +1,15 @@
+import ./samples { small_station }
+
+test "a place is free only beyond the margin on each side, until it's released" {
+  station = small_station()
+  place = station.find("X") else panic("the station has X")
+  holds = [Hold { place, from: 1000, to: 1100 }, Hold { place, from: 1050, to: 1200 }]
+  var occupancy = Occupancy(station)
+  occupancy.book(0, holds)
+  expect occupancy.is_free(place, 900, 940) and not occupancy.is_free(place, 900, 941)
+  expect occupancy.is_free(place, 1260, 1300) and not occupancy.is_free(place, 1259, 1300)
+  expect not occupancy.is_free(place, 0, 5000)
+
+  occupancy.release(0, holds)
+  expect occupancy.is_free(place, 0, 5000)
+}
