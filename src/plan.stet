@@ -43,6 +43,8 @@ pub fn Plan.checked(take station: Station, take entries: List<Entry>) -> Plan? {
   Plan { station, entries }
 }
 
+pub fn Plan.has_every_train(self) -> Bool { @entries.all(entry => entry.stops is not none) }
+
 spec fn keeps_published_times(turn: Turn, stops: [Stop]) -> Bool {
   stops.size == turn.trains.size and every index, train in turn.trains {
     train.time

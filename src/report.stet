@@ -1,0 +1,35 @@
+// All that the command prints.
+import ./clock
+import ./cost { Cost }
+import ./listing
+import ./plan { Plan }
+
+pub fn format(plan: Plan) -> Text {
+  var sections: List<Text> = ["PLAN\n{listing.format(plan)}"]
+  if not plan.has_every_train() { sections.push("LEFT OUT\n{left_out(plan)}") }
+  sections.push(summary(plan))
+  sections.join("\n")
+}
+
+fn left_out(plan: Plan) -> Text {
+  var text = ""
+  for entry in plan.entries {
+    if entry.stops is not none { continue }
+    first = clock.format_time(entry.turn.first_time())
+    text.add("{entry.turn.title()} ({first}-{clock.format_time(entry.turn.last_time())})\n")
+  }
+
+  text
+}
+
+fn summary(plan: Plan) -> Text {
+  var trains = 0, placed = 0, total = Cost {}
+  for entry in plan.entries {
+    trains += entry.turn.trains.size
+    stops = entry.stops else continue
+    placed += stops.size
+    total = total.plus(cost.of_stops(entry.turn, stops))
+  }
+
+  "Placed {placed} of {trains} trains. Moved from their usual platforms: {total.moved}.\n"
+}
