@@ -1,6 +1,6 @@
 // What makes one plan better than another.
-import ./itinerary { Stop }
-import ./station { PlaceId }
+import ./itinerary { Move, Stop }
+import ./station { PlaceId, Station }
 import ./timetable { Train }
 import ./turn { Turn }
 
@@ -8,7 +8,9 @@ import ./turn { Turn }
 pub data Cost {
   regular_left_out: Int = 0,
   extra_left_out: Int = 0,
-  moved: Int = 0,  // regular trains that aren't at their usual platforms
+  moved: Int = 0,       // regular trains that aren't at their usual platforms
+  long_waits: Int = 0,  // layovers that are spent at a platform
+  trips: Int = 0,       // to a siding
 }
 
 pub Cost is Ordered
@@ -18,6 +20,8 @@ pub fn Cost.plus(self, other: Cost) -> Cost {
     regular_left_out: @regular_left_out + other.regular_left_out,
     extra_left_out: @extra_left_out + other.extra_left_out,
     moved: @moved + other.moved,
+    long_waits: @long_waits + other.long_waits,
+    trips: @trips + other.trips,
   }
 }
 
@@ -25,15 +29,27 @@ pub fn of_platform(train: Train, platform: PlaceId) -> Cost {
   Cost { moved: Int(train.is_regular() and train.usual != platform) }
 }
 
+// The cost of standing at a platform between two moves.
+pub fn of_wait(station: Station, entering: Move, leaving: Move) -> Cost {
+  Cost { long_waits: Int(leaving.start - entering.end >= station.layover) }
+}
+
 pub fn of_leaving_out(turn: Turn) -> Cost {
   regular = turn.trains.count(train => train.is_regular())
   Cost { regular_left_out: regular, extra_left_out: turn.trains.size - regular }
 }
 
-pub fn of_stops(turn: Turn, stops: [Stop]) -> Cost {
+pub fn of_stops(station: Station, turn: Turn, stops: [Stop]) -> Cost {
   var total = Cost {}
   for index, stop in stops {
     total = total.plus(of_platform(turn.trains[index], stop.platform))
+    if stop.trip is not none { total.trips += 1 }
+  }
+
+  for stay in itinerary.stays(stops) {
+    if station.places[stay.track].kind is :platform(_) {
+      total = total.plus(of_wait(station, stay.entering, stay.leaving))
+    }
   }
 
   total

@@ -27,7 +27,7 @@ pub fn Draft.set(edit self, turn: Size, take stops: Itinerary?) -> Itinerary? {
 
 pub fn Draft.cost(self, turn: Size) -> Cost {
   stops = @stops[turn] else return cost.of_leaving_out(@turns[turn])
-  cost.of_stops(@turns[turn], stops)
+  cost.of_stops(@station, @turns[turn], stops)
 }
 
 pub fn Draft.entries(self) -> List<Entry> {

@@ -13,7 +13,10 @@ pub fn format(plan: Plan) -> Text {
   var rows = List<Row>()
   for entry in plan.entries {
     stops = entry.stops else continue
-    for index, stop in stops { rows.push(train_row(plan.station, entry.turn, index, stop)) }
+    for index, stop in stops {
+      rows.push(train_row(plan.station, entry.turn, index, stop))
+      if stop.trip is some(trip) { rows.append(trip_rows(entry.turn, index, trip)) }
+    }
   }
 
   rows.sort_by(row => row.time)
@@ -42,6 +45,22 @@ fn train_row(station: Station, turn: Turn, index: Size, stop: Stop) -> Row {
   }
 
   Row { time: train.time, train: train.name, cars: train.cars, move: stop.move, is_inbound, notes }
+}
+
+fn trip_rows(turn: Turn, index: Size, trip: Trip) -> List<Row> {
+  out = Row {
+    time: trip.out.start,
+    train: turn.title(),
+    cars: turn.cars_after(index + 1),
+    move: trip.out,
+    is_inbound: false,
+    notes: ["to siding"],
+  }
+
+  [
+    out,
+    Row { ..out, time: trip.back.end, move: trip.back, is_inbound: true, notes: ["from siding"] },
+  ]
 }
 
 fn Row.cells(self, station: Station) -> List<Text> {

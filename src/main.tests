@@ -32,11 +32,23 @@ test "a plan is printed for trains that join and divide" with scenarios {
     09:14     Y         4  out to Main     1         M1    formed from C, leaves 8 cars behind
     09:16:30  Z         8  out to Main     1         M1    formed from C
 
-    Placed 6 of 6 trains. Moved from their usual platforms: 1.
+    Placed 6 of 6 trains.
+    Moved from their usual platforms: 1
+    Trips to a siding: 0
+    Long layovers at a platform: 0
 
     """
   with_timetable(joining, () => {
     expect run_command("station trains") == CommandResult { stdout: expected }
+  })
+}
+
+test "a long layover's trip to the siding is in the plan" with scenarios {
+  with_timetable("A,arrive,9:00,Main,8,,\nX,depart,10:00,Main,8,A,", () => {
+    output = run_command("station trains").stdout
+    expect output.contains("09:02  A > X     8  out to S      1         1S    to siding\n")
+    expect output.contains("09:58  A > X     8  in from S     1         1S    from siding\n")
+    expect output.contains("Trips to a siding: 1\n")
   })
 }
 

@@ -1,6 +1,6 @@
 // Which turn holds each section when, arranged for the planner's questions.
 import ./itinerary { Hold, Move }
-import ./station { PlaceId, Station }
+import ./station { PathId, PlaceId, Station }
 
 // A hold with the margin added to its end, so that two of them conflict only if they overlap.
 data Booking { from: Int, until: Int, turn: Size }
@@ -55,6 +55,55 @@ pub fn Occupancy.is_free(self, place: PlaceId, from: Int, to: Int) -> Bool {
   @conflicts(place, from, to).is_empty()
 }
 
+// A booking that's in the way of this move.
+fn Occupancy.obstacle(self, station: Station, move: Move) -> Booking? {
+  for section in station.paths[move.path].via {
+    if @conflicts(section, move.start, move.end).first() is some(booking) { return booking }
+  }
+
+  none
+}
+
 pub fn Occupancy.is_clear(self, station: Station, move: Move) -> Bool {
-  station.paths[move.path].via.all(section => @is_free(section, move.start, move.end))
+  @obstacle(station, move) is none
+}
+
+pub data Span { from: Int, to: Int }
+
+// The first clear move along the path that starts and ends within the span.
+pub fn Occupancy.earliest_move(self, station: Station, path: PathId, span: Span) -> Move? {
+  takes = station.paths[path].takes
+  var start = span.from
+  while start + takes <= span.to {
+    move = Move { path, start, end: start + takes }
+    booking = @obstacle(station, move) else return move
+    start = booking.until
+  }
+
+  none
+}
+
+pub fn Occupancy.latest_move(self, station: Station, path: PathId, span: Span) -> Move? {
+  takes = station.paths[path].takes
+  var end = span.to
+  while end - takes >= span.from {
+    move = Move { path, start: end - takes, end }
+    booking = @obstacle(station, move) else return move
+    end = booking.from - @margin
+  }
+
+  none
+}
+
+// The parts of the span for which the place could be held.
+pub fn Occupancy.free_spans(self, place: PlaceId, span: Span) -> List<Span> {
+  var spans = List<Span>(), from = span.from
+  for booking in @conflicts(place, span.from, span.to) {
+    to = booking.from - @margin
+    if from < to { spans.push(Span { from, to }) }
+    from = booking.until
+  }
+
+  if from < span.to { spans.push(Span { from, to: span.to }) }
+  spans
 }

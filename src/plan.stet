@@ -116,7 +116,7 @@ fn leads_to(station: Station, stop: Stop, following: read Stop?) -> Bool {
   goes(station, trip.out, stop.platform, trip.siding)
     and goes(station, trip.back, trip.siding, next.platform)
     and stop.move.end + station.dwell <= trip.out.start
-    and trip.out.end <= trip.back.start
+    and trip.out.end + station.dwell <= trip.back.start
     and trip.back.end + station.dwell <= next.move.start
 }
 

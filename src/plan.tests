@@ -62,10 +62,10 @@ fn accepts_trip(cars: Int, out: Str, back: Str) -> Bool {
 }
 
 test "a trip needs a long enough siding, and time to get there and back" {
-  expect accepts_trip(8, "9:02", "9:57") and accepts_trip(8, "9:30", "9:31")
+  expect accepts_trip(8, "9:02", "9:57") and accepts_trip(8, "9:30", "9:33")
   expect not accepts_trip(9, "9:02", "9:57")
   expect not accepts_trip(8, "9:01:59", "9:57") and not accepts_trip(8, "9:02", "9:57:01")
-  expect not accepts_trip(8, "9:30", "9:30:59")
+  expect not accepts_trip(8, "9:30", "9:32:59")
 }
 
 test "an unrelated train can take a section once the margin has passed, and no sooner" {

@@ -28,8 +28,14 @@ fn summary(plan: Plan) -> Text {
     trains += entry.turn.trains.size
     stops = entry.stops else continue
     placed += stops.size
-    total = total.plus(cost.of_stops(entry.turn, stops))
+    total = total.plus(cost.of_stops(plan.station, entry.turn, stops))
   }
 
-  "Placed {placed} of {trains} trains. Moved from their usual platforms: {total.moved}.\n"
+  """
+    Placed {placed} of {trains} trains.
+    Moved from their usual platforms: {total.moved}
+    Trips to a siding: {total.trips}
+    Long layovers at a platform: {total.long_waits}
+
+    """
 }

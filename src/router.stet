@@ -3,9 +3,9 @@
 // It goes through the turn's trains in order, and keeps the best way of reaching each stop that
 // the next train could make. So if there's any itinerary at all, it finds one.
 import ./cost { Cost }
-import ./itinerary { Itinerary, Move, Stop }
-import ./occupancy { Occupancy }
-import ./station { PathId, Station }
+import ./itinerary { Itinerary, Move, Stop, Trip }
+import ./occupancy { Occupancy, Span }
+import ./station { PathId, PlaceId, Station }
 import ./turn { Turn }
 
 // Among itineraries that cost the same, the lowest rank wins.
@@ -20,8 +20,12 @@ fn Score.plus(self, other: Score) -> Score {
 // A stop that one train could make.
 data Choice { stop: Stop, score: Score }
 
-// The best way to a choice, which comes from the previous train's way at `previous`.
-data Way { stop: Stop, score: Score, previous: Size = 0 }
+// The best way to a choice, which comes from the previous train's way at `previous`, by `trip`
+// if there is one.
+data Way { stop: Stop, score: Score, previous: Size = 0, trip: Trip? = none }
+
+// The first half of a trip, which continues the way at `previous`.
+data Exit { out: Move, score: Score, previous: Size }
 
 type Router { station: read Station, occupancy: read Occupancy, turn: read Turn }
 
@@ -36,8 +40,10 @@ pub fn route(station: Station, occupancy: Occupancy, turn: Turn) -> Itinerary? {
   }
 
   var at = try layers[layers.size - 1].find_min_by(way => way.score), stops = Itinerary()
+  var trip: Trip? = none
   for _, layer in reverse layers {
-    stops.push(layer[at].stop)
+    stops.push(Stop { ..layer[at].stop, trip })
+    trip = layer[at].trip
     at = layer[at].previous
   }
 
@@ -69,22 +75,86 @@ fn Router.choices(self, index: Size) -> List<Choice> {
 
 // Continues the ways so far to each of this train's choices that they can reach.
 fn Router.extend(self, ways: [Way], index: Size) -> List<Way> {
-  var reached = List<Way>()
-  for choice in @choices(index) {
-    var best: Way? = none
+  choices = @choices(index)
+  var best: List<Way?> = choices.map(_ => none)
+  for at, choice in choices {
     for previous, way in ways {
       if not @can_stay(way.stop, choice.stop) { continue }
-      keep_better(edit best, Way {
-        stop: choice.stop,
-        score: way.score.plus(choice.score),
-        previous,
-      })
+      wait = Score { cost: cost.of_wait(@station, way.stop.move, choice.stop.move) }
+      score = way.score.plus(wait).plus(choice.score)
+      keep_better(edit best[at], Way { stop: choice.stop, score, previous })
     }
-
-    if best is some(way) { reached.push(way) }
   }
 
-  reached
+  gap = Span {
+    from: @turn.trains[index - 1].time + @station.dwell,
+    to: @turn.trains[index].time - @station.dwell,
+  }
+
+  for siding: PlaceId, place in @station.places {
+    if not place.is_siding_for(@turn.cars_after(index)) { continue }
+    for span in @occupancy.free_spans(siding, gap) {
+      @try_trips(@exits(ways, siding, span), siding, span, choices, edit best)
+    }
+  }
+
+  best.filter_map(way => way)
+}
+
+// The moves by which the ways so far can reach a siding that's free for `span`. Only the earliest
+// along each path matters, since it needs the platform for the least time.
+fn Router.exits(self, ways: [Way], siding: PlaceId, span: Span) -> List<Exit> {
+  var exits = List<Exit>()
+  for id: PathId, path in @station.paths {
+    if path.to != siding { continue }
+    for previous, way in ways {
+      if path.from != way.stop.platform { continue }
+      from = max(span.from, way.stop.move.end + @station.dwell)
+      out = @occupancy.earliest_move(@station, id, Span { ..span, from }) else continue
+      if not @occupancy.is_free(path.from, way.stop.move.start, out.end) { continue }
+      exits.push(Exit { out, score: way.score.plus(@wait_score(way.stop.move, out)), previous })
+    }
+  }
+
+  exits
+}
+
+// Pairs the exits with the latest moves back to each choice, and keeps those that are better.
+fn Router.try_trips(
+  self,
+  exits: [Exit],
+  siding: PlaceId,
+  span: Span,
+  choices: [Choice],
+  edit best: [Way?],
+) {
+  if exits.is_empty() { return }
+  for id: PathId, path in @station.paths {
+    if path.from != siding { continue }
+    for at, choice in choices {
+      next = choice.stop
+      if path.to != next.platform { continue }
+      to = min(span.to, next.move.start - @station.dwell)
+      back = @occupancy.latest_move(@station, id, Span { ..span, to }) else continue
+      if not @occupancy.is_free(next.platform, back.start, next.move.end) { continue }
+
+      rest = choice.score.plus(@wait_score(back, next.move)).plus(Score { cost: Cost { trips: 1 } })
+      for exit in exits {
+        if exit.out.end + @station.dwell > back.start { continue }
+        keep_better(edit best[at], Way {
+          stop: next,
+          score: exit.score.plus(rest),
+          previous: exit.previous,
+          trip: Trip { out: exit.out, siding, back },
+        })
+      }
+    }
+  }
+}
+
+// A trip ranks better the less time it leaves the cars at a platform.
+fn Router.wait_score(self, entering: Move, leaving: Move) -> Score {
+  Score { cost: cost.of_wait(@station, entering, leaving), rank: leaving.end - entering.start }
 }
 
 fn Router.can_stay(self, stop: Stop, next: Stop) -> Bool {

@@ -41,3 +41,35 @@ test "related trains move one at a time" {
   expect routed(rows) == "left out"
   expect routed(rows.replace("9:00:59", "9:01")) == "M2 08:59, B2 09:00, M2 09:06"
 }
+
+fn layover(departs: Str, cars: Int = 8) -> Text {
+  "A,arrive,9:00,Main,{cars},,1\nX,depart,{departs},Main,{cars},A,1"
+}
+
+test "a long layover goes to a siding that's long enough, and a short one stays" {
+  expect routed(layover("9:30")) == "M1 08:59, 1S 09:02, 1S 09:27, M1 09:30"
+  expect routed(layover("9:29:59")) == "M1 08:59, M1 09:29:59"
+  expect routed(layover("9:30", cars: 9)) == "M1 08:59, M1 09:30"
+}
+
+test "a trip waits for its path and its siding" {
+  expect routed(layover("10:00"), [("Z", "9:00", "9:05"), ("S", "9:50", "10:30")])
+    == "M1 08:59, 1S 09:06, 1S 09:48, M1 10:00"
+  expect routed(layover("10:00"), [("S", "9:00", "9:45")]) == "M1 08:59, M1 10:00"
+}
+
+test "a short layover goes to a siding to let another train use the platform" {
+  expect routed(layover("9:20"), [("1", "9:04", "9:16")])
+    == "M1 08:59, 1S 09:02, 1S 09:17, M1 09:20"
+}
+
+test "a train changes platforms by way of a siding" {
+  rows = "A,arrive,9:00,Branch,8,,2\nX,depart,9:08,Main,8,A,1"
+  expect routed(rows) == "B2 08:59, 2S 09:02, 1S 09:05, M1 09:08"
+  expect routed(rows.replace("9:08", "9:07:59")) == "B2 08:59, M2 09:07:59"
+}
+
+test "what's left of a divided train fits a siding that the whole train wouldn't" {
+  rows = "A,arrive,9:00,Main,12,,\nX,depart,9:05,Main,8,A,\nY,depart,10:00,Branch,4,A,"
+  expect routed(rows) == "M1 08:59, M1 09:05, 1S 09:08, 2S 09:57, B2 10:00"
+}
