@@ -1,3 +1,5 @@
+import random
+import ./model
 import ./samples { at, small_station, turns_of }
 import ./station { PathId }
 
@@ -82,4 +84,20 @@ test "a platform is held all the time that a train stands there" {
 
   away = Stop { ..arrival(), trip: trip(move("1S", "1", "9:02"), move("1S", "S", "9:57")) }
   expect is_accepted(rows, [[away, departure()], second])
+}
+
+test "the check accepts just the pairs of itineraries that the model does" (seed: u32) {
+  world = model.world(seed, 2)
+  var rng = random.new(seed)
+  firsts = model.options(world.station, world.turns[0])
+  seconds = model.options(world.station, world.turns[1])
+  for _ in 0..20 {
+    first = rng.choice(firsts) else return
+    second = rng.choice(seconds) else return
+    entries: List<Entry> = [
+      Entry { turn: world.turns[0], stops: first.stops },
+      Entry { turn: world.turns[1], stops: second.stops },
+    ]
+    expect (Plan.checked(world.station, entries) is none) == model.clash(first.busy, second.busy)
+  }
 }

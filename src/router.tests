@@ -1,4 +1,5 @@
 import ./itinerary { Hold }
+import ./model
 import ./samples { at, describe, small_station, turns_of }
 
 // Routes the one turn in `rows`, while others hold each (place, from, to).
@@ -72,4 +73,22 @@ test "a train changes platforms by way of a siding" {
 test "what's left of a divided train fits a siding that the whole train wouldn't" {
   rows = "A,arrive,9:00,Main,12,,\nX,depart,9:05,Main,8,A,\nY,depart,10:00,Branch,4,A,"
   expect routed(rows) == "M1 08:59, M1 09:05, 1S 09:08, 2S 09:57, B2 10:00"
+}
+
+test "the router finds the best itinerary whenever the model has one" (seed: u32) {
+  world = model.world(seed, 5)
+  var occupancy = Occupancy(world.station), placed = List<model.Option>()
+  for index, turn in world.turns {
+    options = model.options(world.station, turn)
+    best = model.best_cost(options, placed)
+    found = route(world.station, occupancy, turn)
+    expect (found is none) == (best is none)
+
+    stops = found else continue
+    option = options.first_where(option => option.stops == stops) else panic("it can't be followed")
+    expect model.best_cost([option], placed) == best
+    expect cost.of_stops(world.station, turn, stops) == option.cost
+    occupancy.book(index, itinerary.holds(world.station, stops))
+    placed.push(option)
+  }
 }

@@ -1,0 +1,178 @@
+// Tiny random stations, and a slow, obvious model of what can be done in them. All their times are
+// under a minute, so the model tries every second, and keeps a bit for each.
+import random
+import ./clock
+import ./cost { Cost }
+import ./itinerary { Itinerary, Move, Stop, Trip }
+import ./samples { turns_of }
+import ./station { PathId, PlaceId, Station }
+import ./station_file
+import ./turn { Turn }
+
+pub data World { station: Station, turns: List<Turn> }
+
+pub fn world(seed: Int, turn_count: Int) -> World {
+  var rng = random.new(seed), rows = ""
+  station = station_file.parse(random_layout(edit rng))
+  for number in 0..turn_count { rows.add(random_turn(edit rng, number)) }
+  World { station, turns: turns_of(station, rows) }
+}
+
+fn random_layout(edit rng: random.Rng) -> Text {
+  var text = "margin {rng.below(3)}s\ndwell {rng.below(2)}s\nlayover {rng.between(4, 9)}s\n"
+  text.add("lines L0 L1\nsections T0 T1 T2 T3 T4\nsiding S {rng.between(2, 4)} cars\n")
+  for platform in 0..3 { text.add("platform P{platform} {rng.between(2, 5)} cars\n") }
+  for platform in 0..3 {
+    for index, end in ["L0", "L1", "L0", "S"] {
+      if rng.chance(0.25) { continue }
+
+      // Now and then, a path runs through another platform.
+      through = if rng.chance(0.1) { "P{(platform + 1) % 3}" } else { "" }
+      text.add("path R{platform}{index} between {end} and P{platform} takes {rng.between(1, 2)}s")
+      text.add(" via T{rng.below(5)} {through}\n")
+    }
+  }
+
+  text
+}
+
+// A train that turns round, a join or a division.
+fn random_turn(edit rng: random.Rng, number: Int) -> Text {
+  (a, b) = (rng.between(1, 2), rng.between(1, 2))
+  (short, long) = (rng.between(1, 4), rng.below(11))
+  trains: List<(Text, Int, Int, Text)> = match rng.below(4) {
+    0 => [("A", 0, a, ""), ("B", short, b, ""), ("X", long, a + b, "A{number}+B{number}")]
+    1 => [("A", 0, a + b, ""), ("X", short, a, "A{number}"), ("Y", long, b, "A{number}")]
+    else => [("A", 0, a + b, ""), ("X", long, a + b, "A{number}")]
+  }
+
+  usual = if rng.chance(0.6) { "P{rng.below(3)}" } else { "" }
+  var rows = "", time = rng.between(2, 25)
+  for (name, wait, cars, from) in trains {
+    time += wait
+    event = if from.is_empty() { "arrive" } else { "depart" }
+    rows.add(
+      "{name}{number},{event},{clock.format_time(time)},L{rng.below(2)},{cars},{from},{usual}\n"
+    )
+  }
+
+  rows
+}
+
+// For each place, the seconds in which a turn holds it, or left it less than the margin ago.
+pub type Busy = [u64; 11]
+
+pub data Option { stops: Itinerary = [], busy: Busy = [0; 11], cost: Cost = Cost {} }
+
+pub fn clash(a: Busy, b: Busy) -> Bool {
+  for place in 0..a.size {
+    if (a[place] & b[place]) != 0 { return true }
+  }
+
+  false
+}
+
+// Every way that the turn could run in an empty station.
+pub fn options(station: Station, turn: Turn) -> List<Option> {
+  var found: List<Option> = [Option {}], standing = 0
+  for train in turn.trains {
+    is_arrival = train.event is :arrive
+    var longer = List<Option>()
+    for id: PathId, path in station.paths {
+      platform = if is_arrival { path.to } else { path.from }
+      if train.line != (if is_arrival { path.from } else { path.to }) { continue }
+      if length(station, platform) < standing + (if is_arrival { train.cars } else { 0 }) {
+        continue
+      }
+
+      start = if is_arrival { train.time - path.takes } else { train.time }
+      stop = Stop { move: Move { path: id, start, end: start + path.takes }, platform }
+      for option in found {
+        for next in take reach(station, option, stop, standing) {
+          longer.push(with_stop(station, next, stop, train.usual))
+        }
+      }
+    }
+
+    found = longer
+    standing = if is_arrival { standing + train.cars } else { standing - train.cars }
+  }
+
+  found
+}
+
+fn length(station: Station, track: PlaceId) -> Int {
+  match station.places[track].kind {
+    :platform(cars) | :siding(cars) => cars
+    :line | :section => 0
+  }
+}
+
+fn with_stop(station: Station, take option: Option, stop: Stop, usual: PlaceId?) -> Option {
+  option.stops.push(stop)
+  option.run(station, stop.move)
+  if usual is some(platform) and platform != stop.platform { option.cost.moved += 1 }
+  option
+}
+
+// Every way to have the standing cars at the next stop's platform in time for it.
+fn reach(station: Station, option: Option, next: Stop, cars: Int) -> List<Option> {
+  last = option.stops.last() else return [option]
+  var found = List<Option>()
+  if last.platform == next.platform and last.move.end <= next.move.start {
+    var staying = copy option
+    staying.stand(station, last.platform, last.move, next.move)
+    found.push(staying)
+  }
+
+  for out in moves_from(station, last.platform, last.move, next.move) {
+    siding = station.paths[out.path].to
+    if station.places[siding].kind is not :siding(_) or length(station, siding) < cars { continue }
+    for back in moves_from(station, siding, out, next.move) {
+      if station.paths[back.path].to != next.platform { continue }
+      var going = copy option
+      going.stops[going.stops.size - 1].trip = Trip { out, siding, back }
+      going.cost.trips += 1
+      going.stand(station, last.platform, last.move, out)
+      going.run(station, out)
+      going.stand(station, siding, out, back)
+      going.run(station, back)
+      going.stand(station, next.platform, back, next.move)
+      found.push(going)
+    }
+  }
+
+  found
+}
+
+fn moves_from(station: Station, place: PlaceId, after: Move, before: Move) -> List<Move> {
+  var moves = List<Move>()
+  for id: PathId, path in station.paths {
+    if path.from != place { continue }
+    for start in after.end + station.dwell..=before.start - station.dwell - path.takes {
+      moves.push(Move { path: id, start, end: start + path.takes })
+    }
+  }
+
+  moves
+}
+
+fn Option.mark(edit self, station: Station, place: PlaceId, from: Int, to: Int) {
+  for second in from..to + station.margin { @busy[Int(place)] |= u64(1) << second }
+}
+
+fn Option.run(edit self, station: Station, move: Move) {
+  for section in station.paths[move.path].via { @mark(station, section, move.start, move.end) }
+}
+
+fn Option.stand(edit self, station: Station, track: PlaceId, entering: Move, leaving: Move) {
+  @mark(station, track, entering.start, leaving.end)
+  is_long = leaving.start - entering.end >= station.layover
+  if is_long and station.places[track].kind is :platform(_) { @cost.long_waits += 1 }
+}
+
+// The cost of the turn's best option that's clear of the others.
+pub fn best_cost(choices: [Option], others: [Option]) -> Cost? {
+  clear = choices.filter(choice => not others.any(other => clash(choice.busy, other.busy)))
+  clear.map(choice => choice.cost).min()
+}
