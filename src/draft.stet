@@ -3,6 +3,7 @@ import ./cost { Cost }
 import ./itinerary { Itinerary }
 import ./occupancy { Occupancy }
 import ./plan { Entry }
+import ./router { Aim }
 import ./station { Station }
 import ./turn { Turn }
 
@@ -23,6 +24,19 @@ pub fn Draft.set(edit self, turn: Size, take stops: Itinerary?) -> Itinerary? {
   if @stops[turn] is some(before) { @occupancy.release(turn, itinerary.holds(@station, before)) }
   if stops is some(after) { @occupancy.book(turn, itinerary.holds(@station, after)) }
   replace(edit @stops[turn], stops)
+}
+
+// Gives a turn that's left out an itinerary, if one is free.
+pub fn Draft.place(edit self, turn: Size, aim: Aim) {
+  require @stops[turn] is none
+
+  _ = @set(turn, router.route(@station, @occupancy, @turns[turn], aim))
+}
+
+// Chooses the turn's itinerary again. Unless the aim is wild, its cost can't go up.
+pub fn Draft.reroute(edit self, turn: Size, aim: Aim) {
+  _ = @set(turn, none)
+  @place(turn, aim)
 }
 
 pub fn Draft.cost(self, turn: Size) -> Cost {

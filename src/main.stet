@@ -3,7 +3,7 @@ import cli
 import io
 import system
 import ./input { Mistake }
-import ./planner
+import ./planner { Effort }
 import ./report
 import ./station_file
 import ./timetable
@@ -11,11 +11,14 @@ import ./turn
 
 // Assigns a terminal's trains to platforms, paths and sidings.
 data Options {
-  station: cli.File,    // the layout: platforms, sidings, paths and the margin
-  timetable: cli.File,  // a CSV file of arrivals and departures
+  station: cli.File,                        // the layout: platforms, sidings, paths and the margin
+  timetable: cli.File,                      // a CSV file of arrivals and departures
+  effort: Effort = planner.default_effort,  // how hard to search, from 0 for a first fit
 }
 
-Options is cli.Cli { station as "STATION", timetable as "TIMETABLE" }
+Options is cli.Cli {
+  station as "STATION", timetable as "TIMETABLE", effort as "--effort N"
+}
 
 table Outcome   | exit_code: u8 {
   all_placed    | 0
@@ -40,7 +43,7 @@ fn load<T: Owned>(file: cli.File, parse: fn(Str) -> T fails Mistake) -> T {
 fn run(options: Options) -> Outcome {
   station = load(options.station, text => station_file.parse(text))
   turns = load(options.timetable, text => turn.group(timetable.parse(text, station)))
-  plan = planner.make_plan(station, turns)
+  plan = planner.make_plan(station, turns, options.effort)
   output = report.format(plan)
   io.with_stdout(print => print(output)) catch e {
     fail Failure { outcome: :output_lost, message: "the output is incomplete: {e.text()}" }

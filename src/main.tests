@@ -96,7 +96,7 @@ fn damaged(text: Str, position: Int, new_byte: u8?) -> Text {
 fn plan_or_mistake(layout: Str, trains: Str) -> Text {
   {
     station = station_file.parse(layout)
-    report.format(planner.make_plan(station, turn.group(timetable.parse(trains, station))))
+    report.format(planner.make_plan(station, turn.group(timetable.parse(trains, station)), 1))
   } catch mistake {
     mistake.message
   }

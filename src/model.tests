@@ -176,3 +176,36 @@ pub fn best_cost(choices: [Option], others: [Option]) -> Cost? {
   clear = choices.filter(choice => not others.any(other => clash(choice.busy, other.busy)))
   clear.map(choice => choice.cost).min()
 }
+
+// Whether each turn can be given one of its options, with no two of them clashing.
+pub fn can_all_fit(choices: List<List<Option>>) -> Bool {
+  can_all_be_busy(choices.map(options => least_busy(options)))
+}
+
+// An option that holds all that another one does is no help in fitting more in.
+fn least_busy(options: [Option]) -> List<Busy> {
+  var kept = List<Busy>()
+  for option in options {
+    if kept.any(busy => is_within(busy, option.busy)) { continue }
+    kept.retain(busy => not is_within(option.busy, busy))
+    kept.push(option.busy)
+  }
+
+  kept
+}
+
+fn is_within(inner: Busy, outer: Busy) -> Bool {
+  for place in 0..inner.size {
+    if (inner[place] & ~outer[place]) != 0 { return false }
+  }
+
+  true
+}
+
+fn can_all_be_busy(choices: [List<Busy>]) -> Bool {
+  if choices.any(options => options.is_empty()) { return false }
+  first = choices.first() else return true
+  first.any(busy => {
+    can_all_be_busy(choices[1..].map(options => options.filter(other => not clash(busy, other))))
+  })
+}

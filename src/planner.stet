@@ -1,18 +1,156 @@
 // Chooses itineraries for all the turns.
+//
+// It places them one at a time, and then improves on that by large neighborhood search: wherever a
+// turn is worse off than it would be in an empty station, it takes that turn and a few near it out
+// of the plan, puts them back in another order, and keeps the result unless it's worse.
+import random
+import ./cost { Cost }
 import ./draft { Draft }
+import ./itinerary { Itinerary }
 import ./plan { Plan }
-import ./router
 import ./station { Station }
 import ./turn { Turn }
 
-pub fn make_plan(station: Station, turns: [Turn]) -> Plan {
-  var draft = Draft(station, turns)
-  for wants_regular in [true, false] {
-    for index, turn in turns {
-      if turn.trains.any(train => train.is_regular()) != wants_regular { continue }
-      _ = draft.set(index, router.route(station, draft.occupancy, turn))
+// The number of passes over the timetable.
+pub type Effort = Size
+
+pub const default_effort = 100
+
+// These tune the search, and don't limit what a plan may be.
+const tries_per_pass = 10
+const max_neighbors = 24
+const max_reworked = 8
+const wild_share = 0.15
+
+type Search {
+  draft: Draft,
+  ideal: List<Cost>,                // what each turn would cost in an empty station
+  admitted: List<Size> = [],        // the turns that are being planned so far
+  rng: random.Rng = random.new(1),  // The seed is fixed, so the same input gives the same plan.
+}
+
+pub fn make_plan(station: Station, turns: [Turn], effort: Effort = default_effort) -> Plan {
+  var search = Search(station, turns)
+
+  // The regular service is planned alone first. The cost never rises after that, so adding extra
+  // trains can't leave more regular ones out.
+  for is_regular in [true, false] {
+    newcomers = List
+      .filled_by(turns.size, turn => Size(turn))
+      .filter(turn => turns[turn].has_regular_train() == is_regular)
+    if newcomers.is_empty() { continue }
+    search.admit(newcomers)
+    search.improve(effort)
+    search.settle()
+  }
+
+  Plan.checked(station, search.draft.entries()) else panic("the planner proposed an unsafe plan")
+}
+
+fn Search.new(station: Station, turns: [Turn]) -> Search {
+  var draft = Draft(station, turns), ideal = List<Cost>()
+  for turn in 0..turns.size {
+    draft.place(turn, :best)
+    ideal.push(draft.cost(turn))
+    _ = draft.set(turn, none)
+  }
+
+  Search { draft, ideal }
+}
+
+fn Search.admit(edit self, newcomers: [Size]) {
+  for turn in newcomers {
+    @admitted.push(turn)
+    @draft.place(turn, :best)
+  }
+}
+
+fn Search.improve(edit self, passes: Int) {
+  for _ in 0..passes {
+    unhappy = @admitted.filter(turn => @is_unhappy(turn))
+    if unhappy.is_empty() { return }
+    for turn in unhappy {
+      neighbors = @neighbors(turn)
+      for _ in 0..tries_per_pass {
+        if @is_unhappy(turn) { @rework(@pick_group(turn, neighbors)) }
+      }
+    }
+  }
+}
+
+fn Search.is_unhappy(self, turn: Size) -> Bool { @draft.cost(turn) > @ideal[turn] }
+
+// The turns that are nearest to some moment of this one, nearest first.
+fn Search.neighbors(edit self, turn: Size) -> List<Size> {
+  turns = @draft.turns
+  moment = if @rng.chance(0.5) {
+    Int(turns[turn].trains[@rng.below(turns[turn].trains.size)].time)
+  } else {
+    @rng.between(turns[turn].first_time(), turns[turn].last_time())
+  }
+
+  var others = @admitted.filter(other => other != turn)
+  @rng.shuffle(edit others)
+  others.sort_by_int(other => turns[other].distance_to(moment))
+  others.truncate(max_neighbors)
+  others
+}
+
+// The turn and a few of its neighbors, in the order in which they'll be placed.
+fn Search.pick_group(edit self, turn: Size, neighbors: [Size]) -> List<Size> {
+  count = @rng.between(1, max_reworked)
+  nearest = neighbors.first_items(@rng.between(count, max_neighbors))
+  var group = @rng.sample(nearest, count)
+  group.insert(if @rng.chance(0.5) { 0 } else { @rng.between(0, group.size) }, turn)
+  group
+}
+
+fn Search.rework(edit self, group: [Size]) {
+  cost_before = @cost_of(group)
+  var before = List<Itinerary?>(), wild = List<Size>()
+  for turn in group { before.push(@draft.set(turn, none)) }
+
+  // Sometimes every turn has to give up its first choice for all of them to fit.
+  for turn in group {
+    if @rng.chance(wild_share) {
+      wild.push(turn)
+      @draft.place(turn, :wild(@new_seed()))
+    } else {
+      @draft.place(turn, :varied(@new_seed()))
     }
   }
 
-  Plan.checked(station, draft.entries()) else panic("the planner proposed an unsafe plan")
+  for turn in wild { @draft.reroute(turn, :varied(@new_seed())) }
+
+  if @cost_of(group) <= cost_before { return }
+  for turn in group { _ = @draft.set(turn, none) }
+  for index, stops in take before { _ = @draft.set(group[index], stops) }
+}
+
+fn Search.new_seed(edit self) -> Int { @rng.below(Int.max_value()) }
+
+fn Search.cost_of(self, group: [Size]) -> Cost {
+  var total = Cost {}
+  for turn in group { total = total.plus(@draft.cost(turn)) }
+  total
+}
+
+// Takes back the search's arbitrary choices, and then goes on until no turn can do better alone.
+fn Search.settle(edit self) {
+  for turn in @admitted { @draft.reroute(turn, :best) }
+
+  var has_improved = true
+  while has_improved {
+    has_improved = false
+    for turn in @admitted {
+      cost_before = @draft.cost(turn)
+      before = @draft.set(turn, none)
+      @draft.place(turn, :best)
+      if @draft.cost(turn) < cost_before {
+        has_improved = true
+      } else {
+        _ = @draft.set(turn, before)
+      }
+    }
+  }
 }

@@ -2,11 +2,18 @@
 //
 // It goes through the turn's trains in order, and keeps the best way of reaching each stop that
 // the next train could make. So if there's any itinerary at all, it finds one.
+import random
 import ./cost { Cost }
 import ./itinerary { Itinerary, Move, Stop, Trip }
 import ./occupancy { Occupancy, Span }
 import ./station { PathId, PlaceId, Station }
 import ./turn { Turn }
+
+// Which of the free itineraries to choose. A seed makes the choice one of many.
+pub type Aim =
+  | best         // the cheapest, and of those, the one with the paths that are listed first
+  | varied(Int)  // one of the cheapest
+  | wild(Int)    // one of any cost, or perhaps none, since it only tries some times for each trip
 
 // Among itineraries that cost the same, the lowest rank wins.
 data Score { cost: Cost = Cost {}, rank: Int = 0 }
@@ -27,10 +34,10 @@ data Way { stop: Stop, score: Score, previous: Size = 0, trip: Trip? = none }
 // The first half of a trip, which continues the way at `previous`.
 data Exit { out: Move, score: Score, previous: Size }
 
-type Router { station: read Station, occupancy: read Occupancy, turn: read Turn }
+type Router { station: read Station, occupancy: read Occupancy, turn: read Turn, aim: Aim }
 
-pub fn route(station: Station, occupancy: Occupancy, turn: Turn) -> Itinerary? {
-  router = Router { station, occupancy, turn }
+pub fn route(station: Station, occupancy: Occupancy, turn: Turn, aim: Aim = :best) -> Itinerary? {
+  router = Router { station, occupancy, turn, aim }
   var layers: List<List<Way>> = [
     router.choices(0).map(choice => Way { stop: choice.stop, score: choice.score }),
   ]
@@ -66,7 +73,7 @@ fn Router.choices(self, index: Size) -> List<Choice> {
 
     move = Move { path: id, start, end: start + path.takes }
     if not @occupancy.is_clear(@station, move) { continue }
-    score = Score { cost: cost.of_platform(train, platform), rank: Int(id) }
+    score = @score(cost.of_platform(train, platform), Int(id), id)
     choices.push(Choice { stop: Stop { move, platform }, score })
   }
 
@@ -80,17 +87,13 @@ fn Router.extend(self, ways: [Way], index: Size) -> List<Way> {
   for at, choice in choices {
     for previous, way in ways {
       if not @can_stay(way.stop, choice.stop) { continue }
-      wait = Score { cost: cost.of_wait(@station, way.stop.move, choice.stop.move) }
+      wait = @score(cost.of_wait(@station, way.stop.move, choice.stop.move), 0, way.stop.move.path)
       score = way.score.plus(wait).plus(choice.score)
       keep_better(edit best[at], Way { stop: choice.stop, score, previous })
     }
   }
 
-  gap = Span {
-    from: @turn.trains[index - 1].time + @station.dwell,
-    to: @turn.trains[index].time - @station.dwell,
-  }
-
+  gap = @trip_span(index)
   for siding: PlaceId, place in @station.places {
     if not place.is_siding_for(@turn.cars_after(index)) { continue }
     for span in @occupancy.free_spans(siding, gap) {
@@ -112,7 +115,9 @@ fn Router.exits(self, ways: [Way], siding: PlaceId, span: Span) -> List<Exit> {
       from = max(span.from, way.stop.move.end + @station.dwell)
       out = @occupancy.earliest_move(@station, id, Span { ..span, from }) else continue
       if not @occupancy.is_free(path.from, way.stop.move.start, out.end) { continue }
-      exits.push(Exit { out, score: way.score.plus(@wait_score(way.stop.move, out)), previous })
+      wait = cost.of_wait(@station, way.stop.move, out)
+      score = @score(wait.plus(Cost { trips: 1 }), out.end - way.stop.move.end, id)
+      exits.push(Exit { out, score: way.score.plus(score), previous })
     }
   }
 
@@ -138,7 +143,8 @@ fn Router.try_trips(
       back = @occupancy.latest_move(@station, id, Span { ..span, to }) else continue
       if not @occupancy.is_free(next.platform, back.start, next.move.end) { continue }
 
-      rest = choice.score.plus(@wait_score(back, next.move)).plus(Score { cost: Cost { trips: 1 } })
+      wait = cost.of_wait(@station, back, next.move)
+      rest = choice.score.plus(@score(wait, next.move.start - back.start, id))
       for exit in exits {
         if exit.out.end + @station.dwell > back.start { continue }
         keep_better(edit best[at], Way {
@@ -152,9 +158,32 @@ fn Router.try_trips(
   }
 }
 
-// A trip ranks better the less time it leaves the cars at a platform.
-fn Router.wait_score(self, entering: Move, leaving: Move) -> Score {
-  Score { cost: cost.of_wait(@station, entering, leaving), rank: leaving.end - entering.start }
+// The score for one part of an itinerary. Half of a trip is ranked by its time at the platform.
+fn Router.score(self, cost: Cost, rank: Int, path: PathId) -> Score {
+  match @aim {
+    :best => Score { cost, rank }
+    :varied(seed) => Score { cost, rank: noise(seed, path) }
+    :wild(seed) => Score { rank: noise(seed, path) }
+  }
+}
+
+fn noise(seed: Int, path: PathId) -> Int {
+  var rng = random.stream(seed, Int(path))
+  rng.below(1000)
+}
+
+// The time within which a trip can be made before this train. Trips take all of a siding's free
+// time that they can, so a wild aim cuts some off, or two turns might never share a siding.
+fn Router.trip_span(self, index: Size) -> Span {
+  from = @turn.trains[index - 1].time + @station.dwell
+  to = @turn.trains[index].time - @station.dwell
+  if @aim is :wild(seed) and from < to {
+    var rng = random.stream(seed, -index)
+    cut = rng.between(from, to)
+    if rng.chance(0.5) { Span { from, to: cut } } else { Span { from: cut, to } }
+  } else {
+    Span { from, to }
+  }
 }
 
 fn Router.can_stay(self, stop: Stop, next: Stop) -> Bool {

@@ -42,6 +42,13 @@ pub fn Turn.first_time(self) -> Int { @trains[0].time }
 
 pub fn Turn.last_time(self) -> Int { @trains[@trains.size - 1].time }
 
+pub fn Turn.has_regular_train(self) -> Bool { @trains.any(train => train.is_regular()) }
+
+// How long it is from the span of this turn's trains to that time.
+pub fn Turn.distance_to(self, time: Int) -> Int {
+  max(max(@first_time() - time, time - @last_time()), 0)
+}
+
 // Such as "1M+3M > 2M".
 pub fn Turn.title(self) -> Text {
   runs = @trains.chunks_by(train => train.event)

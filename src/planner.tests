@@ -1,0 +1,102 @@
+import ./model
+import ./samples { describe, small_station, turns_of }
+
+fn planned(rows: Str, effort: Effort = default_effort) -> List<Text> {
+  station = small_station()
+  plan = make_plan(station, turns_of(station, rows), effort)
+  plan.entries.map(entry => "{entry.turn.title()}: {describe(station, entry.stops)}")
+}
+
+const regular = "A,arrive,9:00,Main,8,,1\nX,depart,9:08,Main,8,A,1\n"
+
+test "a regular train keeps its platform when a holiday train can go elsewhere" {
+  expect planned("H,arrive,8:55,Main,8,,\nI,depart,9:04,Main,8,H,\n{regular}")
+    == ["H > I: M2 08:54, M2 09:04", "A > X: M1 08:59, M1 09:08"]
+}
+
+test "a regular train gives up its platform to a holiday train that fits nowhere else" {
+  rows = "H,arrive,8:55,Main,12,,\nI,depart,9:04,Main,12,H,\n{regular}"
+  expect planned(rows) == ["H > I: M1 08:54, M1 09:04", "A > X: M2 08:59, M2 09:08"]
+  expect planned(rows, effort: 0) == ["H > I: left out", "A > X: M1 08:59, M1 09:08"]
+}
+
+test "a regular train isn't left out, even to fit two holiday trains" {
+  rows = """
+    H,arrive,8:55,Main,12,,
+    I,depart,9:04,Main,12,H,
+    A,arrive,9:00,Main,12,,1
+    X,depart,9:20,Main,12,A,1
+    J,arrive,9:10,Main,12,,
+    K,depart,9:15,Main,12,J,
+    """
+  expect planned(rows) == ["H > I: left out", "A > X: M1 08:59, M1 09:20", "J > K: left out"]
+}
+
+test "two layovers share the one siding, though each would take it at the other's time" {
+  rows = """
+    A,arrive,9:00,Main,8,,1
+    X,depart,11:00,Main,8,A,1
+    B,arrive,9:30,Branch,8,,2
+    Y,depart,12:00,Branch,8,B,2
+    C,arrive,9:40,Main,12,,1
+    Z,depart,9:50,Main,12,C,1
+    D,arrive,10:30,Branch,8,,2
+    W,depart,10:35,Branch,8,D,2
+    """
+  expect not planned(rows).any(line => line.ends_with("left out"))
+}
+
+fn left_out(plan: Plan) -> Int { plan.entries.count(entry => entry.stops is none) }
+
+test "the plan is safe by the model, and no turn could do better beside the rest" (seed: u32) {
+  world = model.world(seed, 6)
+  plan = make_plan(world.station, world.turns, 2)
+  expect plan.entries.map(entry => entry.turn) == world.turns
+
+  choices = world.turns.map(turn => model.options(world.station, turn))
+  chosen = List.filled_by(choices.size, turn => {
+    stops = plan.entries[turn].stops else return model.Option {}
+    choices[turn].first_where(option => option.stops == stops) else panic("it can't be followed")
+  })
+
+  for turn, option in chosen {
+    others = chosen[..turn] + chosen[turn + 1..]
+    expect not others.any(other => model.clash(option.busy, other.busy))
+    best = model.best_cost(choices[turn], others)
+    if plan.entries[turn].stops is none { expect best is none } else { expect best == option.cost }
+  }
+}
+
+// The search could miss a plan, so this has fixed seeds.
+test "in small stations, every train is placed whenever the model can place them all" {
+  var possible = 0
+  for seed in 0..400 {
+    world = model.world(seed, 4)
+    if not model.can_all_fit(world.turns.map(turn => model.options(world.station, turn))) {
+      continue
+    }
+
+    possible += 1
+    expect (seed, left_out(make_plan(world.station, world.turns))) == (seed, 0)
+  }
+
+  expect possible >= 30
+}
+
+test "extra trains never cost the regular service a train" (seed: u32) {
+  world = model.world(seed, 6)
+  alone = make_plan(world.station, world.turns.filter(turn => turn.has_regular_train()), 1)
+  expect regular_left_out(make_plan(world.station, world.turns, 1)) <= regular_left_out(alone)
+}
+
+fn regular_left_out(plan: Plan) -> Int {
+  missing = plan.entries.filter(entry => entry.stops is none)
+  missing.sum(entry => entry.turn.trains.count(train => train.is_regular()))
+}
+
+test "the regular service gets the same search with extra trains as without" {
+  world = model.world(974841543, 6)
+  expect regular_left_out(make_plan(world.station, world.turns, 1)) <= regular_left_out(
+    make_plan(world.station, world.turns.filter(turn => turn.has_regular_train()), 1)
+  )
+}

@@ -1,0 +1,158 @@
+#!/usr/bin/env python3
+"""Plans a full day at a busy terminal with the built program, and checks the printed plan.
+
+The timetable is made by packing random trains into the station, so a plan for all of it exists.
+"""
+import os
+import random
+import re
+import subprocess
+import time
+from collections import defaultdict
+
+MARGIN, DWELL = 60, 180
+PLATFORMS = {f"{n}": cars for n, cars in enumerate([16, 16, 12, 12, 12, 10, 10, 8, 8, 8], 1)}
+SIDINGS = {"S1": 16, "S2": 12, "S3": 8}
+LENGTHS = PLATFORMS | SIDINGS
+
+# Each line and siding joins the throat at one of five ladders, and each ladder has two platforms.
+ENDS = {"North": [0, 1], "East": [1, 2, 3], "South": [3, 4], "S1": [0], "S2": [2], "S3": [4]}
+PATHS = {}
+for end, ladders in ENDS.items():
+    for ladder in ladders:
+        for platform in PLATFORMS:
+            own = (int(platform) - 1) // 2
+            if abs(own - ladder) <= 1:
+                via = [f"L{n}" for n in sorted({own, ladder})]
+                PATHS[f"{end}.{ladder}.{platform}"] = (end, platform, 30 + 15 * len(via), via)
+
+
+def station_text():
+    lines = [f"margin {MARGIN}s", f"dwell {DWELL}s", "lines North East South"]
+    lines.append("sections L0 L1 L2 L3 L4")
+    lines += [f"platform {name} {cars} cars" for name, cars in PLATFORMS.items()]
+    lines += [f"siding {name} {cars} cars" for name, cars in SIDINGS.items()]
+    for name, (end, platform, takes, via) in PATHS.items():
+        lines.append(f"path {name} between {end} and {platform} takes {takes}s via {' '.join(via)}")
+    return "\n".join(lines) + "\n"
+
+
+def random_turn(rng, number, hours):
+    """Returns a turn's rows, as (name, event, time, line, cars, from, usual), and its holds."""
+    platform = rng.choice(list(PLATFORMS))
+    cars = rng.choice([n for n in (6, 8, 10, 12, 16) if n <= PLATFORMS[platform]])
+    a, b, x, y = (f"{number}{letter}" for letter in "ABXY")
+    wait = rng.randrange(2400, 5400, 15) if rng.random() < 0.1 else rng.randrange(360, 1200, 15)
+    trains = rng.choices([
+        [(a, 0, cars, ""), (x, wait, cars, a)],
+        [(a, 0, cars - 4, ""), (b, 240, 4, ""), (x, 240 + wait, cars, f"{a}+{b}")],
+        [(a, 0, cars, ""), (x, wait, 4, a), (y, wait + 180, cars - 4, a)],
+    ], [8, 1, 1])[0]
+
+    first = 5 * 3600 + rng.randrange(0, hours * 3600, 15)
+    usual = platform if rng.random() < 0.7 else ""
+    rows, holds = [], []
+    for name, after, length, source in trains:
+        options = [path for path in PATHS.values() if path[1] == platform and path[0] not in SIDINGS]
+        line, _, takes, via = rng.choice(options)
+        start = first + after - (0 if source else takes)
+        holds += [(section, start, start + takes) for section in via]
+        rows.append((name, "depart" if source else "arrive", first + after, line, length, source, usual))
+
+    begin, end = holds[0][1], holds[-1][2]
+    siding, _, takes, via = rng.choice([p for p in PATHS.values() if p[1] == platform and p[0] in SIDINGS])
+    if wait < 2400 or len(trains) > 2 or SIDINGS[siding] < cars:
+        return rows, holds + [(platform, begin, end)]
+
+    out, back = first + DWELL + rng.randrange(300), first + wait - DWELL - takes - rng.randrange(300)
+    holds += [(section, start, start + takes) for section in via for start in (out, back)]
+    return rows, holds + [(platform, begin, out + takes), (siding, out, back + takes), (platform, back, end)]
+
+
+def timetable(seed, hours, tries_per_hour, overbooked=0):
+    """Packs turns into the station, and then adds some holiday turns that may not fit."""
+    rng, held, rows = random.Random(seed), defaultdict(list), []
+    for number in range(hours * tries_per_hour):
+        turn, holds = random_turn(rng, number, hours)
+        if all(b + MARGIN <= c or d + MARGIN <= a for place, a, b in holds for c, d in held[place]):
+            rows += turn
+            for place, a, b in holds:
+                held[place].append((a, b))
+    for number in range(overbooked):
+        rows += [row[:6] + ("",) for row in random_turn(rng, f"H{number}", hours)[0]]
+    return rows
+
+
+def run(rows, *options):
+    with open("station", "w") as file:
+        file.write(station_text())
+    with open("trains", "w") as file:
+        file.write("train,event,time,line,cars,from,usual\n")
+        for name, event, at, *rest in rows:
+            clock = f"{at // 3600}:{at // 60 % 60:02}:{at % 60:02}"
+            file.write(",".join(map(str, [name, event, clock, *rest])) + "\n")
+
+    started = time.time()
+    command = [os.environ["PROGRAM"], "station", "trains", *options]
+    result = subprocess.run(command, capture_output=True, text=True)
+    assert result.returncode in (0, 1), result.stderr
+    print(f"{time.time() - started:.1f} s:", " ".join(result.stdout.splitlines()[-4:]))
+    return result
+
+
+def check(rows, output):
+    """Follows the cars through the printed table, and returns the names of the trains in it."""
+    published = {row[0]: row for row in rows}
+    held, standing, placed = defaultdict(list), {}, set()
+    for line in output.split("PLAN\n")[1].split("\n\n")[0].splitlines()[1:]:
+        clock, name, cars, move, platform, path = re.split(r"  +", line)[:6]
+        at = sum(int(part) * unit for part, unit in zip(clock.split(":"), (3600, 60, 1)))
+        far_end, own_platform, takes, via = PATHS[path]
+        assert (far_end, own_platform) == (move.split()[-1], platform), line
+
+        is_in = move.startswith("in")
+        source, target = (far_end, platform) if is_in else (platform, far_end)
+        start, end = (at - takes, at) if is_in else (at, at + takes)
+        turn = re.match(r"H?\d+", name)[0]
+        for section in via:
+            held[section].append((start, end, turn))
+
+        track, since, free_at, waiting = standing.pop(turn, (None, 0, 0, 0))
+        if track:
+            assert track == (source if source in LENGTHS else target) and free_at <= start, line
+            held[track].append((since, end, turn))
+        if far_end in SIDINGS:
+            assert int(cars) == waiting and free_at + DWELL <= start, line
+        else:
+            assert published[name][1:5] == ("arrive" if is_in else "depart", at, far_end, int(cars)), line
+            placed.add(name)
+            waiting += int(cars) if is_in else -int(cars)
+        if waiting:
+            track = target if target in LENGTHS else source
+            assert 0 < waiting <= LENGTHS[track], line
+            standing[turn] = (track, start, end, waiting)
+
+    assert not standing, standing
+    for place, holds in held.items():
+        holds.sort()
+        for one, other in zip(holds, holds[1:]):
+            assert one[2] == other[2] or one[1] + MARGIN <= other[0], (place, one, other)
+    return placed
+
+
+def main():
+    rows = timetable(1, hours=19, tries_per_hour=2000)
+    result = run(rows)
+    assert len(rows) > 900 and len(check(rows, result.stdout)) == len(rows) and result.returncode == 0
+
+    rows = timetable(2, hours=19, tries_per_hour=100, overbooked=100)
+    result = run(rows)
+    placed = check(rows, result.stdout)
+    listed = set(re.findall(r"\w+", result.stdout.split("LEFT OUT\n")[1]))
+    assert result.returncode == 1
+    for name, *_, usual in rows:
+        assert name in placed or (name in listed and not usual), name
+
+
+if __name__ == "__main__":
+    main()
