@@ -2,6 +2,7 @@
 import cli
 import io
 import system
+import ./chart
 import ./input { Mistake }
 import ./planner { Effort }
 import ./report
@@ -14,10 +15,12 @@ data Options {
   station: cli.File,                        // the layout: platforms, sidings, paths and the margin
   timetable: cli.File,                      // a CSV file of arrivals and departures
   effort: Effort = planner.default_effort,  // how hard to search, from 0 for a first fit
+  width: chart.Minutes = 60,                // the minutes on each page of the chart
+  sections: Bool,                           // chart the approach sections too
 }
 
 Options is cli.Cli {
-  station as "STATION", timetable as "TIMETABLE", effort as "--effort N"
+  station as "STATION", timetable as "TIMETABLE", effort as "--effort N", width as "--width MINUTES"
 }
 
 table Outcome   | exit_code: u8 {
@@ -44,7 +47,8 @@ fn run(options: Options) -> Outcome {
   station = load(options.station, text => station_file.parse(text))
   turns = load(options.timetable, text => turn.group(timetable.parse(text, station)))
   plan = planner.make_plan(station, turns, options.effort)
-  output = report.format(plan)
+  output =
+    report.format(plan, chart.Options { width: options.width, shows_sections: options.sections })
   io.with_stdout(print => print(output)) catch e {
     fail Failure { outcome: :output_lost, message: "the output is incomplete: {e.text()}" }
   }

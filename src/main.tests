@@ -23,6 +23,22 @@ fn with_timetable(rows: Str, scene: fn()) {
 
 test "a plan is printed for trains that join and divide" with scenarios {
   expected = """
+    OCCUPATION
+    > arriving   = standing   < departing   ~ moving to or from a siding
+
+            08:40     08:50
+    1 (12)  :.........:.........
+                               A+B > X
+    2 (8)   :.........:........>
+    S (8)   :.........:.........
+
+            09:00     09:10
+                 C > Y+Z
+    1 (12)  :....>========<=<<..
+            A+B > X
+    2 (8)   ===>======<.........
+    S (8)   :.........:.........
+
     PLAN
     Time      Train  Cars  Move            Platform  Path  Notes
     09:00     A         4  in from Main    2         M2
@@ -39,7 +55,7 @@ test "a plan is printed for trains that join and divide" with scenarios {
 
     """
   with_timetable(joining, () => {
-    expect run_command("station trains") == CommandResult { stdout: expected }
+    expect run_command("station trains --width 20") == CommandResult { stdout: expected }
   })
 }
 
@@ -96,7 +112,8 @@ fn damaged(text: Str, position: Int, new_byte: u8?) -> Text {
 fn plan_or_mistake(layout: Str, trains: Str) -> Text {
   {
     station = station_file.parse(layout)
-    report.format(planner.make_plan(station, turn.group(timetable.parse(trains, station)), 1))
+    plan = planner.make_plan(station, turn.group(timetable.parse(trains, station)), 1)
+    report.format(plan, chart.Options { width: 60, shows_sections: true })
   } catch mistake {
     mistake.message
   }

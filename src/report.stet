@@ -1,11 +1,15 @@
 // All that the command prints.
+import ./chart
 import ./clock
 import ./cost { Cost }
 import ./listing
 import ./plan { Plan }
 
-pub fn format(plan: Plan) -> Text {
-  var sections: List<Text> = ["PLAN\n{listing.format(plan)}"]
+pub fn format(plan: Plan, chart_options: chart.Options) -> Text {
+  var sections: List<Text> = [
+    "OCCUPATION\n{chart.format(plan, chart_options)}",
+    "PLAN\n{listing.format(plan)}",
+  ]
   if not plan.has_every_train() { sections.push("LEFT OUT\n{left_out(plan)}") }
   sections.push(summary(plan))
   sections.join("\n")
