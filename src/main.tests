@@ -73,6 +73,7 @@ test "a train that doesn't fit is listed, and the exit code is 1" with scenarios
     result = run_command("station trains")
     expect result.exit_code == 1
     expect result.stdout.contains("LEFT OUT\nD > W (09:08-09:20)\n")
+    expect result.stdout.contains("without:\n    C > Y+Z (09:06-09:16:30)\n")
     expect result.stdout.contains("Placed 6 of 8 trains.")
   })
 }

@@ -43,6 +43,8 @@ pub fn Plan.checked(take station: Station, take entries: List<Entry>) -> Plan? {
   Plan { station, entries }
 }
 
+pub fn Plan.holds(self, entry: Size) -> List<Hold> { holds_of(@station, @entries[entry]) }
+
 pub fn Plan.has_every_train(self) -> Bool { @entries.all(entry => entry.stops is not none) }
 
 spec fn keeps_published_times(turn: Turn, stops: [Stop]) -> Bool {
@@ -82,13 +84,11 @@ fn can_follow(station: Station, turn: Turn, stops: [Stop]) -> Bool {
 
   if stops.size != turn.trains.size { return false }
   for index, stop in stops {
-    after = turn.cars_after(index + 1)
     if not runs_as_published(station, turn.trains[index], stop) { return false }
-    if not station.places[stop.platform].is_platform_for(max(turn.cars_after(index), after)) {
-      return false
-    }
+    if not station.places[stop.platform].is_platform_for(turn.cars_at(index)) { return false }
 
-    if stop.trip is some(trip) and not station.places[trip.siding].is_siding_for(after) {
+    if stop.trip is some(trip)
+        and not station.places[trip.siding].is_siding_for(turn.cars_after(index + 1)) {
       return false
     }
 

@@ -1,7 +1,7 @@
 // All that the command prints.
 import ./chart
-import ./clock
 import ./cost { Cost }
+import ./left_out
 import ./listing
 import ./plan { Plan }
 
@@ -10,20 +10,9 @@ pub fn format(plan: Plan, chart_options: chart.Options) -> Text {
     "OCCUPATION\n{chart.format(plan, chart_options)}",
     "PLAN\n{listing.format(plan)}",
   ]
-  if not plan.has_every_train() { sections.push("LEFT OUT\n{left_out(plan)}") }
+  if not plan.has_every_train() { sections.push("LEFT OUT\n{left_out.format(plan)}") }
   sections.push(summary(plan))
   sections.join("\n")
-}
-
-fn left_out(plan: Plan) -> Text {
-  var text = ""
-  for entry in plan.entries {
-    if entry.stops is not none { continue }
-    first = clock.format_time(entry.turn.first_time())
-    text.add("{entry.turn.title()} ({first}-{clock.format_time(entry.turn.last_time())})\n")
-  }
-
-  text
 }
 
 fn summary(plan: Plan) -> Text {

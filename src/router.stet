@@ -61,7 +61,7 @@ pub fn route(station: Station, occupancy: Occupancy, turn: Turn, aim: Aim = :bes
 // Every clear path for this train, to or from a platform that's long enough.
 fn Router.choices(self, index: Size) -> List<Choice> {
   train = @turn.trains[index]
-  cars = max(@turn.cars_after(index), @turn.cars_after(index + 1))
+  cars = @turn.cars_at(index)
   var choices = List<Choice>()
   for id: PathId, path in @station.paths {
     (line, platform, start) = match train.event {

@@ -38,6 +38,9 @@ pub fn Turn.cars_after(self, count: Size) -> Int {
   cars_left_by(@trains[..count])
 }
 
+// The cars that the platform has to take when this train arrives or departs.
+pub fn Turn.cars_at(self, index: Size) -> Int { max(@cars_after(index), @cars_after(index + 1)) }
+
 pub fn Turn.first_time(self) -> Int { @trains[0].time }
 
 pub fn Turn.last_time(self) -> Int { @trains[@trains.size - 1].time }

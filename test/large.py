@@ -148,7 +148,8 @@ def main():
     rows = timetable(2, hours=19, tries_per_hour=100, overbooked=100)
     result = run(rows)
     placed = check(rows, result.stdout)
-    listed = set(re.findall(r"\w+", result.stdout.split("LEFT OUT\n")[1]))
+    left_out = result.stdout.split("LEFT OUT\n")[1]
+    listed = set(re.findall(r"\w+", " ".join(re.findall(r"^\S.*(?= \()", left_out, re.M))))
     assert result.returncode == 1
     for name, *_, usual in rows:
         assert name in placed or (name in listed and not usual), name

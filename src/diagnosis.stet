@@ -1,0 +1,88 @@
+// Works out why a turn was left out. A turn is known by its position in the plan's entries.
+import ./occupancy { Occupancy }
+import ./plan { Plan }
+import ./router
+import ./station { Station }
+import ./timetable { Train }
+import ./turn { Turn }
+
+pub type Diagnosis =
+  | too_long(Int)        // No platform takes this many cars.
+  | no_path(Train, Int)  // No path joins the train's line to a platform that takes this many.
+  | no_sequence          // Each of its trains could run, but not one after another.
+  | no_room(NoRoom)      // It would fit in an empty station.
+
+// The turn would fit into the plan as it is, if all of `blockers` were withdrawn.
+pub data NoRoom { blockers: List<Size> }
+
+pub fn diagnose(plan: Plan, left_out: Size) -> Diagnosis {
+  station = plan.station
+  turn = plan.entries[left_out].turn
+  if router.route(station, Occupancy(station), turn) is none {
+    return diagnose_alone(station, turn)
+  }
+
+  :no_room(NoRoom { blockers: blockers(plan, left_out, neighbors(plan, left_out)) })
+}
+
+fn diagnose_alone(station: Station, turn: Turn) -> Diagnosis {
+  for index, train in turn.trains {
+    cars = turn.cars_at(index)
+    if not station.places.any(place => place.is_platform_for(cars)) { return :too_long(cars) }
+    has_path = station.paths.any(path => {
+      (line, platform) = if train.event is :arrive {
+        (path.from, path.to)
+      } else {
+        (path.to, path.from)
+      }
+
+      line == train.line and station.places[platform].is_platform_for(cars)
+    })
+
+    if not has_path { return :no_path(train, cars) }
+  }
+
+  :no_sequence
+}
+
+// The placed turns that could be in this one's way, nearest first.
+fn neighbors(plan: Plan, left_out: Size) -> List<Size> {
+  turn = plan.entries[left_out].turn
+  longest_move = plan.station.paths.map(path => path.takes).max() else panic("the turn has a path")
+  reach = 2 * longest_move + plan.station.margin
+  var found = List<Size>()
+  for index, entry in plan.entries {
+    is_near = entry.turn.first_time() < turn.last_time() + reach
+      and turn.first_time() < entry.turn.last_time() + reach
+    if is_near and entry.stops is not none { found.push(index) }
+  }
+
+  found.sort_by_int(other => closest_trains(turn, plan.entries[other].turn))
+  found
+}
+
+fn closest_trains(turn: Turn, other: Turn) -> Int {
+  var closest = Int.max_value()
+  for a in turn.trains {
+    for b in other.trains { closest = min(closest, (a.time - b.time).abs()) }
+  }
+
+  closest
+}
+
+// Fills an empty station with the neighbors, apart from those that would shut the turn out. Regular
+// turns go in first, so that the blame falls on extra ones where it can.
+fn blockers(plan: Plan, left_out: Size, neighbors: [Size]) -> List<Size> {
+  var occupancy = Occupancy(plan.station), found = List<Size>()
+  for other in neighbors.reversed()
+      .sorted_by(other => not plan.entries[other].turn.has_regular_train()) {
+    holds = plan.holds(other)
+    occupancy.book(other, holds)
+    if router.route(plan.station, occupancy, plan.entries[left_out].turn) is none {
+      occupancy.release(other, holds)
+      found.push(other)
+    }
+  }
+
+  found.sorted()
+}

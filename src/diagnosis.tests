@@ -1,0 +1,31 @@
+import ./model
+import ./planner
+
+// Whether the model can fit the turn into the plan once the withdrawn turns are gone.
+fn fits_without(plan: Plan, left_out: Size, withdrawn: [Size]) -> Bool {
+  var others = List<model.Option>()
+  for index, entry in plan.entries {
+    stops = entry.stops else continue
+    if withdrawn.has(index) { continue }
+    others.extend(model.options(plan.station, entry.turn).filter(option => option.stops == stops))
+  }
+
+  model.best_cost(model.options(plan.station, plan.entries[left_out].turn), others) is not none
+}
+
+test "the model agrees with each diagnosis, and needs every blocker withdrawn" (seed: u32) {
+  world = model.world(seed, 6)
+  plan = planner.make_plan(world.station, world.turns, 1)
+  for index, entry in plan.entries {
+    if entry.stops is not none { continue }
+    :no_room(no_room) = diagnose(plan, index) else {
+      expect model.options(world.station, entry.turn).is_empty()
+      continue
+    }
+
+    expect not no_room.blockers.is_empty() and fits_without(plan, index, no_room.blockers)
+    for kept in no_room.blockers {
+      expect not fits_without(plan, index, no_room.blockers.filter(other => other != kept))
+    }
+  }
+}

@@ -1,0 +1,44 @@
+// The part of the report about the trains that aren't in the plan.
+import ./clock
+import ./diagnosis { NoRoom }
+import ./plan { Plan }
+import ./turn { Turn }
+
+pub fn format(plan: Plan) -> Text {
+  var paragraphs = List<Text>()
+  for index, entry in plan.entries {
+    if entry.stops is none {
+      paragraphs.push("{describe(entry.turn)}\n{explain(plan, index)}")
+    }
+  }
+
+  paragraphs.join("\n")
+}
+
+fn describe(turn: Turn) -> Text {
+  times = "{clock.format_time(turn.first_time())}-{clock.format_time(turn.last_time())}"
+  "{turn.title()} ({times}{if turn.has_regular_train() { ", regular" } else { "" }})"
+}
+
+fn explain(plan: Plan, left_out: Size) -> Text {
+  match diagnosis.diagnose(plan, left_out) {
+    :too_long(cars) => "  No platform is long enough for {cars.with_noun("car", "cars")}.\n"
+    :no_path(train, cars) => {
+      line = plan.station.places[train.line].name
+      direction = if train.event is :arrive { "from {line} to" } else { "to {line} from" }
+      "  {train.name} has no path {direction} a platform for {cars.with_noun("car", "cars")}.\n"
+    }
+    :no_sequence => {
+      "  Even in an empty station, its cars can't get from each of its trains to the next in time.\n"
+    }
+    :no_room(no_room) => explain_no_room(plan, no_room)
+  }
+}
+
+fn explain_no_room(plan: Plan, no_room: NoRoom) -> Text {
+  "  It would fit into this plan without:\n{list_turns(plan, no_room.blockers)}"
+}
+
+fn list_turns(plan: Plan, turns: [Size]) -> Text {
+  turns.map(turn => "    {describe(plan.entries[turn].turn)}\n").join("")
+}
