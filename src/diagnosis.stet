@@ -1,4 +1,5 @@
 // Works out why a turn was left out. A turn is known by its position in the plan's entries.
+import ./crowd { Crowd }
 import ./occupancy { Occupancy }
 import ./plan { Plan }
 import ./router
@@ -13,7 +14,10 @@ pub type Diagnosis =
   | no_room(NoRoom)      // It would fit in an empty station.
 
 // The turn would fit into the plan as it is, if all of `blockers` were withdrawn.
-pub data NoRoom { blockers: List<Size> }
+pub data NoRoom { blockers: List<Size>, conflict: Conflict }
+
+// Turns that no plan at all could hold together, including the one that's left out.
+pub type Conflict = crowd(Crowd) | not_found
 
 pub fn diagnose(plan: Plan, left_out: Size) -> Diagnosis {
   station = plan.station
@@ -22,7 +26,16 @@ pub fn diagnose(plan: Plan, left_out: Size) -> Diagnosis {
     return diagnose_alone(station, turn)
   }
 
-  :no_room(NoRoom { blockers: blockers(plan, left_out, neighbors(plan, left_out)) })
+  nearby = neighbors(plan, left_out)
+  :no_room(NoRoom {
+    blockers: blockers(plan, left_out, nearby),
+    conflict: find_conflict(plan, left_out, nearby),
+  })
+}
+
+fn find_conflict(plan: Plan, left_out: Size, neighbors: [Size]) -> Conflict {
+  if crowd.find(plan, left_out, neighbors) is some(found) { return :crowd(found) }
+  :not_found
 }
 
 fn diagnose_alone(station: Station, turn: Turn) -> Diagnosis {
@@ -77,9 +90,9 @@ fn blockers(plan: Plan, left_out: Size, neighbors: [Size]) -> List<Size> {
   for other in neighbors.reversed()
       .sorted_by(other => not plan.entries[other].turn.has_regular_train()) {
     holds = plan.holds(other)
-    occupancy.book(other, holds)
+    occupancy.book(holds)
     if router.route(plan.station, occupancy, plan.entries[left_out].turn) is none {
-      occupancy.release(other, holds)
+      occupancy.release(holds)
       found.push(other)
     }
   }

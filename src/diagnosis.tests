@@ -29,3 +29,19 @@ test "the model agrees with each diagnosis, and needs every blocker withdrawn" (
     }
   }
 }
+
+test "the model can't fit the turns of a conflict either" (seed: u32) {
+  world = model.world(seed, 7)
+  plan = planner.make_plan(world.station, world.turns, 0)  // A poor plan invites a false conflict.
+  for index, entry in plan.entries {
+    if entry.stops is not none { continue }
+    :no_room(no_room) = diagnose(plan, index) else continue
+    group = match no_room.conflict {
+      :crowd(crowd) => crowd.turns
+      :not_found => continue
+    }
+
+    expect group.has(index)
+    expect not model.can_all_fit(group.map(turn => model.options(world.station, world.turns[turn])))
+  }
+}

@@ -21,8 +21,8 @@ pub fn Draft.new(station: Station, turns: [Turn]) -> Draft {
 
 // Gives the turn these stops, which have to be free, and returns those that it had.
 pub fn Draft.set(edit self, turn: Size, take stops: Itinerary?) -> Itinerary? {
-  if @stops[turn] is some(before) { @occupancy.release(turn, itinerary.holds(@station, before)) }
-  if stops is some(after) { @occupancy.book(turn, itinerary.holds(@station, after)) }
+  if @stops[turn] is some(before) { @occupancy.release(itinerary.holds(@station, before)) }
+  if stops is some(after) { @occupancy.book(itinerary.holds(@station, after)) }
   replace(edit @stops[turn], stops)
 }
 

@@ -17,6 +17,10 @@ pub data Stay { track: PlaceId, entering: Move, leaving: Move }
 
 pub data Hold { place: PlaceId, from: Int, to: Int }
 
+// Whether the moment is during the hold, or less than the margin after it. Unrelated holds on one
+// place conflict just if some moment is covered by both.
+pub fn Hold.covers(self, moment: Int, margin: Int) -> Bool { @from <= moment < @to + margin }
+
 pub fn moves(stops: [Stop]) -> List<Move> {
   claim every stop in stops { result.has(stop.move) }
   claim every stop in stops {

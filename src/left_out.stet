@@ -36,7 +36,18 @@ fn explain(plan: Plan, left_out: Size) -> Text {
 }
 
 fn explain_no_room(plan: Plan, no_room: NoRoom) -> Text {
-  "  It would fit into this plan without:\n{list_turns(plan, no_room.blockers)}"
+  conflict = match no_room.conflict {
+    :crowd(crowd) => {
+      tracks = crowd.tracks.map(track => plan.station.places[track].name).join(", ")
+      "  These can't all fit. At {clock.format_time(crowd.moment)} they need {crowd.turns.size}"
+        + " tracks, and can only use {crowd.tracks.size} ({tracks}):\n"
+        + list_turns(plan, crowd.turns)
+    }
+    :not_found =>
+      "  No room was found, though there may be some. A higher --effort searches longer.\n"
+  }
+
+  "{conflict}  It would fit into this plan without:\n{list_turns(plan, no_room.blockers)}"
 }
 
 fn list_turns(plan: Plan, turns: [Size]) -> Text {

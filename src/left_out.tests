@@ -14,3 +14,38 @@ test "a turn that wouldn't fit in an empty station is told why" {
   expect explained("A,arrive,9:00,Main,12,,\nX,depart,9:05,Main,8,A,\nY,depart,9:08,Branch,4,A,")[1]
     .starts_with("Even in an empty station")
 }
+
+test "three trains can't share two platforms, and an extra one gets the blame" {
+  rows = """
+    A,arrive,9:00,Main,12,,1
+    X,depart,9:20,Main,12,A,1
+    B,arrive,9:03,Main,8,,
+    Y,depart,9:10,Main,8,B,
+    C,arrive,9:06,Main,8,,
+    Z,depart,9:13,Main,8,C,
+    """
+  lines = explained(rows)
+  expect lines[1..6] == [
+    "These can't all fit. At 09:06 they need 3 tracks, and can only use 2 (1, 2):",
+    "A > X (09:00-09:20, regular)",
+    "B > Y (09:03-09:10)",
+    "C > Z (09:06-09:13)",
+    "It would fit into this plan without:",
+  ]
+  expect lines.size == 7 and not lines[6].contains("regular")
+}
+
+test "a siding counts among the tracks" {
+  rows = """
+    A,arrive,9:00,Main,12,,1
+    X,depart,11:00,Main,12,A,1
+    B,arrive,9:05,Main,8,,2
+    Y,depart,11:05,Main,8,B,2
+    C,arrive,9:20,Main,8,,2
+    Z,depart,10:50,Main,8,C,2
+    D,arrive,10:00,Main,8,,
+    W,depart,10:05,Main,8,D,
+    """
+  expect explained(rows)[1]
+    == "These can't all fit. At 10:00 they need 4 tracks, and can only use 3 (1, 2, S):"
+}

@@ -1,9 +1,9 @@
-// Which turn holds each section when, arranged for the planner's questions.
+// When each section is held, arranged for the planner's questions.
 import ./itinerary { Hold, Move }
 import ./station { PathId, PlaceId, Station }
 
 // A hold with the margin added to its end, so that two of them conflict only if they overlap.
-data Booking { from: Int, until: Int, turn: Size }
+data Booking { from: Int, until: Int }
 
 // Each place's bookings are in order of their starts, and so of their ends too: those of different
 // turns don't overlap, and one turn's follow its moves.
@@ -17,13 +17,13 @@ pub fn Occupancy.new(station: Station) -> Occupancy {
 }
 
 // The holds have to be free.
-pub fn Occupancy.book(edit self, turn: Size, holds: [Hold]) {
-  for hold in holds { @insert(hold.place, @booking(turn, hold)) }
+pub fn Occupancy.book(edit self, holds: [Hold]) {
+  for hold in holds { @insert(hold.place, @booking(hold)) }
 }
 
-pub fn Occupancy.release(edit self, turn: Size, holds: [Hold]) {
+pub fn Occupancy.release(edit self, holds: [Hold]) {
   for hold in holds {
-    booking = @booking(turn, hold)
+    booking = @booking(hold)
     edit bookings = @bookings[hold.place]
     at = position(bookings, booking)
     if bookings[at] != booking { panic("only what was booked is released") }
@@ -31,8 +31,14 @@ pub fn Occupancy.release(edit self, turn: Size, holds: [Hold]) {
   }
 }
 
-fn Occupancy.booking(self, turn: Size, hold: Hold) -> Booking {
-  Booking { from: hold.from, until: hold.to + @margin, turn }
+// Rules out every hold on the place that covers this moment. It's for an Occupancy that has nothing
+// booked, since a bar within a booking would put their ends out of order.
+pub fn Occupancy.bar(edit self, place: PlaceId, moment: Int) {
+  @insert(place, Booking { from: moment, until: moment + 1 })
+}
+
+fn Occupancy.booking(self, hold: Hold) -> Booking {
+  Booking { from: hold.from, until: hold.to + @margin }
 }
 
 fn Occupancy.insert(edit self, place: PlaceId, booking: Booking) {

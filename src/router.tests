@@ -8,7 +8,7 @@ fn routed(rows: Str, held: List<(Str, Str, Str)> = []) -> Text {
   var occupancy = Occupancy(station)
   for (name, from, to) in held {
     place = station.find(name) else panic("the test names a place")
-    occupancy.book(0, [Hold { place, from: at(from), to: at(to) }])
+    occupancy.book([Hold { place, from: at(from), to: at(to) }])
   }
 
   describe(station, route(station, occupancy, turns_of(station, rows)[0]))
@@ -88,7 +88,7 @@ test "the router finds the best itinerary whenever the model has one" (seed: u32
     option = options.first_where(option => option.stops == stops) else panic("it can't be followed")
     expect model.best_cost([option], placed) == best
     expect cost.of_stops(world.station, turn, stops) == option.cost
-    occupancy.book(index, itinerary.holds(world.station, stops))
+    occupancy.book(itinerary.holds(world.station, stops))
     placed.push(option)
   }
 }
