@@ -1,4 +1,5 @@
 // Works out why a turn was left out. A turn is known by its position in the plan's entries.
+import ./clash
 import ./crowd { Crowd }
 import ./occupancy { Occupancy }
 import ./plan { Plan }
@@ -17,7 +18,7 @@ pub type Diagnosis =
 pub data NoRoom { blockers: List<Size>, conflict: Conflict }
 
 // Turns that no plan at all could hold together, including the one that's left out.
-pub type Conflict = crowd(Crowd) | not_found
+pub type Conflict = crowd(Crowd) | clash(List<Size>) | not_found
 
 pub fn diagnose(plan: Plan, left_out: Size) -> Diagnosis {
   station = plan.station
@@ -35,6 +36,7 @@ pub fn diagnose(plan: Plan, left_out: Size) -> Diagnosis {
 
 fn find_conflict(plan: Plan, left_out: Size, neighbors: [Size]) -> Conflict {
   if crowd.find(plan, left_out, neighbors) is some(found) { return :crowd(found) }
+  if clash.find(plan, left_out) is some(turns) { return :clash(turns) }
   :not_found
 }
 

@@ -38,6 +38,7 @@ test "the model can't fit the turns of a conflict either" (seed: u32) {
     :no_room(no_room) = diagnose(plan, index) else continue
     group = match no_room.conflict {
       :crowd(crowd) => crowd.turns
+      :clash(turns) => turns
       :not_found => continue
     }
 

@@ -43,6 +43,10 @@ fn explain_no_room(plan: Plan, no_room: NoRoom) -> Text {
         + " tracks, and can only use {crowd.tracks.size} ({tracks}):\n"
         + list_turns(plan, crowd.turns)
     }
+    :clash(turns) => {
+      "  These can't all fit, whichever platforms, paths and sidings they take:\n"
+        + list_turns(plan, turns)
+    }
     :not_found =>
       "  No room was found, though there may be some. A higher --effort searches longer.\n"
   }

@@ -49,3 +49,27 @@ test "a siding counts among the tracks" {
   expect explained(rows)[1]
     == "These can't all fit. At 10:00 they need 4 tracks, and can only use 3 (1, 2, S):"
 }
+
+// With two platforms for two trains, counting tracks can't explain this. Z can't use section X
+// while the long train leaves, and by section Y it would still be there when D needs it.
+test "trains that need the same approach tracks are named, and bystanders aren't" {
+  rows = """
+    B,arrive,8:50,Branch,8,,2
+    Y,depart,9:01,Branch,8,B,2
+    A,arrive,9:00,Main,12,,1
+    X,depart,9:10,Main,12,A,1
+    C,arrive,9:05,Branch,8,,
+    Z,depart,9:10,Main,8,C,
+    D,arrive,9:13:30,Branch,8,,2
+    W,depart,9:20,Branch,8,D,2
+    """
+  expect explained(rows)[..5] == [
+    "C > Z (09:05-09:10)",
+    "These can't all fit, whichever platforms, paths and sidings they take:",
+    "A > X (09:00-09:10, regular)",
+    "C > Z (09:05-09:10)",
+    "D > W (09:13:30-09:20, regular)",
+  ]
+  expect explained(rows)[5] == "It would fit into this plan without:"
+  expect explained(rows.replace("9:13:30", "9:14")).is_empty()
+}

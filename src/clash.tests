@@ -1,0 +1,21 @@
+import ./model
+import ./planner
+
+test "the search decides whether turns can all fit, as the model does" (seed: u32) {
+  world = model.world(seed, 6)
+  plan = planner.make_plan(world.station, world.turns, 0)
+  choices = world.turns.map(turn => model.options(world.station, turn))
+  var group = List<Size>()
+  for turn, options in choices {
+    if not options.is_empty() { group.push(turn) }
+  }
+
+  match decide(plan, group) {
+    :fits(_) => expect model.can_all_fit(group.map(turn => choices[turn]))
+    :cannot_fit(dead_end) => {
+      expect dead_end.depths.is_empty()
+      expect not model.can_all_fit(dead_end.turns.map(turn => choices[turn]))
+    }
+    :gave_up => panic("a station this small is well within the search's limit")
+  }
+}
