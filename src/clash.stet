@@ -1,61 +1,69 @@
-// Shows that turns can't all fit by trying everything, with conflict-based search.
+// Decides whether a few turns can all fit by trying everything, with conflict-based search.
 //
 // Each turn is routed as if it were alone. Where two of them then cover the same place at the same
 // moment, any plan has to bar either the first from there, or else all the others, so both are
 // tried. If every branch ends in a turn that has no itinerary left, there's no plan.
-import ./itinerary { Hold }
+import ./itinerary { Hold, Itinerary }
 import ./occupancy { Occupancy }
-import ./plan { Plan }
+import ./plan { Entry }
 import ./router
-import ./station { PlaceId }
+import ./station { PlaceId, Station }
 
-// The search is exponential, so it gives up on a group after routing this many turns.
+// The search is exponential, so it gives up on a group after routing this many turns, or when it
+// has made this many choices in a row.
 const max_routings = 20_000
+const max_choices = 500
 
 data Spot { place: PlaceId, moment: Int }
 
 // `depth` says which of the search's choices made the bar.
 data Bar { spot: Spot, depth: Int }
 
-// The holds always keep away from the bars.
-data Member { turn: Size, holds: List<Hold>, bars: List<Bar> = [] }
+// The stops always keep away from the bars, and `holds` are theirs.
+pub type Member { pub turn: Size, pub stops: Itinerary, holds: List<Hold>, bars: List<Bar> = [] }
 
 // These turns can't all fit while they keep away from the bars that were made at these depths.
-data DeadEnd { turns: List<Size>, depths: List<Int> }
+pub data DeadEnd { turns: List<Size>, depths: List<Int> }
 
-type Verdict = fits(List<Hold>) | cannot_fit(DeadEnd) | gave_up
+pub type Verdict = fits(List<Member>) | cannot_fit(DeadEnd) | gave_up
 
 // Two members, by their positions, that both cover a spot.
 data Overlap { first: Size, second: Size, spot: Spot }
 
 type Search {
-  plan: read Plan,
+  station: read Station,
+  entries: [Entry],
   dead_ends: List<Int>,  // how many each member has met
   routings: Int = 0,
 }
 
-// Looks for this turn and some placed ones that can't all fit. The group starts with just this
-// turn, and each time that it can be fitted, takes in the turns that it would displace.
-pub fn find(plan: Plan, left_out: Size) -> List<Size>? {
+// Tries to add a turn to the entries, by moving any that are placed but leaving none out. The group
+// starts with just this turn, and each time that it fits, takes in the turns that it would
+// displace.
+pub fn make_room(station: Station, entries: [Entry], left_out: Size) -> Verdict {
   var group: List<Size> = [left_out]
   loop {
-    match decide(plan, group) {
-      :cannot_fit(dead_end) => return shrink(plan, left_out, dead_end.turns).sorted()
-      :gave_up => return none
-      :fits(holds) => {
-        displaced = displaced_by(plan, holds).filter(turn => not group.has(turn))
-        if displaced.is_empty() { return none }
-        group.append(displaced)
-      }
-    }
+    verdict = decide(station, entries, group)
+    :fits(members) = verdict else return verdict
+    displaced = displaced_by(station, entries, members).filter(turn => not group.has(turn))
+    if displaced.is_empty() { return verdict }
+    group.append(displaced)
   }
 }
 
-fn displaced_by(plan: Plan, holds: [Hold]) -> List<Size> {
-  var occupancy = Occupancy(plan.station), displaced = List<Size>()
+fn displaced_by(station: Station, entries: [Entry], members: [Member]) -> List<Size> {
+  holds = members.flat_map(member => member.holds)
+  from = holds.map(hold => hold.from).min() else panic("a turn holds some track")
+  to = holds.map(hold => hold.to).max() else panic("a turn holds some track")
+  var occupancy = Occupancy(station), displaced = List<Size>()
   occupancy.book(holds)
-  for turn in 0..plan.entries.size {
-    if plan.holds(turn).any(hold => not occupancy.is_free(hold.place, hold.from, hold.to)) {
+  for turn, entry in entries {
+    stops = entry.stops else continue
+    is_near = stops[0].move.start < to + station.margin
+      and from < stops[stops.size - 1].move.end + station.margin
+    if is_near
+        and itinerary.holds(station, stops)
+          .any(hold => not occupancy.is_free(hold.place, hold.from, hold.to)) {
       displaced.push(turn)
     }
   }
@@ -63,38 +71,37 @@ fn displaced_by(plan: Plan, holds: [Hold]) -> List<Size> {
   displaced
 }
 
-// Drops each turn without which the rest can still be shown not to fit.
-fn shrink(plan: Plan, left_out: Size, suspects: [Size]) -> List<Size> {
-  var group = copy suspects
-  for suspect in suspects {
+// Looks for this turn and some placed ones that can't all fit. It drops from the group each turn
+// without which the rest can still be shown not to fit.
+pub fn find(station: Station, entries: [Entry], left_out: Size) -> List<Size>? {
+  :cannot_fit(first) = make_room(station, entries, left_out) else return none
+  var group = copy first.turns
+  for suspect in first.turns {
     if suspect == left_out or not group.has(suspect) { continue }
-    if decide(plan, group.filter(turn => turn != suspect)) is :cannot_fit(dead_end) {
+    if decide(station, entries, group.filter(turn => turn != suspect)) is :cannot_fit(dead_end) {
       group = dead_end.turns
     }
   }
 
-  group
+  group.sorted()
 }
 
-// Starts from the plan's own itineraries, which are known to fit with each other.
-fn decide(plan: Plan, turns: [Size]) -> Verdict {
-  var search = Search { plan, dead_ends: turns.map(_ => 0) }, members = List<Member>()
+// Starts from the entries' own itineraries, which are known to fit with each other.
+fn decide(station: Station, entries: [Entry], turns: [Size]) -> Verdict {
+  var search = Search { station, entries, dead_ends: turns.map(_ => 0) }, members = List<Member>()
   for turn in turns {
-    holds = if plan.entries[turn].stops is not none {
-      plan.holds(turn)
-    } else {
-      search.route(turn, []) else return :cannot_fit(DeadEnd { turns: [turn], depths: [] })
-    }
-
-    members.push(Member { turn, holds })
+    stops = entries[turn].stops
+      else search.route(turn, [])
+      else return :cannot_fit(DeadEnd { turns: [turn], depths: [] })
+    members.push(Member { turn, stops, holds: itinerary.holds(station, stops) })
   }
 
   search.solve(members, 0)
 }
 
 fn Search.solve(edit self, members: [Member], depth: Int) -> Verdict {
-  if @routings > max_routings { return :gave_up }
-  overlap = @tightest_overlap(members) else return :fits(members.flat_map(member => member.holds))
+  if @routings > max_routings or depth > max_choices { return :gave_up }
+  overlap = @tightest_overlap(members) else return :fits(copy members)
 
   var both = DeadEnd { turns: [], depths: [] }
   for bars_first in [true, false] {
@@ -119,17 +126,19 @@ fn Search.branch(edit self, members: [Member], bar: Bar, first: Size, bars_first
     if (at == first) != bars_first { continue }
     member.bars.push(bar)
     if not member.holds.any(hold => @covers(hold, bar.spot)) { continue }
-    member.holds = @route(member.turn, member.bars) else {
+    member.stops = @route(member.turn, member.bars) else {
       @dead_ends[at] += 1
       return :cannot_fit(@explain(member))
     }
+
+    member.holds = itinerary.holds(@station, member.stops)
   }
 
   @solve(barred, bar.depth + 1)
 }
 
 fn Search.covers(self, hold: Hold, spot: Spot) -> Bool {
-  hold.place == spot.place and hold.covers(spot.moment, @plan.station.margin)
+  hold.place == spot.place and hold.covers(spot.moment, @station.margin)
 }
 
 // Finds which of its bars it takes to leave the member with no itinerary.
@@ -143,11 +152,11 @@ fn Search.explain(edit self, member: Member) -> DeadEnd {
   DeadEnd { turns: [member.turn], depths: needed.map(bar => bar.depth) }
 }
 
-fn Search.route(edit self, turn: Size, bars: [Bar]) -> List<Hold>? {
+fn Search.route(edit self, turn: Size, bars: [Bar]) -> Itinerary? {
   @routings += 1
-  var barred = Occupancy(@plan.station)
+  var barred = Occupancy(@station)
   for bar in bars { barred.bar(bar.spot.place, bar.spot.moment) }
-  itinerary.holds(@plan.station, try router.route(@plan.station, barred, @plan.entries[turn].turn))
+  router.route(@station, barred, @entries[turn].turn)
 }
 
 // To keep the search narrow, this prefers an overlap that its first member can't get out of, and
@@ -180,7 +189,7 @@ fn Search.overlaps(self, members: [Member]) -> List<Overlap> {
       for a in members[first].holds {
         for b in member.holds.filter(b => b.place == a.place) {
           from = max(a.from, b.from)
-          until = min(a.to, b.to) + @plan.station.margin
+          until = min(a.to, b.to) + @station.margin
           spot = Spot { place: a.place, moment: from + (until - from) / 2 }
           if from < until { found.push(Overlap { first, second, spot }) }
         }

@@ -10,7 +10,7 @@ test "the search decides whether turns can all fit, as the model does" (seed: u3
     if not options.is_empty() { group.push(turn) }
   }
 
-  match decide(plan, group) {
+  match decide(plan.station, plan.entries, group) {
     :fits(_) => expect model.can_all_fit(group.map(turn => choices[turn]))
     :cannot_fit(dead_end) => {
       expect dead_end.depths.is_empty()

@@ -25,6 +25,8 @@ pub fn Cost.plus(self, other: Cost) -> Cost {
   }
 }
 
+pub fn Cost.left_out(self) -> (Int, Int) { (@regular_left_out, @extra_left_out) }
+
 pub fn of_platform(train: Train, platform: PlaceId) -> Cost {
   Cost { moved: Int(train.is_regular() and train.usual != platform) }
 }

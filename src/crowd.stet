@@ -17,17 +17,15 @@ pub type Crowd {
 // Looks for the smallest crowd that keeps this turn out, among its placed neighbors.
 pub fn find(plan: Plan, left_out: Size, neighbors: [Size]) -> Crowd? {
   var held = List<(Size, Hold)>(), moments = Set<Int>()
-  for turn in neighbors.sorted() {
+  for turn in neighbors {
     for hold in plan.holds(turn) {
       if plan.station.places[hold.place].is_track() { held.push((turn, hold)) }
     }
   }
 
   // A crowd is at its largest just as a train comes. Published times read best, so they're first.
-  for turn in [left_out] + neighbors.sorted() {
-    for train in plan.entries[turn].turn.trains { moments.add(train.time) }
-  }
-
+  trains = ([left_out] + neighbors).flat_map(turn => plan.entries[turn].turn.trains)
+  for time in trains.map(train => train.time).sorted() { moments.add(time) }
   for (_, hold) in held { moments.add(hold.from) }
 
   crowds = moments.keys().filter_map(moment => crowd_at(plan, left_out, moment, held))

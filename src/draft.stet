@@ -1,4 +1,4 @@
-// A plan that's being worked on. A turn is known by its position in `turns`.
+// A plan that's being worked on. A turn is known by its position in `entries`.
 import ./cost { Cost }
 import ./itinerary { Itinerary }
 import ./occupancy { Occupancy }
@@ -9,28 +9,31 @@ import ./turn { Turn }
 
 pub type Draft {
   pub readonly station: read Station,
-  pub readonly turns: [Turn],
-  pub readonly stops: List<Itinerary?>,
-  pub readonly occupancy: Occupancy,  // always has just the holds of `stops`
+  pub readonly entries: List<Entry>,
+  occupancy: Occupancy,  // always has just the entries' holds
 }
 
 // Every turn starts out left out.
 pub fn Draft.new(station: Station, turns: [Turn]) -> Draft {
-  Draft { station, turns, stops: turns.map(_ => none), occupancy: Occupancy(station) }
+  entries = turns.map(turn => Entry { turn, stops: none })
+  Draft { station, entries, occupancy: Occupancy(station) }
 }
+
+pub fn Draft.is_left_out(self, turn: Size) -> Bool { @entries[turn].stops is none }
 
 // Gives the turn these stops, which have to be free, and returns those that it had.
 pub fn Draft.set(edit self, turn: Size, take stops: Itinerary?) -> Itinerary? {
-  if @stops[turn] is some(before) { @occupancy.release(itinerary.holds(@station, before)) }
+  edit entry = @entries[turn]
+  if entry.stops is some(before) { @occupancy.release(itinerary.holds(@station, before)) }
   if stops is some(after) { @occupancy.book(itinerary.holds(@station, after)) }
-  replace(edit @stops[turn], stops)
+  replace(edit entry.stops, stops)
 }
 
 // Gives a turn that's left out an itinerary, if one is free.
 pub fn Draft.place(edit self, turn: Size, aim: Aim) {
-  require @stops[turn] is none
+  require @is_left_out(turn)
 
-  _ = @set(turn, router.route(@station, @occupancy, @turns[turn], aim))
+  _ = @set(turn, router.route(@station, @occupancy, @entries[turn].turn, aim))
 }
 
 // Chooses the turn's itinerary again. Unless the aim is wild, its cost can't go up.
@@ -40,10 +43,7 @@ pub fn Draft.reroute(edit self, turn: Size, aim: Aim) {
 }
 
 pub fn Draft.cost(self, turn: Size) -> Cost {
-  stops = @stops[turn] else return cost.of_leaving_out(@turns[turn])
-  cost.of_stops(@station, @turns[turn], stops)
-}
-
-pub fn Draft.entries(self) -> List<Entry> {
-  List.filled_by(@turns.size, turn => Entry { turn: @turns[turn], stops: @stops[turn] })
+  entry = @entries[turn]
+  stops = entry.stops else return cost.of_leaving_out(entry.turn)
+  cost.of_stops(@station, entry.turn, stops)
 }

@@ -2,8 +2,10 @@
 //
 // It places them one at a time, and then improves on that by large neighborhood search: wherever a
 // turn is worse off than it would be in an empty station, it takes that turn and a few near it out
-// of the plan, puts them back in another order, and keeps the result unless it's worse.
+// of the plan, puts them back in another order, and keeps the result unless it's worse. For a
+// turn that's still left out, it then tries an exhaustive search.
 import random
+import ./clash
 import ./cost { Cost }
 import ./draft { Draft }
 import ./itinerary { Itinerary }
@@ -11,16 +13,18 @@ import ./plan { Plan }
 import ./station { Station }
 import ./turn { Turn }
 
-// The number of passes over the timetable.
+// The number of passes that each stage of the search makes over the timetable.
 pub type Effort = Size
 
-pub const default_effort = 100
+pub const default_effort = 50
 
 // These tune the search, and don't limit what a plan may be.
 const tries_per_pass = 10
 const max_neighbors = 24
-const max_reworked = 8
+const max_reworked = 14
 const wild_share = 0.15
+
+type Goal = fit | lower_cost
 
 type Search {
   draft: Draft,
@@ -32,19 +36,24 @@ type Search {
 pub fn make_plan(station: Station, turns: [Turn], effort: Effort = default_effort) -> Plan {
   var search = Search(station, turns)
 
-  // The regular service is planned alone first. The cost never rises after that, so adding extra
-  // trains can't leave more regular ones out.
+  // The regular service is planned alone first. No later step leaves more of it out, so adding
+  // extra trains can't cost it a train.
   for is_regular in [true, false] {
     newcomers = List
       .filled_by(turns.size, turn => Size(turn))
       .filter(turn => turns[turn].has_regular_train() == is_regular)
     if newcomers.is_empty() { continue }
     search.admit(newcomers)
-    search.improve(effort)
+    search.explore(effort)
+    search.mend(effort)
     search.settle()
+    while effort > 0 and search.make_room() {
+      search.mend(effort)
+      search.settle()
+    }
   }
 
-  Plan.checked(station, search.draft.entries()) else panic("the planner proposed an unsafe plan")
+  Plan.checked(station, search.draft.entries) else panic("the planner proposed an unsafe plan")
 }
 
 fn Search.new(station: Station, turns: [Turn]) -> Search {
@@ -65,33 +74,60 @@ fn Search.admit(edit self, newcomers: [Size]) {
   }
 }
 
-fn Search.improve(edit self, passes: Int) {
+// Room for a train is often several reworks away, and each alone would move a regular train for no
+// gain. So this keeps any rework that leaves no more trains out, and `mend` has to follow it.
+fn Search.explore(edit self, passes: Int) {
+  for _ in 0..passes {
+    left_out = @admitted.filter(turn => @draft.is_left_out(turn) and @is_unhappy(turn))
+    if left_out.is_empty() { return }
+    for turn in left_out { @work_on(turn, :fit) }
+  }
+}
+
+fn Search.mend(edit self, passes: Int) {
   for _ in 0..passes {
     unhappy = @admitted.filter(turn => @is_unhappy(turn))
     if unhappy.is_empty() { return }
-    for turn in unhappy {
-      neighbors = @neighbors(turn)
-      for _ in 0..tries_per_pass {
-        if @is_unhappy(turn) { @rework(@pick_group(turn, neighbors)) }
-      }
-    }
+    for turn in unhappy { @work_on(turn, :lower_cost) }
   }
+}
+
+fn Search.work_on(edit self, turn: Size, goal: Goal) {
+  neighbors = @neighbors(turn)
+  for _ in 0..tries_per_pass {
+    if not @is_unhappy(turn) or (goal is :fit and not @draft.is_left_out(turn)) { return }
+    @rework(@pick_group(turn, neighbors), goal)
+  }
+}
+
+// Returns whether it placed any more turns.
+fn Search.make_room(edit self) -> Bool {
+  var has_placed = false
+  for turn in @admitted {
+    if not @draft.is_left_out(turn) { continue }
+    :fits(members) = clash.make_room(@draft.station, @draft.entries, turn) else continue
+    for member in members { _ = @draft.set(member.turn, none) }
+    for member in members { _ = @draft.set(member.turn, member.stops) }
+    has_placed = true
+  }
+
+  has_placed
 }
 
 fn Search.is_unhappy(self, turn: Size) -> Bool { @draft.cost(turn) > @ideal[turn] }
 
 // The turns that are nearest to some moment of this one, nearest first.
 fn Search.neighbors(edit self, turn: Size) -> List<Size> {
-  turns = @draft.turns
+  trains = @draft.entries[turn].turn.trains
   moment = if @rng.chance(0.5) {
-    Int(turns[turn].trains[@rng.below(turns[turn].trains.size)].time)
+    Int(trains[@rng.below(trains.size)].time)
   } else {
-    @rng.between(turns[turn].first_time(), turns[turn].last_time())
+    @rng.between(trains[0].time, trains[trains.size - 1].time)
   }
 
   var others = @admitted.filter(other => other != turn)
   @rng.shuffle(edit others)
-  others.sort_by_int(other => turns[other].distance_to(moment))
+  others.sort_by_int(other => @draft.entries[other].turn.distance_to(moment))
   others.truncate(max_neighbors)
   others
 }
@@ -105,7 +141,7 @@ fn Search.pick_group(edit self, turn: Size, neighbors: [Size]) -> List<Size> {
   group
 }
 
-fn Search.rework(edit self, group: [Size]) {
+fn Search.rework(edit self, group: [Size], goal: Goal) {
   cost_before = @cost_of(group)
   var before = List<Itinerary?>(), wild = List<Size>()
   for turn in group { before.push(@draft.set(turn, none)) }
@@ -122,7 +158,9 @@ fn Search.rework(edit self, group: [Size]) {
 
   for turn in wild { @draft.reroute(turn, :varied(@new_seed())) }
 
-  if @cost_of(group) <= cost_before { return }
+  cost_after = @cost_of(group)
+  if cost_after <= cost_before { return }
+  if goal is :fit and cost_after.left_out() == cost_before.left_out() { return }
   for turn in group { _ = @draft.set(turn, none) }
   for index, stops in take before { _ = @draft.set(group[index], stops) }
 }

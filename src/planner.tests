@@ -67,8 +67,9 @@ test "the plan is safe by the model, and no turn could do better beside the rest
   }
 }
 
-// The search could miss a plan, so this has fixed seeds.
+// Few random stations have room for everything, so this makes sure that enough of them are tried.
 test "in small stations, every train is placed whenever the model can place them all" {
+  effort: Effort = each(1, default_effort)
   var possible = 0
   for seed in 0..400 {
     world = model.world(seed, 4)
@@ -77,7 +78,7 @@ test "in small stations, every train is placed whenever the model can place them
     }
 
     possible += 1
-    expect (seed, left_out(make_plan(world.station, world.turns))) == (seed, 0)
+    expect (seed, left_out(make_plan(world.station, world.turns, effort))) == (seed, 0)
   }
 
   expect possible >= 30
