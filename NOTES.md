@@ -22,3 +22,20 @@
    has ended.
 6. No train is dropped silently. Each is in the plan, or is listed as left out.
 7. Trains are only said to be unable to all fit if no plan at all could hold them.
+
+## Other rules
+- A gap of exactly the margin is enough. The margin applies to platforms and sidings too.
+- A train holds all of a path's sections for the path's whole time, and releases none early.
+- A platform or a siding is held from when cars set off toward it until they've finished leaving.
+  It takes one turn at a time, however long it is.
+- A line isn't a section. To keep trains apart on an approach track, name it in the paths' `via`.
+- Trains join and divide only at platforms. The time to couple or to turn round is the timetable's
+  business, and isn't checked.
+- Between two of a turn's trains, all its cars may make one trip to a siding. That's the only way to
+  change platforms. A trip leaves as early and comes back as late as it can.
+- A short layover goes to a siding only to fit another train, or to keep a usual platform.
+- Where choices are otherwise equal, the path that's listed first wins.
+- An arrival and a departure may share a name, but two arrivals or two departures can't.
+- Names are case-sensitive, and are read in Unicode's NFKC form, so `１０１Ｍ` is `101M`.
+- Hours go up to 9999, and lengths up to 9999 cars. Only the first mistake in the input is reported.
+- The chart skips a page in which nothing starts or stops moving.

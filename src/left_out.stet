@@ -40,7 +40,7 @@ fn explain_no_room(plan: Plan, no_room: NoRoom) -> Text {
     :crowd(crowd) => {
       tracks = crowd.tracks.map(track => plan.station.places[track].name).join(", ")
       "  These can't all fit. At {clock.format_time(crowd.moment)} they need {crowd.turns.size}"
-        + " tracks, and can only use {crowd.tracks.size} ({tracks}):\n"
+        + " tracks, with the margin, and can only use {crowd.tracks.size} ({tracks}):\n"
         + list_turns(plan, crowd.turns)
     }
     :clash(turns) => {

@@ -26,7 +26,7 @@ test "three trains can't share two platforms, and an extra one gets the blame" {
     """
   lines = explained(rows)
   expect lines[1..6] == [
-    "These can't all fit. At 09:06 they need 3 tracks, and can only use 2 (1, 2):",
+    "These can't all fit. At 09:06 they need 3 tracks, with the margin, and can only use 2 (1, 2):",
     "A > X (09:00-09:20, regular)",
     "B > Y (09:03-09:10)",
     "C > Z (09:06-09:13)",
@@ -47,7 +47,7 @@ test "a siding counts among the tracks" {
     W,depart,10:05,Main,8,D,
     """
   expect explained(rows)[1]
-    == "These can't all fit. At 10:00 they need 4 tracks, and can only use 3 (1, 2, S):"
+    == "These can't all fit. At 10:00 they need 4 tracks, with the margin, and can only use 3 (1, 2, S):"
 }
 
 // With two platforms for two trains, counting tracks can't explain this. Z can't use section X

@@ -50,3 +50,11 @@ expect_text err 'UTF-8'
 
 expect_exit 0 "$PROGRAM" --help
 expect_text out usage
+
+# The README's example.
+sample=$(dirname "$0")/../sample
+expect_exit 1 "$PROGRAM" "$sample/station.txt" "$sample/holiday.csv" --sections
+expect_text out 'Placed 18 of 20 trains.'
+expect_text out 'Moved from their usual platforms: 0'
+expect_text out "These can't all fit."
+expect_text out 'MainIn   :>'
