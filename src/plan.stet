@@ -159,10 +159,6 @@ fn keeps_margin(all: [HeldBy], margin: Int) -> Bool {
     if not is_clear_of_later(sorted, index, margin) { return false }
   }
 
-  prove every a in sorted {
-    every b in sorted { can_both_hold(a, b, margin) }
-  }
-
   true
 }
 

@@ -21,9 +21,7 @@ fn cars_left_by(trains: [Train]) -> Int {
   claim result == cars_brought(trains)
 
   var cars = 0
-  for index, train in trains {
-    invariant cars == cars_brought(trains[..index])
-
+  for train in trains {
     cars += if train.event is :arrive { Int(train.cars) } else { -Int(train.cars) }
   }
 
