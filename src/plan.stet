@@ -18,6 +18,7 @@ pub fn Plan.checked(take station: Station, take entries: List<Entry>) -> Plan? {
         stops.size == entry.turn.trains.size
           and keeps_published_times(entry.turn, stops)
           and has_room_for_cars(plan.station, entry.turn, stops)
+          and can_be_driven(plan.station, entry.turn, stops)
       }
     }
   }
@@ -68,6 +69,45 @@ spec fn has_room_for_cars(station: Station, turn: Turn, stops: [Stop]) -> Bool {
   }
 }
 
+// Each train runs between its line and its platform, and the cars are at that platform in time.
+spec fn can_be_driven(station: Station, turn: Turn, stops: [Stop]) -> Bool {
+  stops.size == turn.trains.size and every index, stop in stops {
+    line = turn.trains[index].line
+    runs_on_line = match turn.trains[index].event {
+      :arrive => takes_path(station, stop.move, line, stop.platform)
+      :depart => takes_path(station, stop.move, stop.platform, line)
+    }
+
+    runs_on_line
+      and if index + 1 < stops.size {
+        brings_cars_to(station, stop, stops[index + 1])
+      } else {
+        stop.trip is none
+      }
+  }
+}
+
+// The move is along one of the station's paths between these places, and takes just its time.
+spec fn takes_path(station: Station, move: Move, from: PlaceId, to: PlaceId) -> Bool {
+  station.paths.get(Int(move.path)) is some(path)
+    and path.from == from
+    and path.to == to
+    and move.end - move.start == path.takes
+}
+
+// The cars stay where they are, or else go by a siding and stand for the dwell between moves.
+spec fn brings_cars_to(station: Station, stop: Stop, next: Stop) -> Bool {
+  if stop.trip is some(trip) {
+    takes_path(station, trip.out, stop.platform, trip.siding)
+      and takes_path(station, trip.back, trip.siding, next.platform)
+      and trip.out.start - stop.move.end >= station.dwell
+      and trip.back.start - trip.out.end >= station.dwell
+      and next.move.start - trip.back.end >= station.dwell
+  } else {
+    next.platform == stop.platform and next.move.start >= stop.move.end
+  }
+}
+
 spec fn kind_of(station: Station, place: PlaceId) -> Kind {
   if Int(place) < station.places.size { station.places[place].kind } else { :line }
 }
@@ -78,9 +118,10 @@ spec fn are_apart(a: Hold, b: Hold, margin: Int) -> Bool {
 
 // Whether the turn could follow these stops in an empty station.
 fn can_follow(station: Station, turn: Turn, stops: [Stop]) -> Bool {
-  claim if result {
-    keeps_published_times(turn, stops) and has_room_for_cars(station, turn, stops)
-  }
+  claim result
+    == (keeps_published_times(turn, stops)
+      and has_room_for_cars(station, turn, stops)
+      and can_be_driven(station, turn, stops))
 
   if stops.size != turn.trains.size { return false }
   for index, stop in stops {
