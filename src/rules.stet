@@ -1,0 +1,69 @@
+// What a plan has to meet, in the terms of the railway. Only claims use these, and they share no
+// code with the check in plan.stet.
+import ./itinerary { Move, Stop }
+import ./station { Kind, PlaceId, Station }
+import ./turn { Turn, cars_brought }
+
+pub spec fn keeps_published_times(turn: Turn, stops: [Stop]) -> Bool {
+  stops.size == turn.trains.size and every index, train in turn.trains {
+    train.time
+      == if train.event is :arrive { stops[index].move.end } else { stops[index].move.start }
+  }
+}
+
+// The cars that are there before and after each train moves fit its platform, and any siding.
+pub spec fn has_room_for_cars(station: Station, turn: Turn, stops: [Stop]) -> Bool {
+  stops.size == turn.trains.size and every index, stop in stops {
+    before = cars_brought(turn.trains[..index])
+    after = cars_brought(turn.trains[..index + 1])
+    kind_of(station, stop.platform) is :platform(length)
+      and before <= length
+      and after <= length
+      and if stop.trip is some(trip) {
+        kind_of(station, trip.siding) is :siding(room) and after <= room
+      }
+  }
+}
+
+// Each train runs between its line and its platform, and the cars are at that platform in time.
+pub spec fn can_be_driven(station: Station, turn: Turn, stops: [Stop]) -> Bool {
+  stops.size == turn.trains.size and every index, stop in stops {
+    line = turn.trains[index].line
+    runs_on_line = match turn.trains[index].event {
+      :arrive => takes_path(station, stop.move, line, stop.platform)
+      :depart => takes_path(station, stop.move, stop.platform, line)
+    }
+
+    runs_on_line
+      and if index + 1 < stops.size {
+        brings_cars_to(station, stop, stops[index + 1])
+      } else {
+        stop.trip is none
+      }
+  }
+}
+
+// The move is along one of the station's paths between these places, and takes just its time.
+spec fn takes_path(station: Station, move: Move, from: PlaceId, to: PlaceId) -> Bool {
+  station.paths.get(Int(move.path)) is some(path)
+    and path.from == from
+    and path.to == to
+    and move.end - move.start == path.takes
+}
+
+// The cars stay where they are, or else go by a siding and stand for the dwell between moves.
+spec fn brings_cars_to(station: Station, stop: Stop, next: Stop) -> Bool {
+  if stop.trip is some(trip) {
+    takes_path(station, trip.out, stop.platform, trip.siding)
+      and takes_path(station, trip.back, trip.siding, next.platform)
+      and trip.out.start - stop.move.end >= station.dwell
+      and trip.back.start - trip.out.end >= station.dwell
+      and next.move.start - trip.back.end >= station.dwell
+  } else {
+    next.platform == stop.platform and next.move.start >= stop.move.end
+  }
+}
+
+spec fn kind_of(station: Station, place: PlaceId) -> Kind {
+  if Int(place) < station.places.size { station.places[place].kind } else { :line }
+}
