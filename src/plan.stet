@@ -1,7 +1,10 @@
 // A finished plan, and the check that it has to pass. The planner only proposes itineraries, so a
 // mistake there can't reach the printed plan.
 import ./itinerary { Hold, Itinerary, Move, Stop, Trip }
-import ./rules { can_be_driven, has_room_for_cars, keeps_published_times }
+import ./rules {
+  is_on, can_be_driven, covers_cars, has_every_hold, has_room_for_cars, holds_cover_cars,
+  keeps_published_times, never_meet,
+}
 import ./station { PlaceId, Station }
 import ./timetable { Train }
 import ./turn { Turn }
@@ -16,6 +19,14 @@ pub type Plan { pub readonly station: Station, pub readonly entries: List<Entry>
         and keeps_published_times(entry.turn, stops)
         and has_room_for_cars(@station, entry.turn, stops)
         and can_be_driven(@station, entry.turn, stops)
+    }
+  }
+  // Unrelated trains never come within the margin of each other, however their holds are listed.
+  claim every first, one in @entries {
+    every second, other in @entries {
+      if first != second and one.stops is some(a) and other.stops is some(b) {
+        never_meet(@station, a, b)
+      }
     }
   }
 
@@ -39,7 +50,9 @@ pub fn Plan.checked(take station: Station, take entries: List<Entry>) -> Plan? {
     if entry.stops is some(stops) and not can_follow(station, entry.turn, stops) { return none }
   }
 
-  if not keeps_margin(all_holds(station, entries), station.margin) { return none }
+  all = all_holds(station, entries)
+  if not keeps_margin(all, station.margin) { return none }
+  proof keep_cars_apart(station, entries, all)
   Plan { station, entries }
 }
 
@@ -97,7 +110,15 @@ fn leads_to(station: Station, stop: Stop, following: read Stop?) -> Bool {
 }
 
 fn holds_of(station: Station, entry: Entry) -> List<Hold> {
-  if entry.stops is some(stops) { itinerary.holds(station, stops) } else { [] }
+  claim if entry.stops is some(stops) and can_be_driven(station, entry.turn, stops) {
+    covers_cars(result, station, stops)
+  }
+
+  stops = entry.stops else return []
+  holds = itinerary.holds(station, stops)
+  prove has_every_hold(holds, station, stops)
+  proof holds_cover_cars(holds, station, entry.turn, stops)
+  holds
 }
 
 data HeldBy { entry: Size, hold: Hold }
@@ -107,12 +128,57 @@ fn all_holds(station: Station, entries: [Entry]) -> List<HeldBy> {
     every hold in holds_of(station, entry) { result.has(HeldBy { entry: index, hold }) }
   }
 
+  claim every index, entry in entries { has_cars_of(result, index, station, entry) }
+
   var all = List<HeldBy>()
   for index, entry in entries {
-    for hold in holds_of(station, entry) { all.push(HeldBy { entry: index, hold }) }
+    invariant every done in 0..index { has_cars_of(all, done, station, entries[done]) }
+
+    holds = holds_of(station, entry)
+    spec before = all
+    for hold in holds { all.push(HeldBy { entry: index, hold }) }
+    prove every held in before { all.has(held) }
+    prove every hold in holds { all.has(HeldBy { entry: index, hold }) }
+    prove has_cars_of(all, index, station, entry)
   }
 
   all
+}
+
+// Every second for which the entry's cars are anywhere is in one of its holds.
+spec fn has_cars_of(all: [HeldBy], index: Int, station: Station, entry: Entry) -> Bool {
+  if entry.stops is some(stops) and can_be_driven(station, entry.turn, stops) {
+    every place: PlaceId {
+      every second: Int {
+        if is_on(station, stops, place, second) {
+          any held in all {
+            held.entry == index
+              and held.hold.place == place
+              and held.hold.from <= second < held.hold.to
+          }
+        }
+      }
+    }
+  }
+}
+
+proof fn keep_cars_apart(station: Station, entries: [Entry], all: [HeldBy]) {
+  require every entry in entries {
+    if entry.stops is some(stops) { can_be_driven(station, entry.turn, stops) }
+  }
+
+  require every index, entry in entries { has_cars_of(all, index, station, entry) }
+  require every a in all {
+    every b in all { can_both_hold(a, b, station.margin) }
+  }
+
+  claim every first, one in entries {
+    every second, other in entries {
+      if first != second and one.stops is some(a) and other.stops is some(b) {
+        never_meet(station, a, b)
+      }
+    }
+  }
 }
 
 spec fn can_both_hold(a: HeldBy, b: HeldBy, margin: Int) -> Bool {

@@ -1,6 +1,8 @@
 // What a plan has to meet, in the terms of the railway. Only claims use these, and they share no
 // code with the check in plan.stet.
-import ./itinerary { Move, Stop }
+part covering
+
+import ./itinerary { Hold, Move, Stop }
 import ./station { Kind, PlaceId, Station }
 import ./turn { Turn, cars_brought }
 
@@ -61,6 +63,47 @@ spec fn brings_cars_to(station: Station, stop: Stop, next: Stop) -> Bool {
       and next.move.start - trip.back.end >= station.dwell
   } else {
     next.platform == stop.platform and next.move.start >= stop.move.end
+  }
+}
+
+// Whether any of a turn's cars are on this place during this second. It counts them as being on
+// all of a path, and on the tracks at its ends, for the whole of a move.
+pub spec fn is_on(station: Station, stops: [Stop], place: PlaceId, second: Int) -> Bool {
+  any index, stop in stops {
+    passes(station, stop.move, [stop.platform], place, second)
+      or (index + 1 < stops.size and waits_on(station, stop, stops[index + 1], place, second))
+  }
+}
+
+spec fn passes(station: Station, move: Move, ends: [PlaceId], place: PlaceId, second: Int) -> Bool {
+  move.start <= second < move.end
+    and (ends.has(place)
+      or (station.paths.get(Int(move.path)) is some(path) and path.via.has(place)))
+}
+
+spec fn waits_on(station: Station, stop: Stop, next: Stop, place: PlaceId, second: Int) -> Bool {
+  if stop.trip is some(trip) {
+    (place == stop.platform and stop.move.end <= second < trip.out.start)
+      or passes(station, trip.out, [stop.platform, trip.siding], place, second)
+      or (place == trip.siding and trip.out.end <= second < trip.back.start)
+      or passes(station, trip.back, [trip.siding, next.platform], place, second)
+      or (place == next.platform and trip.back.end <= second < next.move.start)
+  } else {
+    place == stop.platform and stop.move.end <= second < next.move.start
+  }
+}
+
+// Wherever both turns go, at least the margin's seconds come between one's being there and the
+// other's.
+pub spec fn never_meet(station: Station, one: [Stop], other: [Stop]) -> Bool {
+  every place: PlaceId {
+    every a: Int {
+      every b: Int {
+        if is_on(station, one, place, a) and is_on(station, other, place, b) {
+          a + station.margin < b or b + station.margin < a
+        }
+      }
+    }
   }
 }
 
