@@ -12,9 +12,42 @@ pub type Turn { pub readonly trains: List<Train> }
   claim cars_brought(@trains) == 0
   // No train leaves with more cars than have arrived by then.
   claim every count in 0..=@trains.size { cars_brought(@trains[..count]) >= 0 }
+  // Each departure takes its cars from just the arrivals that its `from` names.
+  claim every index, train in @trains {
+    if train.event is :depart { is_formed_from(@trains, index, train.formed_from) }
+  }
 
 pub spec fn cars_brought(trains: [Train]) -> Int {
   trains.sum(train => if train.event is :arrive { Int(train.cars) } else { -Int(train.cars) })
+}
+
+spec fn cars_before(trains: [Train], index: Int) -> Int {
+  if 0 <= index <= trains.size { cars_brought(trains[..index]) } else { 0 }
+}
+
+// A platform is a dead end, so a car keeps its position, counted from the buffer stop. This says
+// that one comes there with `arrival`, stays through all the trains between, and goes with
+// `departure`.
+spec fn passes_car(trains: [Train], arrival: Int, departure: Int, position: Int) -> Bool {
+  0 <= arrival < departure < trains.size
+    and cars_before(trains, arrival) <= position
+    and cars_before(trains, departure + 1) <= position
+    and every index in arrival + 1..departure + 1 { position < cars_before(trains, index) }
+}
+
+// Every car of the departure came with one of these arrivals, and each of them brought some.
+spec fn is_formed_from(trains: [Train], departure: Int, names: [Text]) -> Bool {
+  (every position in cars_before(trains, departure + 1)..cars_before(trains, departure) {
+    any arrival, train in trains {
+      names.has(train.name) and passes_car(trains, arrival, departure, position)
+    }
+  })
+    and every name in names {
+      any arrival, train in trains {
+        train.name == name
+          and any position: Int { passes_car(trains, arrival, departure, position) }
+      }
+    }
 }
 
 fn cars_left_by(trains: [Train]) -> Int {
@@ -106,7 +139,10 @@ fn Turn.of(take trains: List<Train>) -> Turn {
     }
   }
 
-  check_order_of_cars(trains)
+  for index, train in trains {
+    if train.event is :depart { check_sources(trains, index) }
+  }
+
   Turn { trains }
 }
 
@@ -127,30 +163,65 @@ fn list_cars(trains: [Train], event: Event) -> Text {
   chosen.map(train => "{train.name} ({train.cars})").join(" + ")
 }
 
-// A platform is a dead end, so a departure can only take the cars that came in last. Those have to
-// be from just the arrivals that it names.
-fn check_order_of_cars(trains: [Train]) {
-  var standing = List<(Str, Int)>()  // The first is at the buffer stop.
-  for train in trains {
-    if train.event is :arrive {
-      standing.push((train.name, train.cars))
-      continue
+fn check_sources(trains: [Train], departure: Size) {
+  proved require departure < trains.size and trains[departure].event is :depart
+  proved require cars_before(trains, departure + 1) >= 0
+  claim if succeeds {
+    is_formed_from(trains, departure, trains[departure].formed_from)
+  }
+
+  train = trains[departure]
+  sources = sources_of(trains, departure)
+  if sources.sorted() != train.formed_from.sorted() {
+    fail mistake(
+      train,
+      "{train.name} can't be formed from {train.formed_from.join("+")}, since the "
+        + "{train.cars} cars nearest the way out are from {sources.reversed().join("+")}",
+    )
+  }
+}
+
+// The arrivals whose cars a departure takes, the latest first. A platform is a dead end, so it can
+// only take the cars that came in last.
+fn sources_of(trains: [Train], departure: Size) -> List<Text> {
+  proved require departure < trains.size and trains[departure].event is :depart
+  proved require cars_before(trains, departure + 1) >= 0
+  claim is_formed_from(trains, departure, result)
+
+  staying = cars_left_by(trains[..departure + 1])
+  var cars = cars_left_by(trains[..departure])
+  var untraced = cars  // The cars below this position came earlier still.
+  var sources = List<Text>()
+  for index in reverse 0..departure {
+    invariant cars == cars_before(trains, index)
+    invariant untraced <= cars_before(trains, departure)
+    invariant every later in index..departure + 1 { untraced <= cars_before(trains, later) }
+    invariant every position in max(untraced, staying)..cars_before(trains, departure) {
+      any arrival, train in trains {
+        sources.has(train.name) and passes_car(trains, arrival, departure, position)
+      }
     }
 
-    var needed = Int(train.cars), sources = List<Text>()
-    while needed > 0 {
-      (name, cars) = standing.pop() else panic("enough cars have arrived")
-      if cars > needed { standing.push((name, cars - needed)) }
-      needed -= min(cars, needed)
-      sources.push(name)
+    invariant every name in sources {
+      any arrival, train in trains {
+        train.name == name
+          and any position: Int { passes_car(trains, arrival, departure, position) }
+      }
     }
 
-    if sources.sorted() != train.formed_from.sorted() {
-      fail mistake(
-        train,
-        "{train.name} can't be formed from {train.formed_from.join("+")}, since the "
-          + "{train.cars} cars nearest the way out are from {sources.reversed().join("+")}",
-      )
+    if untraced <= staying { break }
+    cars -= cars_left_by(trains[index..index + 1])
+    prove cars == cars_before(trains, index)
+    if cars < untraced {
+      prove every position in max(cars, staying)..untraced {
+        passes_car(trains, index, departure, position)
+      }
+
+      prove passes_car(trains, index, departure, untraced - 1)
+      sources.push(trains[index].name)
+      untraced = cars
     }
   }
+
+  sources
 }
