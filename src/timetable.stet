@@ -20,6 +20,8 @@ pub data Train {
 
 pub fn Train.is_regular(self) -> Bool { @usual is not none }
 
+pub fn mistake(train: Train, message: Str) -> Mistake { Mistake { line: train.row, message } }
+
 const columns: List<Text> = ["train", "event", "time", "line", "cars", "from", "usual"]
 
 pub fn parse(text: Str, station: Station) -> List<Train> {

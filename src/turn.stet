@@ -1,8 +1,7 @@
 // Groups the trains that share cars, and checks that those cars add up.
-import graph
-import ./clock
 import ./input { Mistake }
-import ./timetable { Event, Train }
+import ./related { are_linked }
+import ./timetable { Event, Train, mistake }
 
 // Related trains, in order of time: an arrival and the departure that it becomes, or all the trains
 // that join or divide with each other. Their cars stand together between one train and the next.
@@ -12,6 +11,8 @@ pub type Turn { pub readonly trains: List<Train> }
   claim cars_brought(@trains) == 0
   // No train leaves with more cars than have arrived by then.
   claim every count in 0..=@trains.size { cars_brought(@trains[..count]) >= 0 }
+  // No unrelated train is slipped in, where it would be let off the margin.
+  claim are_linked(@trains)
   // Each departure takes its cars from just the arrivals that its `from` names.
   claim every index, train in @trains {
     if train.event is :depart { is_formed_from(@trains, index, train.formed_from) }
@@ -91,44 +92,21 @@ pub fn Turn.title(self) -> Text {
 
 // Returns the turns in order of their first arrivals.
 pub fn group(trains: [Train]) -> List<Turn> {
-  var arrivals = Map<Text, Size>(), related = graph.UnionFind.new()
-  for index, train in trains {
-    if train.event is :arrive { arrivals[train.name] = index }
-  }
-
-  for index, train in trains {
-    for name in train.formed_from {
-      source = arrivals.get(name) else fail mistake(train, "no train called {name} arrives")
-      check_arrives_first(trains[source], train)
-      _ = related.union(index, source)
-    }
-  }
-
-  var groups = Map<Size, List<Train>>()
-  for index, train in trains { groups.get_or_insert(related.find(index), []).push(train) }
-
   var turns = List<Turn>()
-  for _, members in groups {
-    turns.push(Turn.of(members.sorted_by(train => (train.time, train.event is :depart))))
+  for members in related.split(trains) {
+    if members.is_empty() { continue }
+    in_order = members.sorted_by(train => (train.time, train.event is :depart))
+    proof related.linked_in_any_order(members, in_order)
+    turns.push(Turn.of(in_order))
   }
 
   turns.sort_by(turn => turn.first_time())
   turns
 }
 
-fn mistake(train: Train, message: Str) -> Mistake { Mistake { line: train.row, message } }
-
-fn check_arrives_first(arrival: Train, departure: Train) {
-  if arrival.time <= departure.time { return }
-  fail mistake(
-    departure,
-    "{departure.name} leaves before {arrival.name} arrives at {clock.format_time(arrival.time)}"
-      + " (write 0:10 of the next day as 24:10)",
-  )
-}
-
 fn Turn.of(take trains: List<Train>) -> Turn {
   require trains.size > 0
+  proved require are_linked(trains)
 
   if cars_left_by(trains) != 0 { fail unequal_cars(trains) }
   for count in 0..trains.size {
