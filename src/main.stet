@@ -7,8 +7,19 @@ import ./input { Mistake }
 import ./planner { Effort }
 import ./report
 import ./station_file
-import ./timetable
+import ./timetable { Train }
 import ./turn
+
+// The plan that's reported is for the station that was read. It has each train that was read just
+// once, unchanged, and no others.
+claim before report.format(plan, _) {
+  any station_file.parse(_) returned station { plan.station == station }
+    and any timetable.parse(_, _) returned trains {
+      every train: Train {
+        plan.entries.sum(entry => entry.turn.trains.count_of(train)) == Int(trains.has(train))
+      }
+    }
+}
 
 // Assigns a terminal's trains to platforms, paths and sidings.
 data Options {
@@ -44,6 +55,14 @@ fn load<T: Owned>(file: cli.File, parse: fn(Str) -> T fails Mistake) -> T {
 }
 
 fn run(options: Options) -> Outcome {
+  // The report is all that is printed, and the exit code is 0 just if no train is left out.
+  claim if succeeds {
+    any report.format(plan, _) returned text {
+      io.printed() == text.bytes
+        and (result.exit_code == 0) == every entry in plan.entries { entry.stops is not none }
+    }
+  }
+
   station = load(options.station, text => station_file.parse(text))
   turns = load(options.timetable, text => turn.group(timetable.parse(text, station)))
   plan = planner.make_plan(station, turns, options.effort)

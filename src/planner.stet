@@ -34,6 +34,9 @@ type Search {
 }
 
 pub fn make_plan(station: Station, turns: [Turn], effort: Effort = default_effort) -> Plan {
+  // The plan is for this station, and has an entry for each turn, whether it's placed or not.
+  claim result.station == station and result.entries.map(entry => entry.turn) == turns
+
   var search = Search(station, turns)
 
   // The regular service is planned alone first. No later step leaves more of it out, so adding

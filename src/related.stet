@@ -48,6 +48,10 @@ pub fn split(trains: [Train]) -> List<List<Train>> {
   var groups = List.filled(trains.size, List<Train>())
   for index, train in trains {
     invariant groups.size == trains.size
+    invariant every each: Train {
+      groups.sum(members => members.count_of(each)) == trains[..index].count_of(each)
+    }
+
     invariant every done in 0..index { groups[firsts[done]].has(trains[done]) }
     invariant every first, members in groups {
       every member in members {

@@ -25,12 +25,26 @@ pub fn mistake(train: Train, message: Str) -> Mistake { Mistake { line: train.ro
 const columns: List<Text> = ["train", "event", "time", "line", "cars", "from", "usual"]
 
 pub fn parse(text: Str, station: Station) -> List<Train> {
+  claim if succeeds { has_no_repeats(result) }
+  claim if succeeds {
+    every train: Train { result.count_of(train) <= 1 }
+  }
+
   read_trains(text, station) catch csv.ParseError(e) {
     fail Mistake { line: e.line, message: "{e.kind.message()}" }
   }
 }
 
+// A name stands for one arrival at most, and for one departure.
+pub spec fn has_no_repeats(trains: [Train]) -> Bool {
+  every later, train in trains {
+    every earlier in trains[..later] { earlier.event != train.event or earlier.name != train.name }
+  }
+}
+
 fn read_trains(text: Str, station: Station) -> List<Train> {
+  claim if succeeds { has_no_repeats(result) }
+
   var reader = csv.named_reader(text, ',')
   reader.rename_columns(name => input.normalize(name).lower_ascii())
   if columns.first_where(column => not reader.names.has(column)) is some(missing) {
@@ -39,6 +53,9 @@ fn read_trains(text: Str, station: Station) -> List<Train> {
 
   var trains = List<Train>(), seen = Set<(Event, Text)>()
   while reader.next() {
+    invariant has_no_repeats(trains)
+      and every train in trains { seen.has((train.event, train.name)) }
+
     if reader.row.all(cell => cell.is_blank()) { continue }  // Spreadsheets save their empty rows.
     train = read_train(reader, station)
     if seen.has((train.event, train.name)) {

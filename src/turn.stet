@@ -92,8 +92,21 @@ pub fn Turn.title(self) -> Text {
 
 // Returns the turns in order of their first arrivals.
 pub fn group(trains: [Train]) -> List<Turn> {
+  // No train is lost, repeated, changed or made up.
+  claim if succeeds {
+    every train: Train {
+      result.sum(turn => turn.trains.count_of(train)) == trains.count_of(train)
+    }
+  }
+
+  groups = related.split(trains)
   var turns = List<Turn>()
-  for members in related.split(trains) {
+  for index, members in groups {
+    invariant every train: Train {
+      turns.sum(turn => turn.trains.count_of(train))
+        == groups[..index].sum(done => done.count_of(train))
+    }
+
     if members.is_empty() { continue }
     in_order = members.sorted_by(train => (train.time, train.event is :depart))
     proof related.linked_in_any_order(members, in_order)
@@ -107,6 +120,7 @@ pub fn group(trains: [Train]) -> List<Turn> {
 fn Turn.of(take trains: List<Train>) -> Turn {
   require trains.size > 0
   proved require are_linked(trains)
+  claim if succeeds { result.trains == old trains }
 
   if cars_left_by(trains) != 0 { fail unequal_cars(trains) }
   for count in 0..trains.size {
