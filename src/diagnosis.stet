@@ -1,9 +1,11 @@
 // Works out why a turn was left out. A turn is known by its position in the plan's entries.
 import ./clash
 import ./crowd { Crowd }
+import ./itinerary { Stop }
 import ./occupancy { Occupancy }
 import ./plan { Plan }
 import ./router
+import ./rules { can_be_driven, has_room_for_cars }
 import ./station { Station }
 import ./timetable { Train }
 import ./turn { Turn }
@@ -41,6 +43,13 @@ fn find_conflict(plan: Plan, left_out: Size, neighbors: [Size]) -> Conflict {
 }
 
 fn diagnose_alone(station: Station, turn: Turn) -> Diagnosis {
+  // A length or a missing path is only blamed if it rules out every plan for the turn.
+  claim if result is :too_long(_) | :no_path(_, _) {
+    every stops: [Stop] {
+      not (has_room_for_cars(station, turn, stops) and can_be_driven(station, turn, stops))
+    }
+  }
+
   for index, train in turn.trains {
     cars = turn.cars_at(index)
     if not station.places.any(place => place.is_platform_for(cars)) { return :too_long(cars) }

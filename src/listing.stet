@@ -2,27 +2,57 @@
 import unicode
 import ./clock
 import ./itinerary { Move, Stop, Trip }
-import ./plan { Plan }
+import ./plan { Entry, Plan }
 import ./station { Station }
+import ./timetable { Train }
 import ./turn { Turn }
 
 // The time is when the cars reach or leave the platform.
 data Row { time: Int, train: Text, cars: Int, move: Move, is_inbound: Bool, notes: List<Text> = [] }
 
 pub fn format(plan: Plan) -> Text {
+  var cells: List<List<Text>> = [["Time", "Train", "Cars", "Move", "Platform", "Path", "Notes"]]
+  for row in collect_rows(plan) { cells.push(row.cells(plan.station)) }
+  unicode.format_table(cells, [:left, :left, :right, :left, :left, :left, :left])
+}
+
+fn collect_rows(plan: Plan) -> List<Row> {
+  claim every entry in plan.entries { has_rows_for(result, entry) }
+
   var rows = List<Row>()
-  for entry in plan.entries {
+  for at, entry in plan.entries {
+    invariant every done in plan.entries[..at] { has_rows_for(rows, done) }
+
     stops = entry.stops else continue
     for index, stop in stops {
+      invariant every done in plan.entries[..at] { has_rows_for(rows, done) }
+      invariant every done in 0..index { has_row(rows, entry.turn.trains[done], stops[done]) }
+
       rows.push(train_row(plan.station, entry.turn, index, stop))
       if stop.trip is some(trip) { rows.append(trip_rows(entry.turn, index, trip)) }
     }
   }
 
   rows.sort_by(row => row.time)
-  var cells: List<List<Text>> = [["Time", "Train", "Cars", "Move", "Platform", "Path", "Notes"]]
-  for row in rows { cells.push(row.cells(plan.station)) }
-  unicode.format_table(cells, [:left, :left, :right, :left, :left, :left, :left])
+  rows
+}
+
+// Each train that's placed has a row, with its published time and length, and its planned move.
+spec fn has_rows_for(rows: [Row], entry: Entry) -> Bool {
+  if entry.stops is some(stops) {
+    stops.size == entry.turn.trains.size
+      and every index, train in entry.turn.trains { has_row(rows, train, stops[index]) }
+  }
+}
+
+spec fn has_row(rows: [Row], train: Train, stop: Stop) -> Bool {
+  any row in rows {
+    row.train == train.name
+      and row.time == train.time
+      and row.cars == train.cars
+      and row.is_inbound == (train.event is :arrive)
+      and row.move == stop.move
+  }
 }
 
 fn train_row(station: Station, turn: Turn, index: Size, stop: Stop) -> Row {
