@@ -2,7 +2,7 @@ import ./model
 import ./planner
 
 test "the search decides whether turns can all fit, as the model does" (seed: u32) {
-  world = model.world(seed, 6)
+  world = model.world(seed, 6, each(model.Style.all))
   plan = planner.make_plan(world.station, world.turns, 0)
   choices = world.turns.map(turn => model.options(world.station, turn))
   var group = List<Size>()

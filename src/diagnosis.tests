@@ -14,7 +14,7 @@ fn fits_without(plan: Plan, left_out: Size, withdrawn: [Size]) -> Bool {
 }
 
 test "the model agrees with each diagnosis, and needs every blocker withdrawn" (seed: u32) {
-  world = model.world(seed, 6)
+  world = model.world(seed, 6, each(model.Style.all))
   plan = planner.make_plan(world.station, world.turns, 1)
   for index, entry in plan.entries {
     if entry.stops is not none { continue }
@@ -31,7 +31,7 @@ test "the model agrees with each diagnosis, and needs every blocker withdrawn" (
 }
 
 test "the model can't fit the turns of a conflict either" (seed: u32) {
-  world = model.world(seed, 7)
+  world = model.world(seed, 7, each(model.Style.all))
   plan = planner.make_plan(world.station, world.turns, 0)  // A poor plan invites a false conflict.
   for index, entry in plan.entries {
     if entry.stops is not none { continue }

@@ -11,19 +11,35 @@ import ./turn { Turn }
 
 pub data World { station: Station, turns: List<Turn> }
 
-pub fn world(seed: Int, turn_count: Int) -> World {
+// An intricate world has a second siding and a short layover, and half of its turns have four or
+// five trains.
+pub type Style = plain | intricate
+
+pub fn world(seed: Int, turn_count: Int, style: Style) -> World {
   var rng = random.new(seed), rows = ""
-  station = station_file.parse(random_layout(edit rng))
-  for number in 0..turn_count { rows.add(random_turn(edit rng, number)) }
+  station = station_file.parse(random_layout(edit rng, style))
+  for number in 0..turn_count {
+    is_long = style is :intricate and rng.chance(0.5)
+    trains = if is_long { long_turn(edit rng, number) } else { short_turn(edit rng, number, style) }
+    rows.add(random_rows(edit rng, number, trains))
+  }
+
   World { station, turns: turns_of(station, rows) }
 }
 
-fn random_layout(edit rng: random.Rng) -> Text {
-  var text = "margin {rng.below(3)}s\ndwell {rng.below(2)}s\nlayover {rng.between(4, 9)}s\n"
+fn random_layout(edit rng: random.Rng, style: Style) -> Text {
+  var text = "margin {rng.below(3)}s\ndwell {rng.below(2)}s\n"
+  text.add("layover {if style is :plain { rng.between(4, 9) } else { rng.between(1, 4) }}s\n")
   text.add("lines L0 L1\nsections T0 T1 T2 T3 T4\nsiding S {rng.between(2, 4)} cars\n")
+  var ends: List<Text> = ["L0", "L1", "L0", "S"]
+  if style is :intricate {
+    text.add("siding U {rng.between(2, 4)} cars\n")
+    ends.push("U")
+  }
+
   for platform in 0..3 { text.add("platform P{platform} {rng.between(2, 5)} cars\n") }
   for platform in 0..3 {
-    for index, end in ["L0", "L1", "L0", "S"] {
+    for index, end in ends {
       if rng.chance(0.25) { continue }
 
       // Now and then, a path runs through another platform.
@@ -36,16 +52,40 @@ fn random_layout(edit rng: random.Rng) -> Text {
   text
 }
 
+// A train's name, its wait after the one before, its cars and its `from`.
+type Sketch = (Text, Int, Int, Text)
+
 // A train that turns round, a join or a division.
-fn random_turn(edit rng: random.Rng, number: Int) -> Text {
+fn short_turn(edit rng: random.Rng, number: Int, style: Style) -> List<Sketch> {
   (a, b) = (rng.between(1, 2), rng.between(1, 2))
-  (short, long) = (rng.between(1, 4), rng.below(11))
-  trains: List<(Text, Int, Int, Text)> = match rng.below(4) {
+  (short, long) = (rng.between(1, 4), rng.below(if style is :plain { 11 } else { 8 }))
+  match rng.below(4) {
     0 => [("A", 0, a, ""), ("B", short, b, ""), ("X", long, a + b, "A{number}+B{number}")]
     1 => [("A", 0, a + b, ""), ("X", short, a, "A{number}"), ("Y", long, b, "A{number}")]
     else => [("A", 0, a + b, ""), ("X", long, a + b, "A{number}")]
   }
+}
 
+// Only two of its waits have much time for a trip, or there would be too many options to list.
+fn long_turn(edit rng: random.Rng, number: Int) -> List<Sketch> {
+  (a, b) = ("A{number}", "B{number}")
+  cars = rng.between(1, 2)
+  trains: List<(Text, Int, Text)> = match rng.below(5) {
+    0 => [("A", 1 + cars, ""), ("X", cars, a), ("B", 1, ""), ("Y", 2, "{a}+{b}")]
+    1 => [("A", 1, ""), ("B", 2, ""), ("X", 1, b), ("Y", 2, "{a}+{b}")]
+    2 => [("A", 1, ""), ("B", 1, ""), ("C", cars, ""), ("X", 2 + cars, "{a}+{b}+C{number}")]
+    3 => [("A", 2 + cars, ""), ("X", cars, a), ("Y", 1, a), ("Z", 1, a)]
+    else => [("A", 3, ""), ("X", 1, a), ("B", cars, ""), ("Y", 1 + cars, "{a}+{b}"), ("Z", 1, a)]
+  }
+
+  var waits: List<Int> = [rng.between(4, 5), 4, 2, 2]
+  waits.truncate(trains.size - 1)
+  rng.shuffle(edit waits)
+  waits.insert(0, 0)
+  List.filled_by(trains.size, at => (trains[at].0, waits[at], trains[at].1, trains[at].2))
+}
+
+fn random_rows(edit rng: random.Rng, number: Int, trains: [Sketch]) -> Text {
   usual = if rng.chance(0.6) { "P{rng.below(3)}" } else { "" }
   var rows = "", time = rng.between(2, 25)
   for (name, wait, cars, from) in trains {
@@ -60,9 +100,9 @@ fn random_turn(edit rng: random.Rng, number: Int) -> Text {
 }
 
 // For each place, the seconds in which a turn holds it, or left it less than the margin ago.
-pub type Busy = [u64; 11]
+pub type Busy = [u64; 12]
 
-pub data Option { stops: Itinerary = [], busy: Busy = [0; 11], cost: Cost = Cost {} }
+pub data Option { stops: Itinerary = [], busy: Busy = [0; 12], cost: Cost = Cost {} }
 
 pub fn clash(a: Busy, b: Busy) -> Bool {
   for place in 0..a.size {
@@ -179,7 +219,7 @@ pub fn best_cost(choices: [Option], others: [Option]) -> Cost? {
 
 // Whether each turn can be given one of its options, with no two of them clashing.
 pub fn can_all_fit(choices: List<List<Option>>) -> Bool {
-  can_all_be_busy(choices.map(options => least_busy(options)))
+  can_all_be_busy(choices.map(options => least_busy(options)).sorted_by(options => options.size))
 }
 
 // An option that holds all that another one does is no help in fitting more in.

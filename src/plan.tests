@@ -87,7 +87,7 @@ test "a platform is held all the time that a train stands there" {
 }
 
 test "the check accepts just the pairs of itineraries that the model does" (seed: u32) {
-  world = model.world(seed, 2)
+  world = model.world(seed, 2, each(model.Style.all))
   var rng = random.new(seed)
   firsts = model.options(world.station, world.turns[0])
   seconds = model.options(world.station, world.turns[1])

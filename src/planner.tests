@@ -1,5 +1,6 @@
 import ./model
 import ./samples { describe, small_station, turns_of }
+import ./station { PlaceId }
 
 fn planned(rows: Str, effort: Effort = default_effort) -> List<Text> {
   station = small_station()
@@ -49,7 +50,7 @@ test "two layovers share the one siding, though each would take it at the other'
 fn left_out(plan: Plan) -> Int { plan.entries.count(entry => entry.stops is none) }
 
 test "the plan is safe by the model, and no turn could do better beside the rest" (seed: u32) {
-  world = model.world(seed, 6)
+  world = model.world(seed, 6, each(model.Style.all))
   plan = make_plan(world.station, world.turns, 2)
   expect plan.entries.map(entry => entry.turn) == world.turns
 
@@ -69,10 +70,12 @@ test "the plan is safe by the model, and no turn could do better beside the rest
 
 // Few random stations have room for everything, so this makes sure that enough of them are tried.
 test "in small stations, every train is placed whenever the model can place them all" {
+  set_time_limit(120s)
   effort: Effort = each(1, default_effort)
+  style = each(model.Style.all)
   var possible = 0
   for seed in 0..400 {
-    world = model.world(seed, 4)
+    world = model.world(seed, 4, style)
     if not model.can_all_fit(world.turns.map(turn => model.options(world.station, turn))) {
       continue
     }
@@ -85,7 +88,7 @@ test "in small stations, every train is placed whenever the model can place them
 }
 
 test "extra trains never cost the regular service a train" (seed: u32) {
-  world = model.world(seed, 6)
+  world = model.world(seed, 6, each(model.Style.all))
   alone = make_plan(world.station, world.turns.filter(turn => turn.has_regular_train()), 1)
   expect regular_left_out(make_plan(world.station, world.turns, 1)) <= regular_left_out(alone)
 }
@@ -96,8 +99,34 @@ fn regular_left_out(plan: Plan) -> Int {
 }
 
 test "the regular service gets the same search with extra trains as without" {
-  world = model.world(974841543, 6)
+  world = model.world(974841543, 6, :plain)
   expect regular_left_out(make_plan(world.station, world.turns, 1)) <= regular_left_out(
     make_plan(world.station, world.turns.filter(turn => turn.has_regular_train()), 1)
   )
+}
+
+// Otherwise the tests above could pass without meeting any of these.
+test "plans in intricate worlds have trains that divide and then join, and use both sidings" {
+  var divide_then_join = 0, two_trips = 0, both_sidings = 0, two_sidings_in_a_turn = 0
+  for seed in 0..200 {
+    world = model.world(seed, 6, :intricate)
+    var used = Set<PlaceId>()
+    for entry in make_plan(world.station, world.turns, 1).entries {
+      stops = entry.stops else continue
+      sidings = stops.filter_map(stop => stop.trip?.siding)
+      used.extend(sidings)
+      if entry.turn.trains[1..].any(train => train.event is :arrive)
+          and entry.turn.trains[1].event is :depart {
+        divide_then_join += 1
+      }
+
+      if sidings.size > 1 { two_trips += 1 }
+      if Set.of(sidings).size > 1 { two_sidings_in_a_turn += 1 }
+    }
+
+    if used.size > 1 { both_sidings += 1 }
+  }
+
+  expect divide_then_join >= 50 and two_trips >= 20
+  expect both_sidings >= 10 and two_sidings_in_a_turn >= 1
 }

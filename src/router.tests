@@ -76,7 +76,7 @@ test "what's left of a divided train fits a siding that the whole train wouldn't
 }
 
 test "the router finds the best itinerary whenever the model has one" (seed: u32) {
-  world = model.world(seed, 5)
+  world = model.world(seed, 5, each(model.Style.all))
   var occupancy = Occupancy(world.station), placed = List<model.Option>()
   for index, turn in world.turns {
     options = model.options(world.station, turn)
