@@ -46,3 +46,21 @@ test "the model can't fit the turns of a conflict either" (seed: u32) {
     expect not model.can_all_fit(group.map(turn => model.options(world.station, world.turns[turn])))
   }
 }
+
+test "each turn of a crowd needs one of the tracks that it names, at its moment" (seed: u32) {
+  world = model.world(seed, 7, each(model.Style.all))
+  plan = planner.make_plan(world.station, world.turns, 0)
+  for index, entry in plan.entries {
+    if entry.stops is not none { continue }
+    :no_room(no_room) = diagnose(plan, index) else continue
+    :crowd(crowd) = no_room.conflict else continue
+    expect Set.of(crowd.turns).size == crowd.turns.size
+    expect Set.of(crowd.tracks).size == crowd.tracks.size
+    expect crowd.tracks.all(track => world.station.places[track].is_track())
+    for turn in crowd.turns {
+      for option in model.options(world.station, world.turns[turn]) {
+        expect crowd.tracks.any(track => (option.busy[Int(track)] >> crowd.moment) % 2 == 1)
+      }
+    }
+  }
+}
