@@ -1,0 +1,163 @@
+// These tests read the printed report on drawn timetables, as staff would. They never see the Plan.
+import random
+import ./clock
+import ./model
+import ./planner
+import ./station { PlaceId, Station, TrackPath }
+import ./timetable { Train }
+import ./turn
+
+data Case { station: Station, trains: List<Train>, options: chart.Options, report: Text }
+
+// One of the model's worlds, with each of its seconds stretched to as much as several minutes.
+fn drawn_case(seed: Int, style: model.Style) -> Case {
+  model.World { station: small, turns } = model.world(seed, 7, style)
+  var rng = random.stream(seed, 1)
+  stretch = rng.choice([20, 45, 60, 61, 150, 420]) else panic("there are choices")
+  start =
+    rng.choice([0, 9 * 3600 + rng.below(3600), 23 * 3600 + 3000]) else panic("there are choices")
+  station = Station {
+    places: small.places,
+    paths: small.paths.map(path => TrackPath { ..path, takes: path.takes * stretch }),
+    margin: small.margin * stretch,
+    dwell: small.dwell * stretch,
+    layover: small.layover * stretch,
+  }
+
+  trains = turns.flat_map(turn => turn.trains).map(train => {
+    Train { ..train, time: start + (train.time - turns[0].first_time()) * stretch }
+  })
+
+  options = chart.Options { width: rng.between(10, 70), shows_sections: rng.chance(0.5) }
+  report = format(planner.make_plan(station, turn.group(trains), 1), options)
+  Case { station, trains, options, report }
+}
+
+// The model ends each train's name, and so each turn's title, with the number of its turn.
+fn turn_of(name: Str) -> Text { name.last_bytes(1) }
+
+// A line's cells and their columns. Two or more spaces come between cells.
+fn cells_of(line: Str) -> List<(Int, Text)> {
+  var cells = List<(Int, Text)>(), column = 0
+  for part in line.split_text("  ") {
+    if not part.is_blank() {
+      cells.push((column + part.size - part.trim_start().size, part.trim()))
+    }
+
+    column += part.size + 2
+  }
+
+  cells
+}
+
+fn read_time(text: Str) -> Int {
+  if text.strip_prefix("-") is some(rest) { return -read_time(rest) }
+  clock.parse_time(text) else panic("{text} isn't a time")
+}
+
+// A row of the table of moves.
+data Listed {
+  time: Int,
+  train: Text,
+  cars: Int,
+  is_inbound: Bool,
+  far_end: PlaceId,
+  platform: PlaceId,
+  path: TrackPath,
+  notes: Text,
+}
+
+fn Listed.start(self) -> Int {
+  if @is_inbound { @time - @path.takes } else { @time }
+}
+
+fn Listed.end(self) -> Int { @start() + @path.takes }
+
+fn Case.place(self, name: Str) -> PlaceId { @station.find(name) else panic("no place is {name}") }
+
+fn Case.is_line(self, place: PlaceId) -> Bool { @station.places[place].kind is :line }
+
+fn Case.text_after(self, heading: Str) -> Text { @report.cut_text("{heading}\n").1 else "" }
+
+fn Case.table(self) -> List<Listed> {
+  @text_after("PLAN").cut_text("\n\n").0.lines()[1..].map(line => {
+    cells = cells_of(line).map(cell => cell.1)
+    is_inbound = cells[3].starts_with("in from ")
+    far_end = @place(cells[3].trim_prefix(if is_inbound { "in from " } else { "out to " }))
+    platform = @place(cells[4])
+    ends = if is_inbound { (far_end, platform) } else { (platform, far_end) }
+    Listed {
+      time: read_time(cells[0]),
+      train: cells[1],
+      cars: cells[2].to_int() else panic("{line} has no length"),
+      is_inbound,
+      far_end,
+      platform,
+      path: @station.paths.first_where(
+        path => path.name == cells[5] and (path.from, path.to) == ends
+      ) else panic("{line} has no such path"),
+      notes: cells.get(6) else "",
+    }
+  })
+}
+
+// The trains in the headings of the turns that are left out.
+fn Case.left_out(self) -> List<Text> {
+  headings =
+    @text_after("LEFT OUT").lines().filter(line => line.has('(') and not line.starts_with(" "))
+  headings.flat_map(
+    line => line.cut('(').0.replace(" > ", " ").replace("+", " ").words().map(name => "{name}")
+  )
+}
+
+test "each train is in the table as published, or else is listed as left out" (seed: u32) {
+  case = drawn_case(seed, each(model.Style.all))
+  (table, left_out) = (case.table(), case.left_out())
+  placed = table.filter(row => case.is_line(row.far_end))
+  expect table.map(row => row.time).is_sorted()
+  expect (placed.map(row => row.train) + left_out).sorted()
+    == case.trains.map(train => train.name).sorted()
+
+  var moved = 0
+  for train in case.trains {
+    row = placed.first_where(row => row.train == train.name) else continue
+    expect (row.time, row.cars, row.far_end) == (Int(train.time), Int(train.cars), train.line)
+    expect row.is_inbound == (train.event is :arrive)
+    expect row.is_inbound or row.notes.starts_with("formed from {train.formed_from.join("+")}")
+    if train.usual is some(usual) and usual != row.platform {
+      expect row.notes.ends_with("MOVED from platform {case.station.places[usual].name}")
+      moved += 1
+    } else {
+      expect not row.notes.contains("MOVED")
+    }
+  }
+
+  expect case.report.lines().last_items(4)[..3] == [
+    "Placed {placed.size} of {case.trains.size} trains.",
+    "Moved from their usual platforms: {moved}",
+    "Trips to a siding: {(table.size - placed.size) / 2}",
+  ]
+}
+
+test "the table's lengths and notes agree with the cars that it has brought in" (seed: u32) {
+  case = drawn_case(seed, each(model.Style.all))
+  for _, rows in case.table().group_by(row => turn_of(row.train)) {
+    var standing = 0
+    for row in rows {
+      if not case.is_line(row.far_end) {
+        expect row.cars == standing
+        expect row.notes == if row.is_inbound { "from siding" } else { "to siding" }
+      } else if row.is_inbound {
+        expect row.notes.contains("joins") == (standing > 0)
+        expect standing == 0 or row.notes.contains("joins {standing} car")
+        standing += row.cars
+      } else {
+        standing -= row.cars
+        expect row.notes.contains("leaves") == (standing > 0)
+        expect standing == 0 or row.notes.contains("leaves {standing} car")
+      }
+    }
+
+    expect standing == 0
+  }
+}
