@@ -161,3 +161,127 @@ test "the table's lengths and notes agree with the cars that it has brought in" 
     expect standing == 0
   }
 }
+
+// A row of the chart on one page, and the labels above it with their columns.
+data ChartRow { heading: Text, cells: Text, labels: List<(Int, Text)> }
+
+data ChartPage { first_minute: Int, rows: List<ChartRow> }
+
+// A page's minutes are read from its axis, on which every time has to agree.
+fn Case.chart(self) -> List<ChartPage> {
+  blocks = @text_after("OCCUPATION").cut_text("\n\nPLAN\n").0.split_text("\n\n").list()
+  blocks[1..].map(block => {
+    lines = block.lines()
+    indent = lines[lines.size - 1].size - @options.width
+    firsts = cells_of(lines[0][indent..]).map(((column, time)) => read_time(time) / 60 - column)
+    expect Set.of(firsts).size == 1
+
+    var rows = List<ChartRow>(), labels = List<(Int, Text)>()
+    for line in lines[1..] {
+      if line.starts_with(" ") {
+        labels.append(cells_of(line[indent..]))
+      } else {
+        rows.push(ChartRow {
+          heading: line[..indent].trim(),
+          cells: line[indent..],
+          labels: labels.sorted(),
+        })
+
+        labels.clear()
+      }
+    }
+
+    ChartPage { first_minute: firsts[0], rows }
+  })
+}
+
+// A turn's time on one track, from when it sets off there until its last cars have left.
+data Visit { track: PlaceId, title: Text, from: Int, to: Int }
+
+fn Case.visits(self, table: [Listed]) -> List<Visit> {
+  var visits = List<Visit>()
+  for _, rows in table.group_by(row => turn_of(row.train)) {
+    runs = rows.filter(row => @is_line(row.far_end)).chunks_by(row => row.is_inbound)
+    title = runs.map(run => run.map(row => row.train).join("+")).join(" > ")
+    var track = rows[0].platform, from = rows[0].start()
+    for row in rows.filter(row => not @is_line(row.far_end)) {
+      expect row.train == title and row.path.from == track
+      visits.push(Visit { track, title, from, to: row.end() })
+      track = row.path.to
+      from = row.start()
+    }
+
+    visits.push(Visit { track, title, from, to: rows[rows.size - 1].end() })
+  }
+
+  visits
+}
+
+fn overlaps(from: Int, to: Int, first_minute: Int, minutes: Int) -> Bool {
+  from < (first_minute + minutes) * 60 and first_minute * 60 < to
+}
+
+// What the chart may show. A minute has room for only one of the moves that share it.
+fn Case.symbols(self, table: [Listed], visits: [Visit], place: PlaceId, minute: Int) -> List<Text> {
+  moves = table.filter(row => {
+    (row.platform == place or row.far_end == place or row.path.via.has(place))
+      and overlaps(row.start(), row.end(), minute, 1)
+  })
+
+  if not moves.is_empty() {
+    return moves.map(row => if not @is_line(row.far_end) {
+      "~"
+    } else if row.is_inbound {
+      ">"
+    } else {
+      "<"
+    })
+  }
+
+  if visits.any(visit => visit.track == place and overlaps(visit.from, visit.to, minute, 1)) {
+    return ["="]
+  }
+
+  [if minute % 10 == 0 { ":" } else { "." }]
+}
+
+test "each minute of the chart, and each label, shows what the table of moves says" (seed: u32) {
+  case = drawn_case(seed, each(model.Style.all))
+  table = case.table()
+  visits = case.visits(table)
+  for page in case.chart() {
+    for row in page.rows {
+      place = case.place(row.heading.cut(' ').0)
+      for column in 0..case.options.width {
+        expect case.symbols(table, visits, place, page.first_minute + column)
+          .has(row.cells[column..column + 1])
+      }
+
+      on_page = visits.filter(visit => {
+        visit.track == place
+          and overlaps(visit.from, visit.to, page.first_minute, case.options.width)
+      })
+
+      labels =
+        on_page.map(visit => (max(visit.from.floor_div(60) - page.first_minute, 0), visit.title))
+      expect row.labels == labels.sorted()
+    }
+  }
+}
+
+test "the chart has every track, on just the pages where a move starts or ends" (seed: u32) {
+  case = drawn_case(seed, each(model.Style.all))
+  width = case.options.width
+  seconds = case.table().flat_map(row => [row.start(), row.end() - 1])
+  pages = case.chart()
+  expect pages.map(page => page.first_minute)
+    == Set.of(seconds.map(second => second.floor_div(60 * width) * width)).keys().sorted()
+
+  var headings = List<Text>()
+  for place in case.station.places {
+    if place.kind is :platform(cars) | :siding(cars) { headings.push("{place.name} ({cars})") }
+  }
+
+  if case.options.shows_sections { headings.extend(["T0", "T1", "T2", "T3", "T4"]) }
+  for page in pages { expect page.rows.map(row => row.heading) == headings }
+}
