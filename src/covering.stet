@@ -45,8 +45,6 @@ pub proof fn holds_cover_cars(holds: [Hold], station: Station, turn: Turn, stops
 
   if not can_be_driven(station, turn, stops) { return }
   prove stops.size >= 2
-  prove every stop in stops { stop.move.start <= stop.move.end }
-  prove every index in 1..stops.size { brings_cars_to(station, stops[index - 1], stops[index]) }
   prove every index in 1..stops.size {
     has_holds_between(holds, station, stops[index - 1], stops[index])
   }
@@ -59,24 +57,6 @@ pub proof fn holds_cover_cars(holds: [Hold], station: Station, turn: Turn, stops
               and waits_on(station, stop, stops[index + 1], place, second)) {
           is_held(holds, place, second)
         }
-      }
-    }
-  } by {
-    if index > 0 { holds_cover_wait(holds, station, stops[index - 1], stop) }
-    if index + 1 < stops.size { holds_cover_wait(holds, station, stop, stops[index + 1]) }
-  }
-}
-
-proof fn holds_cover_wait(holds: [Hold], station: Station, stop: Stop, next: Stop) {
-  require brings_cars_to(station, stop, next) and has_holds_between(holds, station, stop, next)
-  require has_sections(holds, station, stop.move) and has_sections(holds, station, next.move)
-  require stop.move.start <= stop.move.end and next.move.start <= next.move.end
-  claim every place: PlaceId {
-    every second: Int {
-      if passes(station, stop.move, [stop.platform], place, second)
-          or waits_on(station, stop, next, place, second)
-          or passes(station, next.move, [next.platform], place, second) {
-        is_held(holds, place, second)
       }
     }
   }

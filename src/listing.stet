@@ -21,8 +21,6 @@ fn collect_rows(plan: Plan) -> List<Row> {
 
   var rows = List<Row>()
   for at, entry in plan.entries {
-    invariant every done in plan.entries[..at] { has_rows_for(rows, done) }
-
     stops = entry.stops else continue
     for index, stop in stops {
       invariant every done in plan.entries[..at] { has_rows_for(rows, done) }

@@ -116,7 +116,6 @@ fn holds_of(station: Station, entry: Entry) -> List<Hold> {
 
   stops = entry.stops else return []
   holds = itinerary.holds(station, stops)
-  prove has_every_hold(holds, station, stops)
   proof holds_cover_cars(holds, station, entry.turn, stops)
   holds
 }

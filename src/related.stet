@@ -30,11 +30,6 @@ spec fn parts_none(trains: [Train], chosen: [Train]) -> Bool {
 pub proof fn linked_in_any_order(trains: [Train], reordered: [Train]) {
   require are_linked(trains) and is_permutation(reordered, trains)
   claim are_linked(reordered)
-
-  permutation_has_same_items(reordered, trains)
-  prove every chosen: [Train] {
-    if parts_none(reordered, chosen) { parts_none(trains, chosen) }
-  }
 }
 
 // Each group of related trains is at the position of its first train. The other lists are empty.
@@ -47,12 +42,10 @@ pub fn split(trains: [Train]) -> List<List<Train>> {
   firsts = first_linked(trains.size, links)
   var groups = List.filled(trains.size, List<Train>())
   for index, train in trains {
-    invariant groups.size == trains.size
     invariant every each: Train {
       groups.sum(members => members.count_of(each)) == trains[..index].count_of(each)
     }
 
-    invariant every done in 0..index { groups[firsts[done]].has(trains[done]) }
     invariant every first, members in groups {
       every member in members {
         any done in 0..index { firsts[done] == first and trains[done] == member }
@@ -87,11 +80,7 @@ fn find_links(trains: [Train]) -> List<Link> {
   }
 
   for departure, train in trains {
-    invariant every link in links { is_link(trains, link) }
-
     for name in train.formed_from {
-      invariant every link in links { is_link(trains, link) }
-
       arrival = arrivals.get(name) else fail mistake(train, "no train called {name} arrives")
       check_arrives_first(trains[arrival], train)
       links.push(Link { arrival, departure })
@@ -134,7 +123,6 @@ fn first_linked(count: Size, links: [Link]) -> List<Size> {
       sets.smallest_in_set(done.arrival) == sets.smallest_in_set(done.departure)
     }
 
-    invariant every index in 0..count { 0 <= sets.smallest_in_set(index) < count }
     invariant every marks: [Size] {
       if marks.size == count and agrees_across(links, marks) {
         every index in 0..count { marks[sets.smallest_in_set(index)] == marks[index] }

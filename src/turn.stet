@@ -186,7 +186,6 @@ fn sources_of(trains: [Train], departure: Size) -> List<Text> {
   var sources = List<Text>()
   for index in reverse 0..departure {
     invariant cars == cars_before(trains, index)
-    invariant untraced <= cars_before(trains, departure)
     invariant every later in index..departure + 1 { untraced <= cars_before(trains, later) }
     invariant every position in max(untraced, staying)..cars_before(trains, departure) {
       any arrival, train in trains {
@@ -209,7 +208,6 @@ fn sources_of(trains: [Train], departure: Size) -> List<Text> {
         passes_car(trains, index, departure, position)
       }
 
-      prove passes_car(trains, index, departure, untraced - 1)
       sources.push(trains[index].name)
       untraced = cars
     }
