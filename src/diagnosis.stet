@@ -23,6 +23,14 @@ pub data NoRoom { blockers: List<Size>, conflict: Conflict }
 pub type Conflict = crowd(Crowd) | clash(List<Size>) | not_found
 
 pub fn diagnose(plan: Plan, left_out: Size) -> Diagnosis {
+  // A length or a missing path is only blamed if it rules out every plan for the turn.
+  claim if result is :too_long(_) | :no_path(_, _) {
+    every stops: [Stop] {
+      not (has_room_for_cars(plan.station, plan.entries[left_out].turn, stops)
+        and can_be_driven(plan.station, plan.entries[left_out].turn, stops))
+    }
+  }
+
   station = plan.station
   turn = plan.entries[left_out].turn
   if router.route(station, Occupancy(station), turn) is none {
@@ -43,13 +51,6 @@ fn find_conflict(plan: Plan, left_out: Size, neighbors: [Size]) -> Conflict {
 }
 
 fn diagnose_alone(station: Station, turn: Turn) -> Diagnosis {
-  // A length or a missing path is only blamed if it rules out every plan for the turn.
-  claim if result is :too_long(_) | :no_path(_, _) {
-    every stops: [Stop] {
-      not (has_room_for_cars(station, turn, stops) and can_be_driven(station, turn, stops))
-    }
-  }
-
   for index, train in turn.trains {
     cars = turn.cars_at(index)
     if not station.places.any(place => place.is_platform_for(cars)) { return :too_long(cars) }

@@ -76,6 +76,12 @@ fn run(options: Options) -> Outcome {
 }
 
 fn main() -> u8 {
+  claim every report.format(plan, _) returned _ {
+    if result == 0 {
+      every entry in plan.entries { entry.stops is not none }
+    }
+  }
+
   options = cli.read<Options>("platform-plan") catch e { return cli.report(e) }
   outcome = run(options) catch failure {
     message = system.unquoted_line(failure.message)

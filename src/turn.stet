@@ -7,6 +7,7 @@ import ./timetable { Event, Train, mistake }
 // that join or divide with each other. Their cars stand together between one train and the next.
 pub type Turn { pub readonly trains: List<Train> }
   claim @trains.size > 0
+  claim every index in 1..@trains.size { @trains[index - 1].time <= @trains[index].time }
   // As many cars leave as arrive.
   claim cars_brought(@trains) == 0
   // No train leaves with more cars than have arrived by then.
@@ -119,6 +120,7 @@ pub fn group(trains: [Train]) -> List<Turn> {
 
 fn Turn.of(take trains: List<Train>) -> Turn {
   require trains.size > 0
+  proved require every index in 1..trains.size { trains[index - 1].time <= trains[index].time }
   proved require are_linked(trains)
   claim if succeeds { result.trains == old trains }
 
