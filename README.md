@@ -73,19 +73,42 @@ reason, such as a group of trains that no plan could hold, and says which trains
 room. If the search neither finds room nor shows that there's none, it says so.
 
 ## What's proved and what's tested
-**Proved:** among trains that share cars, as many cars leave as arrive, and none leaves before
-enough have come. Grouping those trains, and matching each departure to its `from`, is only tested.
+Trains that share cars, directly or through others, make a *turn*. The proofs start from the station
+and the trains as they were read, and stop at the plan and the rows of its table. Reading the files,
+and turning the plan into text, are only tested.
 
-**Checked on every run,** before anything is printed. It's proved that a plan passes this check only
-if:
-- no two unrelated trains hold the same section, platform or siding within the margin
+**Proved** of every timetable that's accepted:
+- Each train is in exactly one turn of the plan, unchanged, whether that turn is placed or left out.
+  The plan has no other trains.
+- A turn holds only trains that are linked by their `from` columns, so an unrelated train is never
+  let off the margin.
+- In each turn, as many cars leave as arrive, and none leaves before enough have come.
+- Each of a departure's cars is one that an arrival in its `from` brought, and each of those
+  arrivals gives it at least one. The cars that came last leave first.
+
+**Checked on every run,** before anything is printed. The planner isn't proved, and if its plan ever
+failed this check, the program would stop with no plan. It's proved that a plan passes only if:
+- no two turns are on the same section, platform or siding within the margin
 - every platform and siding is long enough for all the cars that stand there
 - every placed train arrives or departs at its published time
+- each train runs between its own line and its platform, by one of the station's paths and in just
+  that path's time, and so does each move to or from a siding
+- a turn makes one move at a time, its cars change platforms only by way of a siding, and they stand
+  for the dwell before and after each such move
 
-The check also sees that each path starts where the cars are, after their last move and any dwell.
-That part is only tested.
+**Proved** of the report:
+- A row is made for every placed train, with its published time and length and its planned move.
+- Length, or the lack of a path, is only blamed if no plan at all could hold the turn. Which train
+  and how many cars the message names are only tested.
+- If a plan is printed and the exit code is 0, no train was left out.
 
-**Only tested:** reading the files, printing the chart and the table, that no train is dropped
-without being listed, the quality of the plan, and the reasons given for leaving trains out. The
-planner and its reasons are compared with a brute-force model on small random stations, and a script
-checks the printed table for a full day.
+**Only tested:**
+- That a valid timetable is accepted. Drawn ones are compared with a model that follows each car.
+- That the planner finds a plan and that it's a good one, that trains said not to fit together
+  really can't, and which to withdraw. These are compared with a brute-force model, on small drawn
+  stations with one or two sidings, and turns of up to five trains.
+- That the printed report has each train in its table or under LEFT OUT, and that the chart shows
+  what the table says. Drawn reports are read back, and compared cell by cell. Where two moves share
+  a minute on one row, the chart shows only one of them.
+- A full day at a large terminal, whose printed table a script checks against the margin, the
+  lengths and the published times.
