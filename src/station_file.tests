@@ -67,3 +67,8 @@ test "a path has to make sense" {
   expect mistake_in("path P from 1 to S takes 1m via Main") == "Main is a line, not a track section"
   expect mistake_in("path P from 1 to S takes 1m via S").starts_with("S is an end of the path")
 }
+
+test "a # in a name doesn't cut a path's sections short" {
+  numbered = "{layout}\nsections SW#1 SW#2\npath P from Main to 1 takes 1m via SW#1 A"
+  expect parse(numbered) fails Mistake { line: 9, .. }
+}
