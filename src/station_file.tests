@@ -1,3 +1,4 @@
+import random
 import ./input { Mistake }
 
 const layout = """
@@ -71,4 +72,36 @@ test "a path has to make sense" {
 test "a # in a name doesn't cut a path's sections short" {
   numbered = "{layout}\nsections SW#1 SW#2\npath P from Main to 1 takes 1m via SW#1 A"
   expect parse(numbered) fails Mistake { line: 9, .. }
+}
+
+// Distinct names, some with punctuation at their start, in the middle or at their end.
+fn drawn_names(edit rng: random.Rng) -> List<Text> {
+  marks: List<Text> = ["#", "＃", "##", "-", "/", "//", ";", ",", ":", "\"", "(", "\\", "+", "号"]
+  var names = List<Text>()
+  for number in 0..rng.between(1, 5) {
+    var name = "W{number}"
+    if rng.chance(0.3) { name.insert(rng.below(3), marks[rng.below(marks.size)]) }
+    names.push(name)
+  }
+
+  names
+}
+
+test "a path has every section that was written, or else the file is refused" (seed: u32) {
+  var rng = random.new(seed)
+  names = drawn_names(edit rng)
+  comment = each("", " #", " # A B", "　＃　see #21")
+  text = """
+    #path Q from Main to 1 takes 1m via A
+    {layout}
+    sections {names.join(" ")}{comment}
+    path P from Main to 1 takes 1m via A {names.join(" ")} B{comment}
+    """
+  has_hash = names.any(name => name.has('#') or name.contains("＃"))
+  station = parse(text) catch mistake {
+    expect has_hash and mistake.line == 10
+    return
+  }
+
+  expect describe_paths(station)[3..] == ["P Main>1 60 A {names.join(" ")} B"]
 }
