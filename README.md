@@ -27,7 +27,8 @@ output couldn't be written. The same input always gives the same plan. A day of 
 under a second if they all fit, and up to a minute if hundreds don't.
 
 ## The station file
-Both files are UTF-8. Here, names have no spaces and are declared before they're used.
+Both files are UTF-8. Here, names have no spaces or `#`, and are declared before they're used. A
+comment begins with a `#` at the start of a line, or with a space on each side.
 
     margin 1m      # between unrelated trains on any section, platform or siding
     dwell 3m       # the least stop before and after each move to or from a siding (the default)

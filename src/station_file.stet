@@ -41,7 +41,15 @@ pub fn parse(text: Str) -> Station {
 fn Reader.read_line(edit self, line: Str) {
   @line += 1
   normalized = input.normalize(line)
-  words = normalized.cut('#').0.words().list()
+  if normalized.starts_with("#") { return }
+  all_words = normalized.words().list()
+  words = all_words[..all_words.find("#") else all_words.size]
+
+  // SW#1 or #21 could be a name or a comment, and the wrong guess would drop a path's sections.
+  if words.first_where(word => word.has('#')) is some(word) {
+    fail @mistake("\"{word}\" can't have a # in it (to begin a comment, put spaces around the #)")
+  }
+
   first = words.first() else return
   statement = Statement.from_name(first) else {
     known = Statement.all.map(statement => statement.name).join(", ")
