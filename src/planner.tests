@@ -1,6 +1,7 @@
 import ./model
 import ./samples { describe, small_station, turns_of }
 import ./station { PlaceId }
+import ./station_file
 
 fn planned(rows: Str, effort: Effort = default_effort) -> List<Text> {
   station = small_station()
@@ -103,6 +104,55 @@ test "the regular service gets the same search with extra trains as without" {
   expect regular_left_out(make_plan(world.station, world.turns, 1)) <= regular_left_out(
     make_plan(world.station, world.turns.filter(turn => turn.has_regular_train()), 1)
   )
+}
+
+// The search for the regular service alone finds no room for E. Fitting H then moves the others
+// about, until H is all that's in its way.
+test "a regular train gets the room that opens up while a holiday train is fitted" {
+  layout = """
+    margin 2m
+    dwell 1m
+    layover 10m
+    lines L0 L1
+    sections T0 T1 T2 T3 T4 T5 T6 T7
+    platform P0 12 cars
+    platform P1 8 cars
+    platform P2 12 cars
+    platform P3 6 cars
+    siding S0 6 cars
+    siding S1 12 cars
+    path R0 between L0 and P0 takes 120s via T0 T1
+    path R1 between S1 and P2 takes 45s via T0 T5
+    path R2 between L1 and P0 takes 90s via T6
+    path R3 between L1 and P1 takes 60s via T6 T1
+    path R4 between S1 and P0 takes 90s via T1
+    path R5 between S1 and P3 takes 90s via T0 T4
+    path R6 between L0 and P1 takes 45s via T4 T7
+    path R7 between S0 and P3 takes 45s via T1
+    path R8 between L0 and P2 takes 60s via T7 T6
+    path R9 between S0 and P1 takes 60s via T0 T6
+    path R10 between L1 and P3 takes 90s via T6 T5
+    path R11 between S0 and P0 takes 60s via T1
+    path R12 between S1 and P1 takes 45s via T7 T2
+    path R13 between L0 and P3 takes 60s via T5 T3
+    """
+  rows = """
+    A,arrive,0:01,L1,2,,P1
+    A,depart,0:08,L1,2,A,P1
+    B,arrive,0:06,L0,4,,P1
+    B,depart,0:15,L1,4,B,P1
+    E,arrive,0:08:30,L0,6,,P0
+    E,depart,0:18:30,L1,6,E,P0
+    H,arrive,0:09,L0,6,,
+    H,depart,1:56,L1,6,H,
+    C,arrive,0:12:30,L1,6,,P0
+    X,depart,0:21,L0,5,C,P0
+    Y,depart,0:27,L0,1,C,P0
+    D,arrive,0:19,L0,2,,P1
+    D,depart,0:30,L0,2,D,P1
+    """
+  station = station_file.parse(layout)
+  expect regular_left_out(make_plan(station, turns_of(station, rows), 1)) == 0
 }
 
 // Otherwise the tests above could pass without meeting any of these.
