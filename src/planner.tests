@@ -50,17 +50,21 @@ test "two layovers share the one siding, though each would take it at the other'
 
 fn left_out(plan: Plan) -> Int { plan.entries.count(entry => entry.stops is none) }
 
+// The model's option for each turn. One that's left out holds nothing.
+fn chosen_options(plan: Plan, choices: [List<model.Option>]) -> List<model.Option> {
+  List.filled_by(choices.size, turn => {
+    stops = plan.entries[turn].stops else return model.Option {}
+    choices[turn].first_where(option => option.stops == stops) else panic("it can't be followed")
+  })
+}
+
 test "the plan is safe by the model, and no turn could do better beside the rest" (seed: u32) {
   world = model.world(seed, 6, each(model.Style.all))
   plan = make_plan(world.station, world.turns, 2)
   expect plan.entries.map(entry => entry.turn) == world.turns
 
   choices = world.turns.map(turn => model.options(world.station, turn))
-  chosen = List.filled_by(choices.size, turn => {
-    stops = plan.entries[turn].stops else return model.Option {}
-    choices[turn].first_where(option => option.stops == stops) else panic("it can't be followed")
-  })
-
+  chosen = chosen_options(plan, choices)
   for turn, option in chosen {
     others = chosen[..turn] + chosen[turn + 1..]
     expect not others.any(other => model.clash(option.busy, other.busy))
@@ -153,6 +157,35 @@ test "a regular train gets the room that opens up while a holiday train is fitte
     """
   station = station_file.parse(layout)
   expect regular_left_out(make_plan(station, turns_of(station, rows), 1)) == 0
+}
+
+// The search seldom ends on a bad plan, so this hands its last step an arbitrary one.
+fn settled_from_anywhere(world: model.World, seed: Int) -> Plan {
+  var search = Search(world.station, world.turns), rng = random.new(seed)
+  search.admitted = List.filled_by(world.turns.size, turn => Size(turn))
+  for turn in rng.sample(search.admitted, world.turns.size) {
+    search.draft.place(turn, :wild(rng.below(1000)))
+  }
+
+  search.settle()
+  Plan.checked(world.station, search.draft.entries) else panic("the plan is unsafe")
+}
+
+test "a regular turn is never left out with only extra trains in its way" (seed: u32) {
+  world = model.world(seed, 7, each(model.Style.all))
+  choices = world.turns.map(turn => model.options(world.station, turn))
+  for plan in [make_plan(world.station, world.turns, 1), settled_from_anywhere(world, seed)] {
+    var kept = List<model.Option>()
+    for turn, option in chosen_options(plan, choices) {
+      if world.turns[turn].has_regular_train() { kept.push(option) }
+    }
+
+    for turn, entry in plan.entries {
+      if entry.stops is none and entry.turn.has_regular_train() {
+        expect model.best_cost(choices[turn], kept) is none
+      }
+    }
+  }
 }
 
 // Otherwise the tests above could pass without meeting any of these.
