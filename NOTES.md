@@ -22,6 +22,7 @@
    has ended.
 6. No train is dropped silently. Each is in the plan, or is listed as left out.
 7. Trains are only said to be unable to all fit if no plan at all could hold them.
+8. A turn that has a regular train is never kept out just by turns that have none.
 
 ## Other rules
 - A gap of exactly the margin is enough. The margin applies to platforms and sidings too.

@@ -21,6 +21,10 @@ pub fn Draft.new(station: Station, turns: [Turn]) -> Draft {
 
 pub fn Draft.is_left_out(self, turn: Size) -> Bool { @entries[turn].stops is none }
 
+pub fn Draft.is_free(self, stops: Itinerary) -> Bool {
+  itinerary.holds(@station, stops).all(hold => @occupancy.is_free(hold.place, hold.from, hold.to))
+}
+
 // Gives the turn these stops, which have to be free, and returns those that it had.
 pub fn Draft.set(edit self, turn: Size, take stops: Itinerary?) -> Itinerary? {
   edit entry = @entries[turn]

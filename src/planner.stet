@@ -176,22 +176,41 @@ fn Search.cost_of(self, group: [Size]) -> Cost {
   total
 }
 
-// Takes back the search's arbitrary choices, and then goes on until no turn can do better alone.
+// Takes back the search's arbitrary choices, and then goes on until no turn can do better alone,
+// and no regular turn is kept out just by extra ones.
 fn Search.settle(edit self) {
   for turn in @admitted { @draft.reroute(turn, :best) }
 
-  var has_improved = true
-  while has_improved {
-    has_improved = false
-    for turn in @admitted {
-      cost_before = @draft.cost(turn)
-      before = @draft.set(turn, none)
-      @draft.place(turn, :best)
-      if @draft.cost(turn) < cost_before {
-        has_improved = true
-      } else {
-        _ = @draft.set(turn, before)
-      }
-    }
+  while @improve_each() or @put_regular_first() {}
+}
+
+// Returns whether any turn did better.
+fn Search.improve_each(edit self) -> Bool {
+  var has_improved = false
+  for turn in @admitted {
+    cost_before = @draft.cost(turn)
+    before = @draft.set(turn, none)
+    @draft.place(turn, :best)
+    if @draft.cost(turn) < cost_before { has_improved = true } else { _ = @draft.set(turn, before) }
   }
+
+  has_improved
+}
+
+// Fitting extra turns moves regular ones about, which can open up room for one that was left out.
+// It takes that room, even from an extra turn. Returns whether any did.
+fn Search.put_regular_first(edit self) -> Bool {
+  extras = @admitted.filter(turn => not @draft.entries[turn].turn.has_regular_train())
+  waiting = @admitted.filter(turn => {
+    @draft.is_left_out(turn) and @draft.entries[turn].turn.has_regular_train()
+  })
+
+  var before = List<Itinerary?>()
+  for turn in extras { before.push(@draft.set(turn, none)) }
+  for turn in waiting { @draft.place(turn, :best) }
+  for index, lifted in take before {
+    if lifted is some(stops) and @draft.is_free(stops) { _ = @draft.set(extras[index], stops) }
+  }
+
+  waiting.any(turn => not @draft.is_left_out(turn))
 }
