@@ -159,6 +159,41 @@ test "a regular train gets the room that opens up while a holiday train is fitte
   expect regular_left_out(make_plan(station, turns_of(station, rows), 1)) == 0
 }
 
+// While the search tries to fit H and I, it has W take Slow, which pushes Y off First.
+test "a path that the search tried and gave up doesn't keep a train off its first path" {
+  layout = """
+    margin 1m
+    layover 10m
+    lines L0 L1
+    sections T0 T1 T2 T3 T4
+    platform P0 12 cars
+    platform P1 12 cars
+    siding S1 12 cars
+    path R1 between S1 and P1 takes 120s via T2
+    path R2 between L1 and P0 takes 120s via T4 T3
+    path R3 between L0 and P1 takes 120s via T4 T3
+    path Slow between L0 and P1 takes 120s via T0
+    path First between L0 and P0 takes 90s via T0
+    path R6 between L1 and P1 takes 90s via T4
+    path Second between L0 and P0 takes 90s via T1
+    """
+  rows = """
+    H,arrive,0:15:30,L1,2,,
+    I,arrive,0:21:30,L0,2,,
+    J,depart,0:32:30,L1,3,H+I,
+    K,depart,0:36:30,L0,1,H,
+    A,arrive,0:25:30,L0,4,,P0
+    Y,depart,0:40,L0,1,A,P0
+    Z,depart,1:14,L0,3,A,P0
+    B,arrive,0:26:30,L1,6,,P1
+    W,depart,0:38,L0,6,B,P1
+    """
+  station = station_file.parse(layout)
+  expect make_plan(station, turns_of(station, rows)).entries
+      .map(entry => describe(station, entry.stops))
+    == ["left out", "First 00:24, First 00:40, First 01:14", "R6 00:25, R3 00:38"]
+}
+
 // The search seldom ends on a bad plan, so this hands its last step an arbitrary one.
 fn settled_from_anywhere(world: model.World, seed: Int) -> Plan {
   var search = Search(world.station, world.turns), rng = random.new(seed)

@@ -1,6 +1,7 @@
 import ./itinerary { Hold }
 import ./model
-import ./samples { at, describe, small_station, turns_of }
+import ./samples { at, describe, small_layout, small_station, turns_of }
+import ./station_file
 
 // Routes the one turn in `rows`, while others hold each (place, from, to).
 fn routed(rows: Str, held: List<(Str, Str, Str)> = []) -> Text {
@@ -51,6 +52,17 @@ test "a long layover goes to a siding that's long enough, and a short one stays"
   expect routed(layover("9:30")) == "M1 08:59, 1S 09:02, 1S 09:27, M1 09:30"
   expect routed(layover("9:29:59")) == "M1 08:59, M1 09:29:59"
   expect routed(layover("9:30", cars: 9)) == "M1 08:59, M1 09:30"
+}
+
+test "of two equal sidings, a trip takes the one whose path is listed first" {
+  station = station_file.parse(
+    small_layout.replace(
+      "path 1S",
+      "siding U 8 cars\npath 1U between 1 and U takes 1m via Z\npath 1S",
+    )
+  )
+  stops = route(station, Occupancy(station), turns_of(station, layover("10:00"))[0])
+  expect describe(station, stops) == "M1 08:59, 1U 09:02, 1U 09:57, M1 10:00"
 }
 
 test "a trip waits for its path and its siding" {
