@@ -223,6 +223,35 @@ test "a regular turn is never left out with only extra trains in its way" (seed:
   }
 }
 
+// Whether no path is listed later than the other's, and no trip leaves later or comes back sooner.
+fn is_as_prompt(one: Itinerary, other: Itinerary) -> Bool {
+  for index, a in one {
+    b = other[index]
+    if a.move.path > b.move.path or (a.trip is none) != (b.trip is none) { return false }
+    (some(x), some(y)) = (a.trip, b.trip) else continue
+    if x.out.path > y.out.path or x.back.path > y.back.path { return false }
+    if x.out.end > y.out.end or x.back.start < y.back.start { return false }
+  }
+
+  true
+}
+
+test "no turn could take an earlier path, or a longer trip, at the same cost" (seed: u32) {
+  world = model.world(seed, 6, each(model.Style.all))
+  choices = world.turns.map(turn => model.options(world.station, turn))
+  for plan in [make_plan(world.station, world.turns, 1), settled_from_anywhere(world, seed)] {
+    chosen = chosen_options(plan, choices)
+    for turn, option in chosen {
+      if plan.entries[turn].stops is none { continue }
+      rivals = choices[turn].filter(rival => {
+        rival != option and rival.cost == option.cost and is_as_prompt(rival.stops, option.stops)
+      })
+
+      expect model.best_cost(rivals, chosen[..turn] + chosen[turn + 1..]) is none
+    }
+  }
+}
+
 // Otherwise the tests above could pass without meeting any of these.
 test "plans in intricate worlds have trains that divide and then join, and use both sidings" {
   var divide_then_join = 0, two_trips = 0, both_sidings = 0, two_sidings_in_a_turn = 0
