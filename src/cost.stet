@@ -56,3 +56,26 @@ pub fn of_stops(station: Station, turn: Turn, stops: [Stop]) -> Cost {
 
   total
 }
+
+// Among itineraries that cost the same, the lowest rank wins.
+pub data Rank {
+  seconds: Int = 0,  // for which cars that make a trip still need a platform, between two trains
+  paths: Int = 0,    // the sum of the paths' positions in the station file
+}
+
+pub Rank is Ordered
+
+pub fn Rank.plus(self, other: Rank) -> Rank {
+  Rank { seconds: @seconds + other.seconds, paths: @paths + other.paths }
+}
+
+pub fn rank_of_stops(turn: Turn, stops: [Stop]) -> Rank {
+  var rank = Rank { paths: itinerary.moves(stops).sum(move => Int(move.path)) }
+  for index, stop in stops {
+    trip = stop.trip else continue
+    rank.seconds += trip.out.end - turn.trains[index].time
+    rank.seconds += turn.trains[index + 1].time - trip.back.start
+  }
+
+  rank
+}

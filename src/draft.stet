@@ -1,5 +1,5 @@
 // A plan that's being worked on. A turn is known by its position in `entries`.
-import ./cost { Cost }
+import ./cost { Cost, Rank }
 import ./itinerary { Itinerary }
 import ./occupancy { Occupancy }
 import ./plan { Entry }
@@ -50,4 +50,10 @@ pub fn Draft.cost(self, turn: Size) -> Cost {
   entry = @entries[turn]
   stops = entry.stops else return cost.of_leaving_out(entry.turn)
   cost.of_stops(@station, entry.turn, stops)
+}
+
+pub fn Draft.rank(self, turn: Size) -> Rank {
+  entry = @entries[turn]
+  stops = entry.stops else return Rank {}
+  cost.rank_of_stops(entry.turn, stops)
 }

@@ -176,11 +176,9 @@ fn Search.cost_of(self, group: [Size]) -> Cost {
   total
 }
 
-// Takes back the search's arbitrary choices, and then goes on until no turn can do better alone,
-// and no regular turn is kept out just by extra ones.
+// Goes on until no turn can do better alone, and no regular turn is kept out just by extra ones.
+// A lower rank counts as better, which takes back the search's arbitrary choices.
 fn Search.settle(edit self) {
-  for turn in @admitted { @draft.reroute(turn, :best) }
-
   while @improve_each() or @put_regular_first() {}
 }
 
@@ -188,10 +186,14 @@ fn Search.settle(edit self) {
 fn Search.improve_each(edit self) -> Bool {
   var has_improved = false
   for turn in @admitted {
-    cost_before = @draft.cost(turn)
+    score_before = (@draft.cost(turn), @draft.rank(turn))
     before = @draft.set(turn, none)
     @draft.place(turn, :best)
-    if @draft.cost(turn) < cost_before { has_improved = true } else { _ = @draft.set(turn, before) }
+    if (@draft.cost(turn), @draft.rank(turn)) < score_before {
+      has_improved = true
+    } else {
+      _ = @draft.set(turn, before)
+    }
   }
 
   has_improved

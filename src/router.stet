@@ -3,7 +3,7 @@
 // It goes through the turn's trains in order, and keeps the best way of reaching each stop that
 // the next train could make. So if there's any itinerary at all, it finds one.
 import random
-import ./cost { Cost }
+import ./cost { Cost, Rank }
 import ./itinerary { Itinerary, Move, Stop, Trip }
 import ./occupancy { Occupancy, Span }
 import ./station { PathId, PlaceId, Station }
@@ -11,17 +11,16 @@ import ./turn { Turn }
 
 // Which of the free itineraries to choose. A seed makes the choice one of many.
 pub type Aim =
-  | best         // the cheapest, and of those, the one with the paths that are listed first
+  | best         // the cheapest, and of those, the one with the lowest rank
   | varied(Int)  // one of the cheapest
   | wild(Int)    // one of any cost, or perhaps none, since it only tries some times for each trip
 
-// Among itineraries that cost the same, the lowest rank wins.
-data Score { cost: Cost = Cost {}, rank: Int = 0 }
+data Score { cost: Cost = Cost {}, rank: Rank }
 
 Score is Ordered
 
 fn Score.plus(self, other: Score) -> Score {
-  Score { cost: @cost.plus(other.cost), rank: @rank + other.rank }
+  Score { cost: @cost.plus(other.cost), rank: @rank.plus(other.rank) }
 }
 
 // A stop that one train could make.
@@ -73,7 +72,7 @@ fn Router.choices(self, index: Size) -> List<Choice> {
 
     move = Move { path: id, start, end: start + path.takes }
     if not @occupancy.is_clear(@station, move) { continue }
-    score = @score(cost.of_platform(train, platform), Int(id), id)
+    score = @score(cost.of_platform(train, platform), Rank { paths: Int(id) }, id)
     choices.push(Choice { stop: Stop { move, platform }, score })
   }
 
@@ -87,8 +86,8 @@ fn Router.extend(self, ways: [Way], index: Size) -> List<Way> {
   for at, choice in choices {
     for previous, way in ways {
       if not @can_stay(way.stop, choice.stop) { continue }
-      wait = @score(cost.of_wait(@station, way.stop.move, choice.stop.move), 0, way.stop.move.path)
-      score = way.score.plus(wait).plus(choice.score)
+      wait = cost.of_wait(@station, way.stop.move, choice.stop.move)
+      score = way.score.plus(@score(wait, Rank {}, way.stop.move.path)).plus(choice.score)
       keep_better(edit best[at], Way { stop: choice.stop, score, previous })
     }
   }
@@ -97,16 +96,16 @@ fn Router.extend(self, ways: [Way], index: Size) -> List<Way> {
   for siding: PlaceId, place in @station.places {
     if not place.is_siding_for(@turn.cars_after(index)) { continue }
     for span in @occupancy.free_spans(siding, gap) {
-      @try_trips(@exits(ways, siding, span), siding, span, choices, edit best)
+      @try_trips(@exits(ways, index - 1, siding, span), index, siding, span, choices, edit best)
     }
   }
 
   best.filter_map(way => way)
 }
 
-// The moves by which the ways so far can reach a siding that's free for `span`. Only the earliest
-// along each path matters, since it needs the platform for the least time.
-fn Router.exits(self, ways: [Way], siding: PlaceId, span: Span) -> List<Exit> {
+// The moves by which the ways to the train at `index` can reach a siding that's free for `span`.
+// Only the earliest along each path matters, since it needs the platform for the least time.
+fn Router.exits(self, ways: [Way], index: Size, siding: PlaceId, span: Span) -> List<Exit> {
   var exits = List<Exit>()
   for id: PathId, path in @station.paths {
     if path.to != siding { continue }
@@ -116,7 +115,8 @@ fn Router.exits(self, ways: [Way], siding: PlaceId, span: Span) -> List<Exit> {
       out = @occupancy.earliest_move(@station, id, Span { ..span, from }) else continue
       if not @occupancy.is_free(path.from, way.stop.move.start, out.end) { continue }
       wait = cost.of_wait(@station, way.stop.move, out)
-      score = @score(wait.plus(Cost { trips: 1 }), out.end - way.stop.move.end, id)
+      rank = Rank { seconds: out.end - @turn.trains[index].time, paths: Int(id) }
+      score = @score(wait.plus(Cost { trips: 1 }), rank, id)
       exits.push(Exit { out, score: way.score.plus(score), previous })
     }
   }
@@ -128,6 +128,7 @@ fn Router.exits(self, ways: [Way], siding: PlaceId, span: Span) -> List<Exit> {
 fn Router.try_trips(
   self,
   exits: [Exit],
+  index: Size,
   siding: PlaceId,
   span: Span,
   choices: [Choice],
@@ -144,7 +145,8 @@ fn Router.try_trips(
       if not @occupancy.is_free(next.platform, back.start, next.move.end) { continue }
 
       wait = cost.of_wait(@station, back, next.move)
-      rest = choice.score.plus(@score(wait, next.move.start - back.start, id))
+      rank = Rank { seconds: @turn.trains[index].time - back.start, paths: Int(id) }
+      rest = choice.score.plus(@score(wait, rank, id))
       for exit in exits {
         if exit.out.end + @station.dwell > back.start { continue }
         keep_better(edit best[at], Way {
@@ -158,8 +160,8 @@ fn Router.try_trips(
   }
 }
 
-// The score for one part of an itinerary. Half of a trip is ranked by its time at the platform.
-fn Router.score(self, cost: Cost, rank: Int, path: PathId) -> Score {
+// The score for one part of an itinerary.
+fn Router.score(self, cost: Cost, rank: Rank, path: PathId) -> Score {
   match @aim {
     :best => Score { cost, rank }
     :varied(seed) => Score { cost, rank: noise(seed, path) }
@@ -167,9 +169,9 @@ fn Router.score(self, cost: Cost, rank: Int, path: PathId) -> Score {
   }
 }
 
-fn noise(seed: Int, path: PathId) -> Int {
+fn noise(seed: Int, path: PathId) -> Rank {
   var rng = random.stream(seed, Int(path))
-  rng.below(1000)
+  Rank { paths: rng.below(1000) }
 }
 
 // The time within which a trip can be made before this train. Trips take all of a siding's free

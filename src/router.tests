@@ -100,6 +100,11 @@ test "the router finds the best itinerary whenever the model has one" (seed: u32
     option = options.first_where(option => option.stops == stops) else panic("it can't be followed")
     expect model.best_cost([option], placed) == best
     expect cost.of_stops(world.station, turn, stops) == option.cost
+    lower = options.filter(other => {
+      cost.rank_of_stops(turn, other.stops) < cost.rank_of_stops(turn, stops)
+    })
+
+    expect model.best_cost(lower, placed) != best
     occupancy.book(itinerary.holds(world.station, stops))
     placed.push(option)
   }
