@@ -50,3 +50,8 @@ test "each mistake is named with its line" {
   expect mistake_in("2M,depart,9:30,Main,8,1M+1M,") == "\"from\" names 1M twice"
   expect mistake_in("2M,depart,9:30") != "no mistake"
 }
+
+test "two columns that aren't needed may have the same name" {
+  text = "{header.trim()},備考,備考\n1M,arrive,9:00,Main,8,,,holiday,new\n"
+  expect parse(text, small_station()).map(train => train.name) == ["1M"]
+}
