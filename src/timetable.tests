@@ -1,3 +1,4 @@
+import random
 import ./samples { at, header, small_station }
 
 test "an arrival and a departure are read, and may share a name" {
@@ -54,4 +55,30 @@ test "each mistake is named with its line" {
 test "two columns that aren't needed may have the same name" {
   text = "{header.trim()},備考,備考\n1M,arrive,9:00,Main,8,,,holiday,new\n"
   expect parse(text, small_station()).map(train => train.name) == ["1M"]
+}
+
+test "a column is ignored unless it repeats a needed one, which is refused" (seed: u32) {
+  var rng = random.new(seed), names = copy columns, has_repeat = false
+  var cells: List<Text> = ["2M", "depart", "9:00", "Main", "8", "1M", "2"]
+  expected = parse("{header}{cells.join(",")}", small_station())
+  others: List<Text> = ["note", "Note", " note", "ｎｏｔｅ", "備考", "", " ", "times", "time 2"]
+  for _ in 0..rng.below(6) {
+    position = rng.between(0, names.size)
+    if rng.chance(0.1) {
+      names.insert(position, columns[rng.below(columns.size)].upper_ascii())
+      has_repeat = true
+    } else {
+      names.insert(position, others[rng.below(others.size)])
+    }
+
+    cells.insert(position, "9:30")
+  }
+
+  text = "{names.join(",")}\n{cells.join(",")}"
+  if has_repeat {
+    expect parse(text, small_station()) fails Mistake { line: 1, .. }
+  } else {
+    expect parse(text, small_station()) == expected
+    expect parse("{text},shifted", small_station()) fails Mistake { line: 2, .. }
+  }
 }
