@@ -45,19 +45,19 @@ pub spec fn has_no_repeats(trains: [Train]) -> Bool {
 fn read_trains(text: Str, station: Station) -> List<Train> {
   claim if succeeds { has_no_repeats(result) }
 
-  var reader = csv.named_reader(text, ',')
-  reader.rename_columns(name => input.normalize(name).lower_ascii())
-  if columns.first_where(column => not reader.names.has(column)) is some(missing) {
-    fail Mistake { line: 1, message: "the header has no column called \"{missing}\"" }
-  }
-
+  var reader = csv.reader(text, ',')
+  headings = read_header(edit reader)
   var trains = List<Train>(), seen = Set<(Event, Text)>()
   while reader.next() {
     invariant has_no_repeats(trains)
       and every train in trains { seen.has((train.event, train.name)) }
 
     if reader.row.all(cell => cell.is_blank()) { continue }  // Spreadsheets save their empty rows.
-    train = read_train(reader, station)
+    if reader.row.size != headings.size {
+      fail csv.ParseError { line: reader.line, kind: :wrong_cell_count }
+    }
+
+    train = read_train(Row { headings, cells: reader.row, line: reader.line }, station)
     if seen.has((train.event, train.name)) {
       fail Mistake {
         line: train.row,
@@ -72,54 +72,72 @@ fn read_trains(text: Str, station: Station) -> List<Train> {
   trains
 }
 
-fn cell(reader: csv.Reader, column: Str) -> Text {
-  input.normalize(reader.get(column) else panic("the header has every column"))
-}
-
-fn bad_cell(reader: csv.Reader, column: Str, expected: Str) -> Mistake {
-  Mistake { line: reader.line, message: "\"{cell(reader, column)}\" isn't {expected}" }
-}
-
-fn read_train(reader: csv.Reader, station: Station) -> Train {
-  row = reader.line
-  name = cell(reader, "train")
-  input.check_name(name, row)
-  if name.has('+') {
-    fail Mistake { line: row, message: "a train's name can't have a + in it" }
+// csv.named_reader would refuse any repeated name, even of a column that isn't needed.
+fn read_header(edit reader: csv.Reader) -> List<Text> {
+  _ = reader.next()  // An empty file leaves the row empty.
+  headings = reader.row.map(name => input.normalize(name).lower_ascii())
+  for column in columns {
+    count = headings.count(heading => heading == column)
+    if count == 1 { continue }
+    amount = if count == 0 { "no" } else { "more than one" }
+    fail Mistake {
+      line: reader.line,
+      message: "the header has {amount} column called \"{column}\"",
+    }
   }
 
-  event = Event.from_name(cell(reader, "event").lower_ascii())
-    else fail bad_cell(reader, "event", "arrive or depart")
-  time = clock.parse_time(cell(reader, "time"))
-    else fail bad_cell(reader, "time", "a time such as 9:05 or 24:10:30")
+  headings
+}
+
+data Row { headings: [Text], cells: [Text], line: Int }
+
+fn Row.cell(self, column: Str) -> Text {
+  input.normalize(@cells[@headings.find(column) else panic("the header has every column")])
+}
+
+fn Row.bad_cell(self, column: Str, expected: Str) -> Mistake {
+  Mistake { line: @line, message: "\"{@cell(column)}\" isn't {expected}" }
+}
+
+fn read_train(row: Row, station: Station) -> Train {
+  name = row.cell("train")
+  input.check_name(name, row.line)
+  if name.has('+') {
+    fail Mistake { line: row.line, message: "a train's name can't have a + in it" }
+  }
+
+  event = Event.from_name(row.cell("event").lower_ascii())
+    else fail row.bad_cell("event", "arrive or depart")
+  time = clock.parse_time(row.cell("time"))
+    else fail row.bad_cell("time", "a time such as 9:05 or 24:10:30")
   Train {
     name,
     event,
     time,
-    line: read_line(reader, station),
-    cars: input.parse_cars(cell(reader, "cars"), row),
-    formed_from: read_sources(cell(reader, "from"), event, row),
-    usual: read_usual(reader, station),
-    row,
+    line: read_line(row, station),
+    cars: input.parse_cars(row.cell("cars"), row.line),
+    formed_from: read_sources(row.cell("from"), event, row.line),
+    usual: read_usual(row, station),
+    row: row.line,
   }
 }
 
-fn read_line(reader: csv.Reader, station: Station) -> PlaceId {
-  if station.find(cell(reader, "line")) is some(line) and station.places[line].kind is :line {
+fn read_line(row: Row, station: Station) -> PlaceId {
+  if station.find(row.cell("line")) is some(line) and station.places[line].kind is :line {
     return line
   }
 
-  fail bad_cell(reader, "line", "one of the station's lines")
+  fail row.bad_cell("line", "one of the station's lines")
 }
 
-fn read_usual(reader: csv.Reader, station: Station) -> PlaceId? {
-  name = cell(reader, "usual")
+fn read_usual(row: Row, station: Station) -> PlaceId? {
+  name = row.cell("usual")
   if name.is_empty() { return none }
   if station.find(name) is some(usual) and station.places[usual].kind is :platform(_) {
     return usual
   }
 
-  fail bad_cell(reader, "usual", "one of the station's platforms")
+  fail row.bad_cell("usual", "one of the station's platforms")
 }
 
 fn read_sources(text: Str, event: Event, row: Int) -> List<Text> {
