@@ -7,8 +7,8 @@ changes a published time.
     stet build -o tmp/platform-plan
     tmp/platform-plan sample/station.txt sample/holiday.csv
 
-The chart has a row for each track, with its length in cars, and a column for each minute. Each bar
-has its trains' names above its start:
+The chart has a row for each track, with its length in cars, and a column for each minute. Where
+cars stand, their trains' names are above the start of the bar:
 
     > arriving   = standing   < departing   ~ moving to or from a siding
 
@@ -24,7 +24,8 @@ has its trains' names above its start:
 
 The exit code is 0 if every train is placed, 1 if some are left out, 2 for bad input, and 3 if the
 output couldn't be written. The same input always gives the same plan. A day of 1,000 trains takes
-under a second if they all fit, and up to a minute if hundreds don't.
+under a second if each can have its first choice, some seconds if many have to be moved, and a minute
+or two if hundreds don't fit.
 
 ## The station file
 Both files are UTF-8. Here, names have no spaces or `#`, and are declared before they're used. A
@@ -81,8 +82,8 @@ and turning the plan into text, are only tested.
 **Proved** of every timetable that's accepted:
 - Each train is in exactly one turn of the plan, unchanged, whether that turn is placed or left out.
   The plan has no other trains.
-- A turn holds only trains that are linked by their `from` columns, so an unrelated train is never
-  let off the margin.
+- A turn holds only trains that are linked by their `from` columns. The margin is kept between turns
+  and not within one, even for two of its trains that share no car.
 - In each turn, as many cars leave as arrive, and none leaves before enough have come.
 - Each of a departure's cars is one that an arrival in its `from` brought, and each of those
   arrivals gives it at least one. The cars that came last leave first.
@@ -99,6 +100,7 @@ failed this check, the program would stop with no plan. It's proved that a plan 
 
 **Proved** of the report:
 - A row is made for every placed train, with its published time and length and its planned move.
+  The rows for moves to and from sidings are only tested.
 - Length, or the lack of a path, is only blamed if no plan at all could hold the turn. Which train
   and how many cars the message names are only tested.
 - If a plan is printed and the exit code is 0, no train was left out.
@@ -107,7 +109,9 @@ failed this check, the program would stop with no plan. It's proved that a plan 
 - That a valid timetable is accepted. Drawn ones are compared with a model that follows each car.
 - That the planner finds a plan and that it's a good one, that trains said not to fit together
   really can't, and which to withdraw. These are compared with a brute-force model, on small drawn
-  stations with one or two sidings, and turns of up to five trains.
+  stations with one or two sidings, and turns of up to five trains. "Can't fit" means with one turn
+  on a track at a time, and one trip to a siding at most between two trains.
+- That extra trains alone never keep a regular turn out, and that ties go to the first path listed.
 - That the printed report has each train in its table or under LEFT OUT, and that the chart shows
   what the table says. Drawn reports are read back, and compared cell by cell. Where two moves share
   a minute on one row, the chart shows only one of them.
