@@ -85,6 +85,38 @@ test "an empty timetable has an empty plan" with scenarios {
   })
 }
 
+const single_track = """
+  margin 1m
+  lines Main Branch
+  sections MainIn MainOut Single
+  platform 1 10 cars
+  path In from Main to 1 takes 60s via MainIn
+  path Out from 1 to Main takes 60s via MainOut
+  path B between Branch and 1 takes 60s via Single
+
+  """
+
+// 301M clears the single track at 9:11, just as 302M would enter it.
+const head_on = """
+  101M,arrive,9:05,Main,8,,1
+  301M,depart,9:10,Branch,4,101M,1
+  302M,arrive,9:12,Branch,4,,1
+  102M,depart,9:20,Main,8,101M+302M,1
+  """
+
+fn run_at(layout: Str, rows: Str) -> CommandResult {
+  write_file("station", layout)
+  write_file("trains", "{header}{rows}")
+  run_command("station trains --width 30")
+}
+
+test "two trains of a turn that share no car aren't sent head-on" with scenarios {
+  scenarios.run(main, autostart: false, () => {
+    result = run_at(single_track, head_on)
+    expect result.exit_code == 1 and result.stdout.contains("Placed 0 of 4 trains.")
+  })
+}
+
 fn refusal(message: Str) -> CommandResult {
   CommandResult { exit_code: 2, stderr: "platform-plan: {message}\n" }
 }
