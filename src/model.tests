@@ -12,15 +12,20 @@ import ./turn { Turn }
 pub data World { station: Station, turns: List<Turn> }
 
 // An intricate world has a second siding and a short layover, and half of its turns have four or
-// five trains.
-pub type Style = plain | intricate
+// five trains. A tight one is like it, but its margin can reach across several moves, and its turns
+// join and divide in any way.
+pub type Style = plain | intricate | tight
 
 pub fn world(seed: Int, turn_count: Int, style: Style) -> World {
   var rng = random.new(seed), rows = ""
   station = station_file.parse(random_layout(edit rng, style))
   for number in 0..turn_count {
-    is_long = style is :intricate and rng.chance(0.5)
-    trains = if is_long { long_turn(edit rng, number) } else { short_turn(edit rng, number, style) }
+    trains = match style {
+      :intricate if rng.chance(0.5) => long_turn(edit rng, number)
+      :tight if rng.chance(0.7) => any_turn(edit rng, number)
+      else => short_turn(edit rng, number, style)
+    }
+
     rows.add(random_rows(edit rng, number, trains))
   }
 
@@ -28,11 +33,12 @@ pub fn world(seed: Int, turn_count: Int, style: Style) -> World {
 }
 
 fn random_layout(edit rng: random.Rng, style: Style) -> Text {
-  var text = "margin {rng.below(3)}s\ndwell {rng.below(2)}s\n"
+  margin = if style is :tight { rng.between(1, 6) } else { rng.below(3) }
+  var text = "margin {margin}s\ndwell {rng.below(2)}s\n"
   text.add("layover {if style is :plain { rng.between(4, 9) } else { rng.between(1, 4) }}s\n")
   text.add("lines L0 L1\nsections T0 T1 T2 T3 T4\nsiding S {rng.between(2, 4)} cars\n")
   var ends: List<Text> = ["L0", "L1", "L0", "S"]
-  if style is :intricate {
+  if style is not :plain {
     text.add("siding U {rng.between(2, 4)} cars\n")
     ends.push("U")
   }
@@ -66,7 +72,6 @@ fn short_turn(edit rng: random.Rng, number: Int, style: Style) -> List<Sketch> {
   }
 }
 
-// Only two of its waits have much time for a trip, or there would be too many options to list.
 fn long_turn(edit rng: random.Rng, number: Int) -> List<Sketch> {
   (a, b) = ("A{number}", "B{number}")
   cars = rng.between(1, 2)
@@ -78,6 +83,33 @@ fn long_turn(edit rng: random.Rng, number: Int) -> List<Sketch> {
     else => [("A", 3, ""), ("X", 1, a), ("B", cars, ""), ("Y", 1 + cars, "{a}+{b}"), ("Z", 1, a)]
   }
 
+  with_waits(edit rng, trains)
+}
+
+// Up to five trains that come and go in any order. Each departure but the last leaves part of an
+// arrival behind, which keeps them all in one turn.
+fn any_turn(edit rng: random.Rng, number: Int) -> List<Sketch> {
+  var standing = List<Text>(), trains = List<(Text, Int, Text)>()
+  for name in ["A", "B", "C", "D"][..rng.between(2, 4)] {
+    cuts = List
+      .filled_by(standing.size, at => at)
+      .filter(at => at > 0 and standing[at - 1] == standing[at])
+    if rng.choice(cuts) is some(cut) and (standing.size > 3 or rng.chance(0.6)) {
+      leaving = standing.split_off(cut)
+      trains.push((name, leaving.size, Set.of(leaving).keys().join("+")))
+    } else {
+      cars = rng.between(1, if standing.is_empty() { 3 } else { 2 })
+      standing.grow_by(cars, "{name}{number}")
+      trains.push((name, cars, ""))
+    }
+  }
+
+  trains.push(("Z", standing.size, Set.of(standing).keys().join("+")))
+  with_waits(edit rng, trains)
+}
+
+// Only two of the waits have much time for a trip, or there would be too many options to list.
+fn with_waits(edit rng: random.Rng, trains: [(Text, Int, Text)]) -> List<Sketch> {
   var waits: List<Int> = [rng.between(4, 5), 4, 2, 2]
   waits.truncate(trains.size - 1)
   rng.shuffle(edit waits)
@@ -114,6 +146,41 @@ pub fn clash(a: Busy, b: Busy) -> Bool {
 
 // Every way that the turn could run in an empty station.
 pub fn options(station: Station, turn: Turn) -> List<Option> {
+  drivable_options(station, turn).filter(option => keeps_own_margin(station, turn, option.stops))
+}
+
+// Gives each car a bit, and follows it. Moves that have none in common mustn't be busy together.
+pub fn keeps_own_margin(station: Station, turn: Turn, stops: Itinerary) -> Bool {
+  var standing = List<u64>(), next_car: u64 = 1, runs = List<(Busy, u64)>()
+  for index, train in turn.trains {
+    if train.event is :arrive {
+      for _ in 0..train.cars {
+        standing.push(next_car)
+        next_car *= 2
+      }
+    }
+
+    runs.push((busy_with(station, stops[index].move), standing.last_items(train.cars).sum()))
+    if train.event is :depart { standing.truncate(standing.size - train.cars) }
+    trip = stops[index].trip else continue
+    for move in [trip.out, trip.back] { runs.push((busy_with(station, move), standing.sum())) }
+  }
+
+  for index, (busy, cars) in runs {
+    if runs[..index].any(other => (cars & other.1) == 0 and clash(busy, other.0)) { return false }
+  }
+
+  true
+}
+
+fn busy_with(station: Station, move: Move) -> Busy {
+  var alone = Option {}
+  alone.run(station, move)
+  alone.busy
+}
+
+// Every way that the turn could run, if its own moves needed no margin between them.
+pub fn drivable_options(station: Station, turn: Turn) -> List<Option> {
   var found: List<Option> = [Option {}], standing = 0
   for train in turn.trains {
     is_arrival = train.event is :arrive

@@ -101,3 +101,14 @@ test "the check accepts just the pairs of itineraries that the model does" (seed
     expect (Plan.checked(world.station, entries) is none) == model.clash(first.busy, second.busy)
   }
 }
+
+test "the check accepts just the itineraries that keep the margin in the model" (seed: u32) {
+  model.World { station, turns } = model.world(seed, 4, each(model.Style.all))
+  var rng = random.new(seed)
+  for turn in turns {
+    for option in rng.sample(model.drivable_options(station, turn), 20) {
+      expect (Plan.checked(station, [Entry { turn, stops: option.stops }]) is not none)
+        == model.keeps_own_margin(station, turn, option.stops)
+    }
+  }
+}

@@ -79,8 +79,8 @@ test "in small stations, every train is placed whenever the model can place them
   effort: Effort = each(1, default_effort)
   style = each(model.Style.all)
   var possible = 0
-  for seed in 0..400 {
-    world = model.world(seed, 4, style)
+  for seed in 0..500 {
+    world = model.world(seed, if style is :tight { 3 } else { 4 }, style)
     if not model.can_all_fit(world.turns.map(turn => model.options(world.station, turn))) {
       continue
     }
