@@ -3,7 +3,7 @@
 import ./itinerary { Hold, Itinerary, Move, Stop, Trip }
 import ./rules {
   is_on, can_be_driven, covers_cars, has_every_hold, has_room_for_cars, holds_cover_cars,
-  keeps_published_times, never_meet,
+  keeps_portions_apart, keeps_published_times, never_meet,
 }
 import ./station { PlaceId, Station }
 import ./timetable { Train }
@@ -20,6 +20,10 @@ pub type Plan { pub readonly station: Station, pub readonly entries: List<Entry>
         and has_room_for_cars(@station, entry.turn, stops)
         and can_be_driven(@station, entry.turn, stops)
     }
+  }
+  // Within a turn, moves that have no car in common keep the margin.
+  claim every entry in @entries {
+    if entry.stops is some(stops) { keeps_portions_apart(@station, entry.turn, stops) }
   }
   // Unrelated trains never come within the margin of each other, however their holds are listed.
   claim every first, one in @entries {

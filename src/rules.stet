@@ -4,7 +4,7 @@ part covering
 
 import ./itinerary { Hold, Move, Stop }
 import ./station { Kind, PlaceId, Station }
-import ./turn { Turn, cars_brought }
+import ./turn { Leg, Turn, cars_brought, have_car_in_common }
 
 pub spec fn keeps_published_times(turn: Turn, stops: [Stop]) -> Bool {
   stops.size == turn.trains.size and every index, train in turn.trains {
@@ -100,6 +100,43 @@ pub spec fn never_meet(station: Station, one: [Stop], other: [Stop]) -> Bool {
     every a: Int {
       every b: Int {
         if is_on(station, one, place, a) and is_on(station, other, place, b) {
+          a + station.margin < b or b + station.margin < a
+        }
+      }
+    }
+  }
+}
+
+// Two of the turn's own moves only come within the margin on their paths if a car is in both.
+pub spec fn keeps_portions_apart(station: Station, turn: Turn, stops: [Stop]) -> Bool {
+  every one: Leg {
+    every other: Leg {
+      every a: Move {
+        every b: Move {
+          if one != other and makes(stops, one, a) and makes(stops, other, b) {
+            have_car_in_common(turn.trains, one, other) or never_cross(station, a, b)
+          }
+        }
+      }
+    }
+  }
+}
+
+pub spec fn makes(stops: [Stop], leg: Leg, move: Move) -> Bool {
+  stops.get(leg.train) is some(stop)
+    and if leg.is_trip {
+      stop.trip is some(trip) and (move == trip.out or move == trip.back)
+    } else {
+      move == stop.move
+    }
+}
+
+// On each place in `via` of both paths, at least the margin's seconds come between the two moves.
+pub spec fn never_cross(station: Station, one: Move, other: Move) -> Bool {
+  every place: PlaceId {
+    every a: Int {
+      every b: Int {
+        if passes(station, one, [], place, a) and passes(station, other, [], place, b) {
           a + station.margin < b or b + station.margin < a
         }
       }

@@ -19,6 +19,10 @@ pub type Turn { pub readonly trains: List<Train> }
     if train.event is :depart { is_formed_from(@trains, index, train.formed_from) }
   }
 
+// A part of a turn that carries one set of cars: a train, by its position, or the trip to a siding
+// and back that follows that train.
+pub data Leg { train: Size, is_trip: Bool = false }
+
 pub spec fn cars_brought(trains: [Train]) -> Int {
   trains.sum(train => if train.event is :arrive { Int(train.cars) } else { -Int(train.cars) })
 }
@@ -35,6 +39,31 @@ spec fn passes_car(trains: [Train], arrival: Int, departure: Int, position: Int)
     and cars_before(trains, arrival) <= position
     and cars_before(trains, departure + 1) <= position
     and every index in arrival + 1..departure + 1 { position < cars_before(trains, index) }
+}
+
+// Whether the car that `arrival` brought to this position is there once `count` trains have run.
+spec fn is_standing(trains: [Train], arrival: Int, position: Int, count: Int) -> Bool {
+  0 <= arrival < count
+    and cars_before(trains, arrival) <= position
+    and every index in arrival + 1..count + 1 { position < cars_before(trains, index) }
+}
+
+// A train carries the cars that it brings or takes away, and a trip all those that are standing.
+spec fn carries(trains: [Train], leg: Leg, arrival: Int, position: Int) -> Bool {
+  is_there_after = is_standing(trains, arrival, position, leg.train + 1)
+  if leg.is_trip {
+    is_there_after
+  } else {
+    is_there_after != is_standing(trains, arrival, position, leg.train)
+  }
+}
+
+pub spec fn have_car_in_common(trains: [Train], one: Leg, other: Leg) -> Bool {
+  any arrival: Int {
+    any position: Int {
+      carries(trains, one, arrival, position) and carries(trains, other, arrival, position)
+    }
+  }
 }
 
 // Every car of the departure came with one of these arrivals, and each of them brought some.
