@@ -1,13 +1,17 @@
 // Finds the best itinerary for one turn, among the track that other turns have left free.
 //
 // It goes through the turn's trains in order, and keeps the best way of reaching each stop that
-// the next train could make. So if there's any itinerary at all, it finds one.
+// the next train could make, for each set of limits that a way puts on the turn's later moves. So
+// if there's any itinerary at all, it finds one.
+part limits
+
 import random
 import ./cost { Cost, Rank }
 import ./itinerary { Itinerary, Move, Stop, Trip }
 import ./occupancy { Occupancy, Span }
-import ./station { PathId, PlaceId, Station }
-import ./turn { Turn }
+import ./spacing
+import ./station { PathId, PlaceId, Station, TrackPath }
+import ./turn { Leg, Turn }
 
 // Which of the free itineraries to choose. A seed makes the choice one of many.
 pub type Aim =
@@ -26,23 +30,56 @@ fn Score.plus(self, other: Score) -> Score {
 // A stop that one train could make.
 data Choice { stop: Stop, score: Score }
 
-// The best way to a choice, which comes from the previous train's way at `previous`, by `trip`
+// A way to a choice, which comes from the previous train's way at `previous`, by `trip`
 // if there is one.
-data Way { stop: Stop, score: Score, previous: Size = 0, trip: Trip? = none }
+data Way { stop: Stop, score: Score, limits: List<Limit>, previous: Size = 0, trip: Trip? = none }
+
+// The best ways so far to one choice: the one that sets no limits, and one for each set of them.
+type BestWays { free: Way? = none, limited: Map<List<Limit>, Way> = Map() }
 
 // The first half of a trip, which continues the way at `previous`.
-data Exit { out: Move, score: Score, previous: Size }
+data Exit { out: Move, score: Score, limits: List<Limit>, previous: Size }
 
-type Router { station: read Station, occupancy: read Occupancy, turn: read Turn, aim: Aim }
+type Router {
+  station: read Station,
+  occupancy: read Occupancy,
+  turn: read Turn,
+  aim: Aim,
+  choices: List<List<Choice>> = [],         // for each train
+  kept_apart: Map<Leg, List<Leg>> = Map(),  // the later legs on which a leg sets limits
+}
 
 pub fn route(station: Station, occupancy: Occupancy, turn: Turn, aim: Aim = :best) -> Itinerary? {
-  router = Router { station, occupancy, turn, aim }
+  var router = Router { station, occupancy, turn, aim }
+  for index in 0..turn.trains.size {
+    choices = router.find_choices(index)
+    if choices.is_empty() { return none }
+    router.choices.push(choices)
+  }
+
+  // Limits multiply the ways, so two legs are only kept apart once they've come too close. The best
+  // itinerary under some of the limits is the best under all of them, if it breaks none.
+  loop {
+    stops = try router.search()
+    pairs = spacing.too_close(station, turn, stops)
+    if pairs.is_empty() { return stops }
+    for pair in pairs {
+      router.kept_apart.get_or_insert(pair.earlier, []).push_unique(pair.later)
+    }
+  }
+}
+
+fn Router.search(self) -> Itinerary? {
   var layers: List<List<Way>> = [
-    router.choices(0).map(choice => Way { stop: choice.stop, score: choice.score }),
+    @choices[0].map(choice => Way {
+      stop: choice.stop,
+      score: choice.score,
+      limits: @limits_after([], 0, choice.stop.move),
+    }),
   ]
-  for index in 1..turn.trains.size {
+  for index in 1..@turn.trains.size {
     if layers[index - 1].is_empty() { return none }
-    layers.push(router.extend(layers[index - 1], index))
+    layers.push(@extend(layers[index - 1], index))
   }
 
   var at = try layers[layers.size - 1].find_min_by(way => way.score), stops = Itinerary()
@@ -58,7 +95,7 @@ pub fn route(station: Station, occupancy: Occupancy, turn: Turn, aim: Aim = :bes
 }
 
 // Every clear path for this train, to or from a platform that's long enough.
-fn Router.choices(self, index: Size) -> List<Choice> {
+fn Router.find_choices(self, index: Size) -> List<Choice> {
   train = @turn.trains[index]
   cars = @turn.cars_at(index)
   var choices = List<Choice>()
@@ -81,82 +118,116 @@ fn Router.choices(self, index: Size) -> List<Choice> {
 
 // Continues the ways so far to each of this train's choices that they can reach.
 fn Router.extend(self, ways: [Way], index: Size) -> List<Way> {
-  choices = @choices(index)
-  var best: List<Way?> = choices.map(_ => none)
-  for at, choice in choices {
+  var best = @choices[index].map(_ => BestWays {})
+  for at, choice in @choices[index] {
     for previous, way in ways {
       if not @can_stay(way.stop, choice.stop) { continue }
+      if not allows(way.limits, Leg { train: index }, choice.stop.move) { continue }
       wait = cost.of_wait(@station, way.stop.move, choice.stop.move)
       score = way.score.plus(@score(wait, Rank {}, way.stop.move.path)).plus(choice.score)
-      keep_better(edit best[at], Way { stop: choice.stop, score, previous })
+      limits = @limits_after(way.limits, index, choice.stop.move)
+      best[at].keep(Way { stop: choice.stop, score, limits, previous })
     }
   }
 
   gap = @trip_span(index)
+  cars = @turn.cars_after(index)
   for siding: PlaceId, place in @station.places {
-    if not place.is_siding_for(@turn.cars_after(index)) { continue }
+    if not place.is_siding_for(cars) { continue }
     for span in @occupancy.free_spans(siding, gap) {
-      @try_trips(@exits(ways, index - 1, siding, span), index, siding, span, choices, edit best)
+      @try_trips(@exits(ways, index - 1, siding, span), index, siding, span, edit best)
     }
   }
 
-  best.filter_map(way => way)
+  var kept = List<Way>()
+  for BestWays { free, limited } in take best {
+    if free is some(way) { kept.push(way) }
+    kept.append(limited.values())
+  }
+
+  kept
 }
 
 // The moves by which the ways to the train at `index` can reach a siding that's free for `span`.
-// Only the earliest along each path matters, since it needs the platform for the least time.
+// Only the earliest along each path matters, since it needs the platform for the least time, and
+// sets the fewest limits.
 fn Router.exits(self, ways: [Way], index: Size, siding: PlaceId, span: Span) -> List<Exit> {
+  trip = Leg { train: index, is_trip: true }
   var exits = List<Exit>()
   for id: PathId, path in @station.paths {
     if path.to != siding { continue }
     for previous, way in ways {
       if path.from != way.stop.platform { continue }
-      from = max(span.from, way.stop.move.end + @station.dwell)
+      from = first_start(way.limits, trip, id, max(span.from, way.stop.move.end + @station.dwell))
       out = @occupancy.earliest_move(@station, id, Span { ..span, from }) else continue
       if not @occupancy.is_free(path.from, way.stop.move.start, out.end) { continue }
       wait = cost.of_wait(@station, way.stop.move, out)
       rank = Rank { seconds: out.end - @turn.trains[index].time, paths: Int(id) }
       score = @score(wait.plus(Cost { trips: 1 }), rank, id)
-      exits.push(Exit { out, score: way.score.plus(score), previous })
+      limits = way.limits + @limits_set_by(trip, out)
+      exits.push(Exit { out, score: way.score.plus(score), limits, previous })
     }
   }
 
   exits
 }
 
-// Pairs the exits with the latest moves back to each choice, and keeps those that are better.
+// Pairs the exits with the latest moves back to each choice. If such a move rules out paths of
+// later trains, it also tries one that's just early enough for the last of those, and so on.
 fn Router.try_trips(
   self,
   exits: [Exit],
   index: Size,
   siding: PlaceId,
   span: Span,
-  choices: [Choice],
-  edit best: [Way?],
+  edit best: [BestWays],
 ) {
-  if exits.is_empty() { return }
+  cheapest = exits.min_by(exit => exit.score) else return
   for id: PathId, path in @station.paths {
     if path.from != siding { continue }
-    for at, choice in choices {
+    for at, choice in @choices[index] {
       next = choice.stop
-      if path.to != next.platform { continue }
-      to = min(span.to, next.move.start - @station.dwell)
-      back = @occupancy.latest_move(@station, id, Span { ..span, to }) else continue
-      if not @occupancy.is_free(next.platform, back.start, next.move.end) { continue }
-
-      wait = cost.of_wait(@station, back, next.move)
-      rank = Rank { seconds: @turn.trains[index].time - back.start, paths: Int(id) }
-      rest = choice.score.plus(@score(wait, rank, id))
-      for exit in exits {
-        if exit.out.end + @station.dwell > back.start { continue }
-        keep_better(edit best[at], Way {
-          stop: next,
-          score: exit.score.plus(rest),
-          previous: exit.previous,
-          trip: Trip { out: exit.out, siding, back },
-        })
+      if path.to != next.platform or best[at].beats(cheapest.score.plus(choice.score)) { continue }
+      var to = min(span.to, next.move.start - @station.dwell)
+      while @occupancy.latest_move(@station, id, Span { ..span, to }) is some(back) {
+        if not @occupancy.is_free(next.platform, back.start, next.move.end) { break }
+        limits = @limits_set_by(Leg { train: index - 1, is_trip: true }, back)
+        @try_back(exits, back, limits, index, choice, edit best[at])
+        last = limits.max_by(limit => limit.until) else break
+        to = last.until - 1 - @station.margin
       }
     }
+  }
+}
+
+// Ends each exit's trip with this move back, which sets `back_limits`, and keeps what's better.
+fn Router.try_back(
+  self,
+  exits: [Exit],
+  back: Move,
+  back_limits: [Limit],
+  index: Size,
+  choice: Choice,
+  edit best: BestWays,
+) {
+  next = choice.stop
+  if not allows(back_limits, Leg { train: index }, next.move) { return }
+  wait = cost.of_wait(@station, back, next.move)
+  rank = Rank { seconds: @turn.trains[index].time - back.start, paths: Int(back.path) }
+  rest = choice.score.plus(@score(wait, rank, back.path))
+  for exit in exits {
+    is_allowed = exit.out.end + @station.dwell <= back.start
+      and allows(exit.limits, Leg { train: index - 1, is_trip: true }, back)
+      and allows(exit.limits, Leg { train: index }, next.move)
+    score = exit.score.plus(rest)
+    if not is_allowed or best.beats(score) { continue }
+    best.keep(Way {
+      stop: next,
+      score,
+      limits: @limits_after(exit.limits + back_limits, index, next.move),
+      previous: exit.previous,
+      trip: Trip { out: exit.out, siding: @station.paths[back.path].from, back },
+    })
   }
 }
 
@@ -194,7 +265,14 @@ fn Router.can_stay(self, stop: Stop, next: Stop) -> Bool {
     and @occupancy.is_free(stop.platform, stop.move.start, next.move.end)
 }
 
-fn keep_better(edit best: Way?, way: Way) {
-  if best is some(known) and known.score <= way.score { return }
-  best = way
+// Whether a way with this score would be of no use, whatever its limits.
+fn BestWays.beats(self, score: Score) -> Bool { @free is some(known) and known.score <= score }
+
+fn BestWays.keep(edit self, take way: Way) {
+  if @beats(way.score) { return }
+  if way.limits.is_empty() {
+    @free = way
+  } else if @limited.get(way.limits) is not some(known) or way.score < known.score {
+    @limited[way.limits] = way
+  }
 }

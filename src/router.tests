@@ -87,6 +87,50 @@ test "what's left of a divided train fits a siding that the whole train wouldn't
   expect routed(rows) == "M1 08:59, M1 09:05, 1S 09:08, 2S 09:57, B2 10:00"
 }
 
+test "a portion takes another path if it would follow the last one within the margin" {
+  rows = "A,arrive,9:00,Main,8,,2\nX,depart,9:04,Main,4,A,2\nY,depart,9:05:30,Main,4,A,2"
+  expect routed(rows.replace("9:05:30", "9:06"), [("Y", "9:08", "9:10")])
+    == "M2 08:59, M2 09:04, M2 09:06"
+  expect routed(rows) == "M2 08:59, M2 09:04, M2y 09:05:30"
+  expect routed(rows, [("Y", "9:08", "9:10")]) == "left out"
+}
+
+// The margin is long enough to reach past a move, and the way to the siding crosses section X.
+fn routed_with_long_margin(rows: Str) -> Text {
+  layout = small_layout
+    .replace("margin 1m", "margin 6m")
+    .replace("dwell 2m", "dwell 1m")
+    .replace("via Z", "via X")
+    .replace("path M2y", "# path M2y")
+  station = station_file.parse(layout)
+  describe(station, route(station, Occupancy(station), turns_of(station, rows)[0]))
+}
+
+test "a trip keeps the margin from a train that isn't next to it" {
+  dividing = """
+    A,arrive,9:00,Main,8,,2
+    X,depart,9:05,Main,2,A,2
+    Y,depart,9:06,Branch,2,A,2
+    Z,depart,10:00,Main,4,A,2
+    """
+  expect routed_with_long_margin(dividing)
+    == "M2 08:59, M2 09:05, B2 09:06, 2S 09:12, 2S 09:58, M2 10:00"
+
+  joining = """
+    A,arrive,9:00,Main,4,,2
+    B,arrive,10:00,Branch,2,,2
+    C,arrive,10:01,Main,2,,2
+    Z,depart,10:05,Main,8,A+B+C,2
+    """
+  expect routed_with_long_margin(joining)
+    == "M2 08:59, 2S 09:01, 2S 09:53, B2 09:59, M2 10:00, M2 10:05"
+}
+
+test "a trip needs no margin from a train that it has a car in common with" {
+  expect routed_with_long_margin("A,arrive,9:00,Main,8,,2\nX,depart,10:00,Main,8,A,2")
+    == "M2 08:59, 2S 09:01, 2S 09:58, M2 10:00"
+}
+
 test "the router finds the best itinerary whenever the model has one" (seed: u32) {
   world = model.world(seed, 5, each(model.Style.all))
   var occupancy = Occupancy(world.station), placed = List<model.Option>()

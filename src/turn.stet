@@ -23,6 +23,8 @@ pub type Turn { pub readonly trains: List<Train> }
 // and back that follows that train.
 pub data Leg { train: Size, is_trip: Bool = false }
 
+pub Leg is Ordered
+
 pub spec fn cars_brought(trains: [Train]) -> Int {
   trains.sum(train => if train.event is :arrive { Int(train.cars) } else { -Int(train.cars) })
 }
@@ -102,6 +104,24 @@ pub fn Turn.cars_after(self, count: Size) -> Int {
 
 // The cars that the platform has to take when this train arrives or departs.
 pub fn Turn.cars_at(self, index: Size) -> Int { max(@cars_after(index), @cars_after(index + 1)) }
+
+// Whether any car is in both legs. Cars leave from the end, so the nearest one to the buffer stop
+// that both could carry is the last that might be taken away between them.
+pub fn Turn.shares_car(self, earlier: Leg, later: Leg) -> Bool {
+  require earlier <= later and later.train < @trains.size
+
+  position = max(@cars_behind(earlier), @cars_behind(later))
+  for count in earlier.train + 1..later.train + 1 + Int(later.is_trip) {
+    if @cars_after(count) <= position { return false }
+  }
+
+  true
+}
+
+// The cars that stay standing while the leg's cars move.
+fn Turn.cars_behind(self, leg: Leg) -> Int {
+  if leg.is_trip { 0 } else { min(@cars_after(leg.train), @cars_after(leg.train + 1)) }
+}
 
 pub fn Turn.first_time(self) -> Int { @trains[0].time }
 
