@@ -5,6 +5,7 @@ import ./rules {
   is_on, can_be_driven, covers_cars, has_every_hold, has_room_for_cars, holds_cover_cars,
   keeps_portions_apart, keeps_published_times, never_meet,
 }
+import ./spacing
 import ./station { PlaceId, Station }
 import ./timetable { Train }
 import ./turn { Turn }
@@ -51,7 +52,9 @@ pub fn Plan.checked(take station: Station, take entries: List<Entry>) -> Plan? {
   }
 
   for entry in entries {
-    if entry.stops is some(stops) and not can_follow(station, entry.turn, stops) { return none }
+    stops = entry.stops else continue
+    if not can_follow(station, entry.turn, stops) { return none }
+    if not spacing.too_close(station, entry.turn, stops).is_empty() { return none }
   }
 
   all = all_holds(station, entries)
@@ -68,7 +71,7 @@ spec fn are_apart(a: Hold, b: Hold, margin: Int) -> Bool {
   a.place != b.place or a.to + margin <= b.from or b.to + margin <= a.from
 }
 
-// Whether the turn could follow these stops in an empty station.
+// Whether the turn could follow these stops, were there no margin to keep.
 fn can_follow(station: Station, turn: Turn, stops: [Stop]) -> Bool {
   claim result
     == (keeps_published_times(turn, stops)

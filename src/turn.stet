@@ -50,6 +50,19 @@ spec fn is_standing(trains: [Train], arrival: Int, position: Int, count: Int) ->
     and every index in arrival + 1..count + 1 { position < cars_before(trains, index) }
 }
 
+// The arrival that brought the car which is at this position once `count` trains have run.
+spec fn brought_by(trains: [Train], position: Int, count: Int) -> Int {
+  claim if 0 <= position < cars_before(trains, count) {
+    is_standing(trains, result, position, count)
+  }
+
+  if count <= 1 or cars_before(trains, count - 1) <= position {
+    count - 1
+  } else {
+    brought_by(trains, position, count - 1)
+  }
+}
+
 // A train carries the cars that it brings or takes away, and a trip all those that are standing.
 spec fn carries(trains: [Train], leg: Leg, arrival: Int, position: Int) -> Bool {
   is_there_after = is_standing(trains, arrival, position, leg.train + 1)
@@ -108,13 +121,20 @@ pub fn Turn.cars_at(self, index: Size) -> Int { max(@cars_after(index), @cars_af
 // Whether any car is in both legs. Cars leave from the end, so the nearest one to the buffer stop
 // that both could carry is the last that might be taken away between them.
 pub fn Turn.shares_car(self, earlier: Leg, later: Leg) -> Bool {
-  require earlier <= later and later.train < @trains.size
+  require earlier < later and later.train < @trains.size
+  claim result == have_car_in_common(@trains, earlier, later)
 
   position = max(@cars_behind(earlier), @cars_behind(later))
   for count in earlier.train + 1..later.train + 1 + Int(later.is_trip) {
+    invariant every done in earlier.train + 1..count { position < cars_before(@trains, done) }
+
     if @cars_after(count) <= position { return false }
   }
 
+  spec arrival = brought_by(@trains, position, earlier.train + 1)
+  prove is_standing(@trains, arrival, position, earlier.train + 1)
+  prove carries(@trains, earlier, arrival, position)
+  prove carries(@trains, later, arrival, position)
   true
 }
 
