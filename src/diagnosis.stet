@@ -14,6 +14,7 @@ pub type Diagnosis =
   | too_long(Int)        // No platform takes this many cars.
   | no_path(Train, Int)  // No path joins the train's line to a platform that takes this many.
   | no_sequence          // Each of its trains could run, but not one after another.
+  | no_margin            // They could, but for the margin between those that share no car.
   | no_room(NoRoom)      // It would fit in an empty station.
 
 // The turn would fit into the plan as it is, if all of `blockers` were withdrawn.
@@ -67,7 +68,13 @@ fn diagnose_alone(station: Station, turn: Turn) -> Diagnosis {
     if not has_path { return :no_path(train, cars) }
   }
 
-  :no_sequence
+  // With no other turn there, the only margin to lose is the one between the turn's own moves.
+  without_margin = Station { ..station, margin: 0 }
+  if router.route(without_margin, Occupancy(without_margin), turn) is none {
+    :no_sequence
+  } else {
+    :no_margin
+  }
 }
 
 // The placed turns that could be in this one's way, nearest first.

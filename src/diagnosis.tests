@@ -30,6 +30,20 @@ test "the model agrees with each diagnosis, and needs every blocker withdrawn" (
   }
 }
 
+test "the margin is blamed just if the turn would fit an empty station without it" (seed: u32) {
+  world = model.world(seed, 6, each(model.Style.all))
+  plan = planner.make_plan(world.station, world.turns, 0)
+  for index, entry in plan.entries {
+    if entry.stops is not none { continue }
+    drivable = model.drivable_options(world.station, entry.turn)
+    fits_alone =
+      drivable.any(option => model.keeps_own_margin(world.station, entry.turn, option.stops))
+    diagnosis = diagnose(plan, index)
+    expect (diagnosis is :no_room(_)) == fits_alone
+    expect (diagnosis is :no_margin) == (not fits_alone and not drivable.is_empty())
+  }
+}
+
 test "the model can't fit the turns of a conflict either" (seed: u32) {
   world = model.world(seed, 7, each(model.Style.all))
   plan = planner.make_plan(world.station, world.turns, 0)  // A poor plan invites a false conflict.

@@ -31,6 +31,7 @@ fn explain(plan: Plan, left_out: Size) -> Text {
     :no_sequence => {
       "  Even in an empty station, its cars can't get from each of its trains to the next in time.\n"
     }
+    :no_margin => "  Even in an empty station, its trains can't keep the margin from each other.\n"
     :no_room(no_room) => explain_no_room(plan, no_room)
   }
 }
