@@ -126,6 +126,14 @@ test "a trip keeps the margin from a train that isn't next to it" {
     == "M2 08:59, 2S 09:01, 2S 09:53, B2 09:59, M2 10:00, M2 10:05"
 }
 
+test "a trip comes back no earlier than the path that the next train takes needs" {
+  layout = small_layout.replace("margin 1m", "margin 6m").replace("via Z", "via X Y")
+  station = station_file.parse(layout)
+  rows = "A,arrive,9:00,Main,4,,2\nB,arrive,10:00,Main,4,,2\nZ,depart,10:05,Main,8,A+B,2"
+  expect describe(station, route(station, Occupancy(station), turns_of(station, rows)[0]))
+    == "M2 08:59, 2S 09:02, 2S 09:52, M2 09:59, M2 10:05"
+}
+
 test "a trip needs no margin from a train that it has a car in common with" {
   expect routed_with_long_margin("A,arrive,9:00,Main,8,,2\nX,depart,10:00,Main,8,A,2")
     == "M2 08:59, 2S 09:01, 2S 09:58, M2 10:00"
