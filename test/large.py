@@ -9,6 +9,7 @@ import re
 import subprocess
 import time
 from collections import defaultdict
+from itertools import combinations
 
 MARGIN, DWELL = 60, 180
 PLATFORMS = {f"{n}": cars for n, cars in enumerate([16, 16, 12, 12, 12, 10, 10, 8, 8, 8], 1)}
@@ -37,16 +38,17 @@ def station_text():
     return "\n".join(lines) + "\n"
 
 
-def random_turn(rng, number, hours):
+def random_turn(rng, number, hours, gap=None):
     """Returns a turn's rows, as (name, event, time, line, cars, from, usual), and its holds."""
     platform = rng.choice(list(PLATFORMS))
     cars = rng.choice([n for n in (6, 8, 10, 12, 16) if n <= PLATFORMS[platform]])
     a, b, x, y = (f"{number}{letter}" for letter in "ABXY")
     wait = rng.randrange(2400, 5400, 15) if rng.random() < 0.1 else rng.randrange(360, 1200, 15)
+    joining, dividing = gap or 240, gap or 180
     trains = rng.choices([
         [(a, 0, cars, ""), (x, wait, cars, a)],
-        [(a, 0, cars - 4, ""), (b, 240, 4, ""), (x, 240 + wait, cars, f"{a}+{b}")],
-        [(a, 0, cars, ""), (x, wait, 4, a), (y, wait + 180, cars - 4, a)],
+        [(a, 0, cars - 4, ""), (b, joining, 4, ""), (x, joining + wait, cars, f"{a}+{b}")],
+        [(a, 0, cars, ""), (x, wait, 4, a), (y, wait + dividing, cars - 4, a)],
     ], [8, 1, 1])[0]
 
     first = 5 * 3600 + rng.randrange(0, hours * 3600, 15)
@@ -69,11 +71,14 @@ def random_turn(rng, number, hours):
     return rows, holds + [(platform, begin, out + takes), (siding, out, back + takes), (platform, back, end)]
 
 
-def timetable(seed, hours, tries_per_hour, overbooked=0):
-    """Packs turns into the station, and then adds some holiday turns that may not fit."""
+def timetable(seed, hours, tries_per_hour, overbooked=0, gap=None):
+    """Packs turns into the station, and then adds some holiday turns that may not fit.
+
+    A gap is the time between a turn's portions. With a short one, a packed turn may not fit either.
+    """
     rng, held, rows = random.Random(seed), defaultdict(list), []
     for number in range(hours * tries_per_hour):
-        turn, holds = random_turn(rng, number, hours)
+        turn, holds = random_turn(rng, number, hours, gap)
         if all(b + MARGIN <= c or d + MARGIN <= a for place, a, b in holds for c, d in held[place]):
             rows += turn
             for place, a, b in holds:
@@ -114,30 +119,37 @@ def check(rows, output):
         source, target = (far_end, platform) if is_in else (platform, far_end)
         start, end = (at - takes, at) if is_in else (at, at + takes)
         turn = re.match(r"H?\d+", name)[0]
-        for section in via:
-            held[section].append((start, end, turn))
-
-        track, since, free_at, waiting = standing.pop(turn, (None, 0, 0, 0))
+        track, since, free_at, waiting = standing.pop(turn, (None, 0, 0, []))
         if track:
             assert track == (source if source in LENGTHS else target) and free_at <= start, line
-            held[track].append((since, end, turn))
+            held[track].append((since, end, {turn}))
         if far_end in SIDINGS:
-            assert int(cars) == waiting and free_at + DWELL <= start, line
+            assert int(cars) == len(waiting) and free_at + DWELL <= start, line
+            moving = waiting
         else:
             assert published[name][1:5] == ("arrive" if is_in else "depart", at, far_end, int(cars)), line
             placed.add(name)
-            waiting += int(cars) if is_in else -int(cars)
+            moving = [(name, car) for car in range(int(cars))] if is_in else waiting[-int(cars):]
+            assert len(moving) == int(cars), line
+            waiting = waiting + moving if is_in else waiting[:-len(moving)]
+        for section in via:
+            held[section].append((start, end, set(moving)))
         if waiting:
             track = target if target in LENGTHS else source
-            assert 0 < waiting <= LENGTHS[track], line
+            assert len(waiting) <= LENGTHS[track], line
             standing[turn] = (track, start, end, waiting)
 
     assert not standing, standing
+    # A track is shared within a turn, and a section only by moves that have a car in common.
     for place, holds in held.items():
-        holds.sort()
-        for one, other in zip(holds, holds[1:]):
-            assert one[2] == other[2] or one[1] + MARGIN <= other[0], (place, one, other)
+        for one, other in combinations(sorted(holds, key=lambda hold: hold[:2]), 2):
+            assert one[1] + MARGIN <= other[0] or one[2] & other[2], (place, one, other)
     return placed
+
+
+def left_out(output):
+    headings = re.findall(r"^\S.*(?= \()", output.partition("LEFT OUT\n")[2], re.M)
+    return set(re.findall(r"\w+", " ".join(headings)))
 
 
 def main():
@@ -148,11 +160,17 @@ def main():
     rows = timetable(2, hours=19, tries_per_hour=100, overbooked=100)
     result = run(rows)
     placed = check(rows, result.stdout)
-    left_out = result.stdout.split("LEFT OUT\n")[1]
-    listed = set(re.findall(r"\w+", " ".join(re.findall(r"^\S.*(?= \()", left_out, re.M))))
+    listed = left_out(result.stdout)
     assert result.returncode == 1
     for name, *_, usual in rows:
         assert name in placed or (name in listed and not usual), name
+
+    # At this gap, a portion only keeps the margin from the next by the quickest paths.
+    rows = timetable(3, hours=19, tries_per_hour=100, gap=105)
+    result = run(rows)
+    placed = check(rows, result.stdout)
+    assert sum(name[-1] in "BY" for name in placed) >= 20
+    assert placed | left_out(result.stdout) == {row[0] for row in rows}
 
 
 if __name__ == "__main__":
