@@ -25,13 +25,14 @@ cars stand, their trains' names are above the start of the bar:
 The exit code is 0 if every train is placed, 1 if some are left out, 2 for bad input, and 3 if the
 output couldn't be written. The same input always gives the same plan. A day of 1,000 trains takes
 under a second if each can have its first choice, some seconds if many have to be moved, and a minute
-or two if hundreds don't fit.
+or two if hundreds don't fit. The time also grows steeply if one train has many portions within a
+margin of each other, and as many separate paths for them: 12 take a second, and 16 take 40 s.
 
 ## The station file
 Both files are UTF-8. Here, names have no spaces or `#`, and are declared before they're used. A
 comment begins with a `#` at the start of a line, or with a space on each side.
 
-    margin 1m      # between unrelated trains on any section, platform or siding
+    margin 1m      # between trains that share no car (see below)
     dwell 3m       # the least stop before and after each move to or from a siding (the default)
     layover 30m    # a wait this long is better spent in a siding (the default)
 
@@ -47,7 +48,14 @@ comment begins with a `#` at the start of a line, or with a space on each side.
 
 A path joins a platform to a line or a siding, and `between` makes it run both ways. There can be
 several for the same two places. `via` lists the sections that it holds, and may name another
-platform or siding that it runs through.
+platform or siding that it runs through. **Name the approach track in every path.** A line is
+protected only by the sections in `via`, so two trains may be on it at once if their paths share none.
+
+Trains that share cars, directly or through others, make a *turn*. Different turns keep the margin on
+every section, platform and siding. Within a turn, two moves that have no car in common, such as the
+portions of a division or a join, keep it on every place that both of their paths name in `via`. A
+move to or from a siding carries all the cars that are standing. A turn's trains need no margin on
+the platform or siding where its cars stand.
 
 ## The timetable
 A CSV file with a row for each arrival and departure. It needs these columns, and ignores others.
@@ -65,25 +73,27 @@ A CSV file with a row for each arrival and departure. It needs these columns, an
   that name one arrival make a division. Every car has to arrive and leave.
 - `usual` is a regular service's platform. Leave it empty for an extra train.
 
+A timetable is one run of time, and doesn't repeat daily: **0:05 is never compared with 24:05.** So
+include the next morning's first trains, with hours past 24.
+
 ## What it aims for
 In this order: to leave out the fewest regular trains, then the fewest extra ones, to move the
 fewest from their usual platforms, to leave the fewest long layovers at a platform, and to make the
 fewest trips to a siding. It's a search, so a better plan may exist.
 
-Trains that share cars are placed or left out together. For those left out, the report gives the
-reason, such as a group of trains that no plan could hold, and says which trains to withdraw to make
-room. If the search neither finds room nor shows that there's none, it says so.
+A turn is placed or left out whole. For one that's left out, the report gives the reason, such as
+that its own trains can't keep the margin, or a group of trains that no plan could hold. If others
+are in its way, it says which to withdraw. If the search neither finds room nor shows that there's
+none, it says so.
 
 ## What's proved and what's tested
-Trains that share cars, directly or through others, make a *turn*. The proofs start from the station
-and the trains as they were read, and stop at the plan and the rows of its table. Reading the files,
-and turning the plan into text, are only tested.
+The proofs start from the station and the trains as they were read, and stop at the plan and the rows
+of its table. Reading the files, and turning the plan into text, are only tested.
 
 **Proved** of every timetable that's accepted:
 - Each train is in exactly one turn of the plan, unchanged, whether that turn is placed or left out.
   The plan has no other trains.
-- A turn holds only trains that are linked by their `from` columns. The margin is kept between turns
-  and not within one, even for two of its trains that share no car.
+- A turn holds only trains that are linked by their `from` columns.
 - In each turn, as many cars leave as arrive, and none leaves before enough have come.
 - Each of a departure's cars is one that an arrival in its `from` brought, and each of those
   arrivals gives it at least one. The cars that came last leave first.
@@ -91,6 +101,8 @@ and turning the plan into text, are only tested.
 **Checked on every run,** before anything is printed. The planner isn't proved, and if its plan ever
 failed this check, the program would stop with no plan. It's proved that a plan passes only if:
 - no two turns are on the same section, platform or siding within the margin
+- no two moves of one turn are within the margin on a place that both name in `via`, unless some car
+  is in both of them
 - every platform and siding is long enough for all the cars that stand there
 - every placed train arrives or departs at its published time
 - each train runs between its own line and its platform, by one of the station's paths and in just
@@ -111,6 +123,8 @@ failed this check, the program would stop with no plan. It's proved that a plan 
   really can't, and which to withdraw. These are compared with a brute-force model, on small drawn
   stations with one or two sidings, and turns of up to five trains. "Can't fit" means with one turn
   on a track at a time, and one trip to a siding at most between two trains.
+- That a turn which is said not to fit an empty station, for lack of time or of the margin, really
+  can't, and that the margin is blamed just if the turn would fit without it. The same model is used.
 - That extra trains alone never keep a regular turn out, and that ties go to the first path listed.
 - That the printed report has each train in its table or under LEFT OUT, and that the chart shows
   what the table says. Drawn reports are read back, and compared cell by cell. Where two moves share

@@ -16,7 +16,7 @@ pub data TrackPath { name: Text, from: PlaceId, to: PlaceId, via: List<PlaceId>,
 pub data Station {
   places: List<Place>,
   paths: List<TrackPath>,
-  margin: Seconds,  // between one train's leaving a section and an unrelated one's taking it
+  margin: Seconds,  // from one train's leaving a section until one with other cars may take it
   dwell: Seconds,  // the least time that cars stand before and after each move to or from a siding
   layover: Seconds,  // a wait this long is better spent in a siding
 }
