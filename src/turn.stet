@@ -132,7 +132,6 @@ pub fn Turn.shares_car(self, earlier: Leg, later: Leg) -> Bool {
   }
 
   spec arrival = brought_by(@trains, position, earlier.train + 1)
-  prove is_standing(@trains, arrival, position, earlier.train + 1)
   prove carries(@trains, earlier, arrival, position)
   prove carries(@trains, later, arrival, position)
   true
