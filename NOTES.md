@@ -1,10 +1,10 @@
 # Notes
 
 ## Open questions
-- **What if a portion runs through a track where its turn then stands?** The margin within a turn applies to a place
-  that both paths name in `via`. So if a portion leaves through a platform or a siding, the rest of
-  its turn may set off to stand there with no margin, as on any track where the turn's cars stand.
-  Should the margin apply there too?
+- **What if a portion runs through a track where its turn then stands?** The margin within a turn
+  applies to a place that both paths name in `via`. So if a portion leaves through a platform or a
+  siding, the rest of its turn may set off to stand there with no margin, as on any track where the
+  turn's cars stand. Should the margin apply there too?
 
 ## Rules that must always hold
 1. No two turns hold the same section, platform or siding within the margin. A *turn* is the trains

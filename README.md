@@ -49,7 +49,8 @@ comment begins with a `#` at the start of a line, or with a space on each side.
 A path joins a platform to a line or a siding, and `between` makes it run both ways. There can be
 several for the same two places. `via` lists the sections that it holds, and may name another
 platform or siding that it runs through. **Name the approach track in every path.** A line is
-protected only by the sections in `via`, so two trains may be on it at once if their paths share none.
+protected only by the sections in `via`, so two trains may be on it at once if their paths share
+none.
 
 Trains that share cars, directly or through others, make a *turn*. Different turns keep the margin on
 every section, platform and siding. Within a turn, two moves that have no car in common, such as the
