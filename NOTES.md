@@ -1,17 +1,14 @@
 # Notes
 
 ## Open questions
-- **What if a portion runs through a track where its turn then stands?** The margin within a turn
-  applies to a place that both paths name in `via`. So if a portion leaves through a platform or a
-  siding, the rest of its turn may set off to stand there with no margin, as on any track where the
-  turn's cars stand. Should the margin apply there too?
+None.
 
 ## Rules that must always hold
 1. No two turns hold the same section, platform or siding within the margin. A *turn* is the trains
    that share cars, directly or through other trains.
 2. A train only stands at a platform, or in a siding, that's long enough for all the cars there.
 3. When trains join or divide, no car appears or vanishes.
-4. Published times are never changed.
+4. Published times are never changed. An offer only proposes new ones, and leaves the plan as it is.
 5. A train can really follow its plan: each path starts where its cars are, after their last move
    has ended.
 6. No train is dropped silently. Each is in the plan, or is listed as left out.
@@ -20,6 +17,10 @@
 9. Two moves with no car in common are never on the same section of their paths within the margin,
    in one turn or in two.
 10. A turn is only said not to fit an empty station if no plan that keeps the rules could hold it.
+11. Any of the offers, or all together, can be added to the printed plan without breaking a rule.
+12. No offer moves a regular train's time, or another's beyond its limits: `--offer`, its `leeway`,
+    the times that a timetable can hold, its turn's order and the `turnround`.
+13. A turn is only refused an offer if none exists, beside the plan and the offers above it.
 
 ## Other rules
 The owner has settled these:
@@ -31,6 +32,7 @@ The owner has settled these:
 - There's no least time to couple or turn round, so a train may leave in the second that it arrives.
 - Platforms are dead ends, so the cars that came last leave first.
 - Every car has to arrive and leave within the timetable, and a wrong car count is refused.
+- If a portion runs through a track where its turn then stands, no margin applies between the two.
 
 And these are the rest:
 - A turn makes one move at a time. Two parts of a train that would move at once are left out.
@@ -47,6 +49,12 @@ And these are the rest:
 - Where choices cost the same and free the platforms for as long, the paths listed first win.
 - An arrival and a departure may share a name, but two arrivals or two departures can't.
 - Names are case-sensitive, and are read in Unicode's NFKC form, so `１０１Ｍ` is `101M`.
-- A timetable that has one of the needed columns twice is refused.
+- A timetable that has one of the needed columns twice is refused, and with `--offer`, so is one
+  that has `leeway` twice.
+- A `leeway` is digits alone, and may be of any size. A regular train's has to be valid too, though
+  it has no effect.
+- An offer keeps a train's seconds, so 9:05:30 can become 9:07:30.
+- The `turnround` applies between any two trains that are next to each other in a turn, even two
+  arrivals or two departures, and is measured between their times.
 - Hours go up to 9999, and lengths up to 9999 cars. Only the first mistake in the input is reported.
 - The chart skips a page in which nothing starts or stops moving.
