@@ -56,7 +56,9 @@ Trains that share cars, directly or through others, make a *turn*. Different tur
 every section, platform and siding. Within a turn, two moves that have no car in common, such as the
 portions of a division or a join, keep it on every place that both of their paths name in `via`. A
 move to or from a siding carries all the cars that are standing. A turn's trains need no margin on
-the platform or siding where its cars stand.
+the platform or siding where its cars stand. So a portion may run through a track just before the
+rest of its turn sets off to stand there, or just after it has left. **A `dwell` no shorter than the
+`margin` rules out that close call.**
 
 ## The timetable
 A CSV file with a row for each arrival and departure. It needs these columns, and ignores others.

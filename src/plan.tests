@@ -1,7 +1,8 @@
 import random
 import ./model
-import ./samples { at, small_station, turns_of }
+import ./samples { at, small_layout, small_station, turns_of }
 import ./station { PathId }
+import ./station_file
 
 fn place(name: Str) -> PlaceId {
   small_station().find(name) else panic("the test names a place")
@@ -111,4 +112,20 @@ test "the check accepts just the itineraries that keep the margin in the model" 
         == model.keeps_own_margin(station, turn, option.stops)
     }
   }
+}
+
+// The portion leaves through the siding, and has cleared it at 9:06.
+test "only the dwell keeps a turn off a track that its portion has just run through" {
+  (dwell, leaves, is_allowed) =
+    each(("0s", "9:06", true), ("1m", "9:06:59", false), ("1m", "9:07", true))
+  layout = small_layout.replace("dwell 2m", "dwell {dwell}").replace("1m via Y", "1m via Y S")
+  station = station_file.parse(layout)
+  rows = "A,arrive,9:00,Main,8,,\nX,depart,9:05,Branch,4,A,\nY,depart,10:00,Main,4,A,"
+  stops: Itinerary = [
+    stop("2", move("M2", "Main", "8:59")),
+    stop("2", move("B2", "2", "9:05"), trip(move("2S", "2", leaves), move("2S", "S", "9:57"))),
+    stop("2", move("M2", "2", "10:00")),
+  ]
+  entry = Entry { turn: turns_of(station, rows)[0], stops }
+  expect (Plan.checked(station, [entry]) is not none) == is_allowed
 }
