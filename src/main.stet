@@ -14,7 +14,7 @@ import ./turn
 // once, unchanged, and no others.
 claim before report.format(plan, _) {
   any station_file.parse(_) returned station { plan.station == station }
-    and any timetable.parse(_, _) returned trains {
+    and any timetable.parse(_, _, _) returned trains {
       every train: Train {
         plan.entries.sum(entry => entry.turn.trains.count_of(train)) == Int(trains.has(train))
       }

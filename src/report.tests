@@ -22,6 +22,7 @@ fn drawn_case(seed: Int, style: model.Style) -> Case {
     margin: small.margin * stretch,
     dwell: small.dwell * stretch,
     layover: small.layover * stretch,
+    turnround: small.turnround * stretch,
   }
 
   trains = turns.flat_map(turn => turn.trains).map(train => {

@@ -19,6 +19,7 @@ pub data Station {
   margin: Seconds,  // from one train's leaving a section until one with other cars may take it
   dwell: Seconds,  // the least time that cars stand before and after each move to or from a siding
   layover: Seconds,  // a wait this long is better spent in a siding
+  turnround: Seconds,  // an offer can't shrink the time between a turn's trains below this
 }
 
 pub fn Station.find(self, name: Str) -> PlaceId? {

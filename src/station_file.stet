@@ -5,11 +5,13 @@ import ./station { Kind, Place, PlaceId, Station, TrackPath }
 
 const default_dwell = 3 * 60
 const default_layover = 30 * 60
+const default_turnround = 10 * 60
 
 table Statement | form: Str {
   margin        | "margin 90s"
   dwell         | "dwell 3m"
   layover       | "layover 30m"
+  turnround     | "turnround 10m"
   lines         | "lines NAME..."
   sections      | "sections NAME..."
   platform      | "platform NAME 12 cars"
@@ -27,6 +29,7 @@ pub fn parse(text: Str) -> Station {
       margin: 0,
       dwell: default_dwell,
       layover: default_layover,
+      turnround: default_turnround,
     },
   }
 
@@ -60,6 +63,7 @@ fn Reader.read_line(edit self, line: Str) {
     (:margin, [length]) => @station.margin = @setting(statement, length)
     (:dwell, [length]) => @station.dwell = @setting(statement, length)
     (:layover, [length]) => @station.layover = @setting(statement, length)
+    (:turnround, [length]) => @station.turnround = @setting(statement, length)
     (:lines, [_, ..]) => for name in words[1..] { @add_place(name, :line) }
     (:sections, [_, ..]) => for name in words[1..] { @add_place(name, :section) }
     (:platform, [name, cars, "cars"]) => @add_place(name, :platform(input.parse_cars(cars, @line)))

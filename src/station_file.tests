@@ -32,6 +32,16 @@ test "the dwell and the layover can be set" {
   expect (station.dwell, station.layover) == (120, 3600)
 }
 
+test "the turnround is 10 minutes unless it's set" {
+  expect parse(layout).turnround == 600
+  expect parse("{layout}\nturnround 90s").turnround == 90
+  expect mistake_in("turnround 7") == "\"7\" isn't a time such as 90s, 3m or 1h"
+  expect parse("turnround 7m\nturnround 7m") fails Mistake {
+    line: 2,
+    message: "the turnround is given twice",
+  }
+}
+
 test "full-width text, CR LF and a byte-order mark are understood" {
   typed = "\u{feff}" + layout.replace("\n", "\r\n").replace("platform 1 12", "platform　１　１２")
   expect parse(typed) == parse(layout)

@@ -15,6 +15,7 @@ pub data Train {
   cars: Cars,
   formed_from: List<Text>,  // the arrivals whose cars a departure takes
   usual: PlaceId?,          // a regular service's platform
+  leeway: Size?,            // the most minutes that an offer may move it, if it has a cap
   row: Int,                 // its line in the file
 }
 
@@ -24,13 +25,14 @@ pub fn mistake(train: Train, message: Str) -> Mistake { Mistake { line: train.ro
 
 const columns: List<Text> = ["train", "event", "time", "line", "cars", "from", "usual"]
 
-pub fn parse(text: Str, station: Station) -> List<Train> {
+// The leeway column is ignored like any other, unless it's asked for.
+pub fn parse(text: Str, station: Station, reads_leeway: Bool = false) -> List<Train> {
   claim if succeeds { has_no_repeats(result) }
   claim if succeeds {
     every train: Train { result.count_of(train) <= 1 }
   }
 
-  read_trains(text, station) catch csv.ParseError(e) {
+  read_trains(text, station, reads_leeway) catch csv.ParseError(e) {
     fail Mistake { line: e.line, message: "{e.kind.message()}" }
   }
 }
@@ -42,11 +44,14 @@ pub spec fn has_no_repeats(trains: [Train]) -> Bool {
   }
 }
 
-fn read_trains(text: Str, station: Station) -> List<Train> {
+fn read_trains(text: Str, station: Station, reads_leeway: Bool) -> List<Train> {
   claim if succeeds { has_no_repeats(result) }
 
   var reader = csv.reader(text, ',')
   headings = read_header(edit reader)
+  has_leeway = reads_leeway and headings.has("leeway")
+  if has_leeway { check_column(headings, "leeway", reader.line) }
+
   var trains = List<Train>(), seen = Set<(Event, Text)>()
   while reader.next() {
     invariant has_no_repeats(trains)
@@ -57,7 +62,8 @@ fn read_trains(text: Str, station: Station) -> List<Train> {
       fail csv.ParseError { line: reader.line, kind: :wrong_cell_count }
     }
 
-    train = read_train(Row { headings, cells: reader.row, line: reader.line }, station)
+    row = Row { headings, cells: reader.row, line: reader.line }
+    train = read_train(row, station, has_leeway)
     if seen.has((train.event, train.name)) {
       fail Mistake {
         line: train.row,
@@ -76,17 +82,15 @@ fn read_trains(text: Str, station: Station) -> List<Train> {
 fn read_header(edit reader: csv.Reader) -> List<Text> {
   _ = reader.next()  // An empty file leaves the row empty.
   headings = reader.row.map(name => input.normalize(name).lower_ascii())
-  for column in columns {
-    count = headings.count(heading => heading == column)
-    if count == 1 { continue }
-    amount = if count == 0 { "no" } else { "more than one" }
-    fail Mistake {
-      line: reader.line,
-      message: "the header has {amount} column called \"{column}\"",
-    }
-  }
-
+  for column in columns { check_column(headings, column, reader.line) }
   headings
+}
+
+fn check_column(headings: [Text], column: Str, line: Int) {
+  count = headings.count(heading => heading == column)
+  if count == 1 { return }
+  amount = if count == 0 { "no" } else { "more than one" }
+  fail Mistake { line, message: "the header has {amount} column called \"{column}\"" }
 }
 
 data Row { headings: [Text], cells: [Text], line: Int }
@@ -99,7 +103,7 @@ fn Row.bad_cell(self, column: Str, expected: Str) -> Mistake {
   Mistake { line: @line, message: "\"{@cell(column)}\" isn't {expected}" }
 }
 
-fn read_train(row: Row, station: Station) -> Train {
+fn read_train(row: Row, station: Station, has_leeway: Bool) -> Train {
   name = row.cell("train")
   input.check_name(name, row.line)
   if name.has('+') {
@@ -118,6 +122,7 @@ fn read_train(row: Row, station: Station) -> Train {
     cars: input.parse_cars(row.cell("cars"), row.line),
     formed_from: read_sources(row.cell("from"), event, row.line),
     usual: read_usual(row, station),
+    leeway: if has_leeway { read_leeway(row) } else { none },
     row: row.line,
   }
 }
@@ -138,6 +143,16 @@ fn read_usual(row: Row, station: Station) -> PlaceId? {
   }
 
   fail row.bad_cell("usual", "one of the station's platforms")
+}
+
+fn read_leeway(row: Row) -> Size? {
+  text = row.cell("leeway")
+  if not text.bytes.all(byte => byte.is_digit()) {
+    fail row.bad_cell("leeway", "a leeway in whole minutes, such as 0 or 5")
+  }
+
+  // An empty cell is no cap, and nor is a number that's too large to hold.
+  Size.of(try text.parse_digits(10))
 }
 
 fn read_sources(text: Str, event: Event, row: Int) -> List<Text> {

@@ -82,3 +82,30 @@ test "a column is ignored unless it repeats a needed one, which is refused" (see
     expect parse("{text},shifted", small_station()) fails Mistake { line: 2, .. }
   }
 }
+
+fn with_leeway(cell: Str) -> Text { "{header.trim()},Leeway\n1M,arrive,9:00,Main,8,,,{cell}\n" }
+
+fn leeway_of(text: Str) -> Size? { parse(text, small_station(), reads_leeway: true)[0].leeway }
+
+test "a leeway is a whole number of minutes, or empty for no cap" {
+  expect leeway_of(with_leeway("0")) == 0 and leeway_of(with_leeway(" ４５ ")) == 45
+  expect leeway_of(with_leeway("")) is none and leeway_of(with_leeway("9".repeat(30))) is none
+  expect leeway_of("{header}1M,arrive,9:00,Main,8,,") is none
+}
+
+test "any other leeway is refused, but only if the column is asked for" {
+  cell = each("soon", "-1", "+1", "1.5", "5m", "1 0")
+  message = "\"{cell}\" isn't a leeway in whole minutes, such as 0 or 5"
+  expect leeway_of(with_leeway(cell)) fails Mistake { line: 2, message }
+  expect parse(with_leeway(cell), small_station())[0].leeway is none
+}
+
+test "two leeway columns are refused, but only if the column is asked for" {
+  text = with_leeway("1,2").replace("Leeway", "Leeway,leeway")
+  expect leeway_of(text) fails Mistake {
+    line: 1,
+    message: "the header has more than one column called \"leeway\"",
+  }
+
+  expect parse(text, small_station())[0].leeway is none
+}
