@@ -5,8 +5,9 @@ import ./clock
 import ./cost { Cost }
 import ./itinerary { Itinerary, Move, Stop, Trip }
 import ./samples { turns_of }
-import ./station { PathId, PlaceId, Station }
+import ./station { PathId, PlaceId, Station, TrackPath }
 import ./station_file
+import ./timetable { Train }
 import ./turn { Turn }
 
 pub data World { station: Station, turns: List<Turn> }
@@ -314,5 +315,98 @@ fn can_all_be_busy(choices: [List<Busy>]) -> Bool {
   first = choices.first() else return true
   first.any(busy => {
     can_all_be_busy(choices[1..].map(options => options.filter(other => not clash(busy, other))))
+  })
+}
+
+// No drawn train is earlier than this second, so that no move starts before the first bit.
+pub const midnight = 2
+
+// Gives the world a turnround, makes most of its trains extra ones, and caps some of them.
+pub fn holiday_world(seed: Int, turn_count: Int, style: Style) -> World {
+  World { station, turns } = world(seed, turn_count, style)
+  var rng = random.stream(seed, 2)
+  trains = turns.flat_map(turn => turn.trains).map(train => Train {
+    ..train,
+    usual: if rng.chance(0.25) { train.usual } else { none },
+    leeway: if rng.chance(0.3) { Size(rng.below(4)) } else { none },
+  })
+
+  World { station: Station { ..station, turnround: rng.below(6) }, turns: turn.group(trains) }
+}
+
+// The world that the program is given: each second has become `stretch` of them.
+pub fn stretched(small: World, stretch: Int) -> World {
+  station = Station {
+    places: small.station.places,
+    paths: small.station.paths.map(path => TrackPath { ..path, takes: path.takes * stretch }),
+    margin: small.station.margin * stretch,
+    dwell: small.station.dwell * stretch,
+    layover: small.station.layover * stretch,
+    turnround: small.station.turnround * stretch,
+  }
+
+  trains = small.turns
+    .flat_map(turn => turn.trains)
+    .map(train => Train { ..train, time: (train.time - midnight) * stretch })
+  World { station, turns: turn.group(trains) }
+}
+
+// Every list of minutes that an offer may move the turn's trains by, where a minute is this long
+// and a timetable begins at `earliest`.
+pub fn all_shifts(
+  station: Station,
+  turn: Turn,
+  max_shift: Int,
+  minute: Int,
+  earliest: Int,
+) -> List<List<Int>> {
+  var found: List<List<Int>> = [[]]
+  for index, train in turn.trains {
+    var longer = List<List<Int>>()
+    for shift in -max_shift..=max_shift {
+      if train.usual is not none and shift != 0 { continue }
+      if train.leeway is some(cap) and shift.abs() > cap { continue }
+      if train.time + shift * minute < earliest { continue }
+      for shifts in found {
+        if index > 0 {
+          was = train.time - turn.trains[index - 1].time
+          now = was + (shift - shifts[index - 1]) * minute
+          if now < was and now < station.turnround { continue }
+
+          // At the same time, an arrival would be taken to run before a departure.
+          if now == 0 and train.event is :arrive and turn.trains[index - 1].event is :depart {
+            continue
+          }
+        }
+
+        longer.push(shifts + [shift])
+      }
+    }
+
+    found = longer
+  }
+
+  found
+}
+
+// The best of these shifts, given the least that the turn could cost with each.
+pub fn best_shifts(candidates: [List<Int>], cost_with: fn([Int]) -> Cost?) -> List<Int>? {
+  for level in candidates
+      .sorted_by(shifts => minutes_in(shifts))
+      .chunks_by(shifts => minutes_in(shifts)) {
+    fitting = level.filter_map(shifts => (try cost_with(shifts), shifts))
+    least = fitting.map(fit => fit.0).min() else continue
+    return fitting.filter(fit => fit.0 == least).map(fit => fit.1).max()
+  }
+
+  none
+}
+
+fn minutes_in(shifts: [Int]) -> Int { shifts.sum(shift => shift.abs()) }
+
+pub fn shifted(original: Turn, shifts: [Int], minute: Int) -> List<Train> {
+  List.filled_by(shifts.size, index => {
+    train = original.trains[index]
+    Train { ..train, time: train.time + shifts[index] * minute }
   })
 }

@@ -3,9 +3,10 @@
 // It goes through the turn's trains in order, and keeps the best way of reaching each stop that
 // the next train could make, for each set of limits that a way puts on the turn's later moves. So
 // if there's any itinerary at all, it finds one.
-part limits
+part limits, retiming
 
 import random
+import ./clock { Time }
 import ./cost { Cost, Rank }
 import ./itinerary { Itinerary, Move, Stop, Trip }
 import ./occupancy { Occupancy, Span }
@@ -19,52 +20,68 @@ pub type Aim =
   | varied(Int)  // one of the cheapest
   | wild(Int)    // one of any cost, or perhaps none, since it only tries some times for each trip
 
-data Score { cost: Cost = Cost {}, rank: Rank }
+data Score { minutes: Int = 0, cost: Cost = Cost {}, rank: Rank }
 
 Score is Ordered
 
 fn Score.plus(self, other: Score) -> Score {
-  Score { cost: @cost.plus(other.cost), rank: @rank.plus(other.rank) }
+  Score {
+    minutes: @minutes + other.minutes,
+    cost: @cost.plus(other.cost),
+    rank: @rank.plus(other.rank),
+  }
 }
 
 // A stop that one train could make.
-data Choice { stop: Stop, score: Score }
+data Choice { stop: Stop, time: Int, score: Score }
 
 // A way to a choice, which comes from the previous train's way at `previous`, by `trip`
 // if there is one.
-data Way { stop: Stop, score: Score, limits: List<Limit>, previous: Size = 0, trip: Trip? = none }
+data Way {
+  stop: Stop,
+  time: Int,
+  score: Score,
+  limits: List<Limit>,
+  previous: Size = 0,
+  trip: Trip? = none,
+}
 
 // The best ways so far to one choice: the one that sets no limits, and one for each set of them.
 type BestWays { free: Way? = none, limited: Map<List<Limit>, Way> = Map() }
 
-// The first half of a trip, which continues the way at `previous`.
-data Exit { out: Move, score: Score, limits: List<Limit>, previous: Size }
+// The first half of a trip, which continues the way at `previous`, whose train ran at `time`.
+data Exit { out: Move, time: Int, score: Score, limits: List<Limit>, previous: Size }
 
 type Router {
   station: read Station,
   occupancy: read Occupancy,
   turn: read Turn,
   aim: Aim,
+  max_shift: Int = 0,                       // the minutes that a train may be moved, for an offer
   choices: List<List<Choice>> = [],         // for each train
   kept_apart: Map<Leg, List<Leg>> = Map(),  // the later legs on which a leg sets limits
 }
 
 pub fn route(station: Station, occupancy: Occupancy, turn: Turn, aim: Aim = :best) -> Itinerary? {
   var router = Router { station, occupancy, turn, aim }
-  for index in 0..turn.trains.size {
-    choices = router.find_choices(index)
+  router.find()
+}
+
+fn Router.find(edit self) -> Itinerary? {
+  for index in 0..@turn.trains.size {
+    choices = @find_choices(index)
     if choices.is_empty() { return none }
-    router.choices.push(choices)
+    @choices.push(choices)
   }
 
   // Limits multiply the ways, so two legs are only kept apart once they've come too close. The best
   // itinerary under some of the limits is the best under all of them, if it breaks none.
   loop {
-    stops = try router.search()
-    pairs = spacing.too_close(station, turn, stops)
+    stops = try @search()
+    pairs = spacing.too_close(@station, @turn, stops)
     if pairs.is_empty() { return stops }
     for pair in pairs {
-      router.kept_apart.get_or_insert(pair.earlier, []).push_unique(pair.later)
+      @kept_apart.get_or_insert(pair.earlier, []).push_unique(pair.later)
     }
   }
 }
@@ -73,12 +90,14 @@ fn Router.search(self) -> Itinerary? {
   var layers: List<List<Way>> = [
     @choices[0].map(choice => Way {
       stop: choice.stop,
+      time: choice.time,
       score: choice.score,
       limits: @limits_after([], 0, choice.stop.move),
     }),
   ]
   for index in 1..@turn.trains.size {
     if layers[index - 1].is_empty() { return none }
+    if @is_retiming() { @renumber(edit layers[index - 1]) }
     layers.push(@extend(layers[index - 1], index))
   }
 
@@ -94,23 +113,29 @@ fn Router.search(self) -> Itinerary? {
   stops
 }
 
-// Every clear path for this train, to or from a platform that's long enough.
+// Every clear path for this train, to or from a platform that's long enough, at each time that it
+// may take.
 fn Router.find_choices(self, index: Size) -> List<Choice> {
   train = @turn.trains[index]
   cars = @turn.cars_at(index)
+  reach = train.reach(@max_shift)
   var choices = List<Choice>()
   for id: PathId, path in @station.paths {
-    (line, platform, start) = match train.event {
-      :arrive => (path.from, path.to, train.time - path.takes)
-      :depart => (path.to, path.from, Int(train.time))
+    (line, platform, lead) = match train.event {
+      :arrive => (path.from, path.to, Int(path.takes))
+      :depart => (path.to, path.from, 0)
     }
 
     if line != train.line or not @station.places[platform].is_platform_for(cars) { continue }
 
-    move = Move { path: id, start, end: start + path.takes }
-    if not @occupancy.is_clear(@station, move) { continue }
-    score = @score(cost.of_platform(train, platform), Rank { paths: Int(id) }, id)
-    choices.push(Choice { stop: Stop { move, platform }, score })
+    for shift in -reach..=reach {
+      time = Time.of(train.time + shift * 60) else continue
+      move = Move { path: id, start: time - lead, end: time - lead + path.takes }
+      if not @occupancy.is_clear(@station, move) { continue }
+      score = @score(cost.of_platform(train, platform), Rank { paths: Int(id) }, id)
+      stop = Stop { move, platform }
+      choices.push(Choice { stop, time, score: score.plus(@shift_score(shift)) })
+    }
   }
 
   choices
@@ -118,15 +143,16 @@ fn Router.find_choices(self, index: Size) -> List<Choice> {
 
 // Continues the ways so far to each of this train's choices that they can reach.
 fn Router.extend(self, ways: [Way], index: Size) -> List<Way> {
+  least_gap = @least_gap(index)
   var best = @choices[index].map(_ => BestWays {})
   for at, choice in @choices[index] {
     for previous, way in ways {
-      if not @can_stay(way.stop, choice.stop) { continue }
+      if not @can_stay(way.stop, choice.stop) or choice.time - way.time < least_gap { continue }
       if not allows(way.limits, Leg { train: index }, choice.stop.move) { continue }
       wait = cost.of_wait(@station, way.stop.move, choice.stop.move)
       score = way.score.plus(@score(wait, Rank {}, way.stop.move.path)).plus(choice.score)
       limits = @limits_after(way.limits, index, choice.stop.move)
-      best[at].keep(Way { stop: choice.stop, score, limits, previous })
+      best[at].keep(Way { stop: choice.stop, time: choice.time, score, limits, previous })
     }
   }
 
@@ -162,10 +188,10 @@ fn Router.exits(self, ways: [Way], index: Size, siding: PlaceId, span: Span) -> 
       out = @occupancy.earliest_move(@station, id, Span { ..span, from }) else continue
       if not @occupancy.is_free(path.from, way.stop.move.start, out.end) { continue }
       wait = cost.of_wait(@station, way.stop.move, out)
-      rank = Rank { seconds: out.end - @turn.trains[index].time, paths: Int(id) }
+      rank = Rank { seconds: out.end - way.time, paths: Int(id) }
       score = @score(wait.plus(Cost { trips: 1 }), rank, id)
       limits = way.limits + @limits_set_by(trip, out)
-      exits.push(Exit { out, score: way.score.plus(score), limits, previous })
+      exits.push(Exit { out, time: way.time, score: way.score.plus(score), limits, previous })
     }
   }
 
@@ -213,16 +239,19 @@ fn Router.try_back(
   next = choice.stop
   if not allows(back_limits, Leg { train: index }, next.move) { return }
   wait = cost.of_wait(@station, back, next.move)
-  rank = Rank { seconds: @turn.trains[index].time - back.start, paths: Int(back.path) }
+  rank = Rank { seconds: choice.time - back.start, paths: Int(back.path) }
   rest = choice.score.plus(@score(wait, rank, back.path))
+  least_gap = @least_gap(index)
   for exit in exits {
     is_allowed = exit.out.end + @station.dwell <= back.start
+      and choice.time - exit.time >= least_gap
       and allows(exit.limits, Leg { train: index - 1, is_trip: true }, back)
       and allows(exit.limits, Leg { train: index }, next.move)
     score = exit.score.plus(rest)
     if not is_allowed or best.beats(score) { continue }
     best.keep(Way {
       stop: next,
+      time: choice.time,
       score,
       limits: @limits_after(exit.limits + back_limits, index, next.move),
       previous: exit.previous,
@@ -234,7 +263,7 @@ fn Router.try_back(
 // The score for one part of an itinerary.
 fn Router.score(self, cost: Cost, rank: Rank, path: PathId) -> Score {
   match @aim {
-    :best => Score { cost, rank }
+    :best => Score { cost, rank: if @is_retiming() { Rank {} } else { rank } }
     :varied(seed) => Score { cost, rank: noise(seed, path) }
     :wild(seed) => Score { rank: noise(seed, path) }
   }
@@ -248,8 +277,8 @@ fn noise(seed: Int, path: PathId) -> Rank {
 // The time within which a trip can be made before this train. Trips take all of a siding's free
 // time that they can, so a wild aim cuts some off, or two turns might never share a siding.
 fn Router.trip_span(self, index: Size) -> Span {
-  from = @turn.trains[index - 1].time + @station.dwell
-  to = @turn.trains[index].time - @station.dwell
+  from = @turn.trains[index - 1].time - @max_shift * 60 + @station.dwell
+  to = @turn.trains[index].time + @max_shift * 60 - @station.dwell
   if @aim is :wild(seed) and from < to {
     var rng = random.stream(seed, -index)
     cut = rng.between(from, to)

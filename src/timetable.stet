@@ -21,6 +21,12 @@ pub data Train {
 
 pub fn Train.is_regular(self) -> Bool { @usual is not none }
 
+// The most minutes that an offer may move the train either way, if it may move any by `max_shift`.
+pub fn Train.reach(self, max_shift: Int) -> Int {
+  if @is_regular() { return 0 }
+  if @leeway is some(leeway) { min(leeway, max_shift) } else { max_shift }
+}
+
 pub fn mistake(train: Train, message: Str) -> Mistake { Mistake { line: train.row, message } }
 
 const columns: List<Text> = ["train", "event", "time", "line", "cars", "from", "usual"]
