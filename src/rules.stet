@@ -1,9 +1,11 @@
 // What a plan has to meet, in the terms of the railway. Only claims use these, and they share no
-// code with the check in plan.stet.
+// code with the checks in plan.stet and offer.stet.
 part covering
 
 import ./itinerary { Hold, Move, Stop }
+import ./plan { Plan }
 import ./station { Kind, PlaceId, Station }
+import ./timetable { Train }
 import ./turn { Leg, Turn, cars_brought, have_car_in_common }
 
 pub spec fn keeps_published_times(turn: Turn, stops: [Stop]) -> Bool {
@@ -142,6 +144,41 @@ pub spec fn never_cross(station: Station, one: Move, other: Move) -> Bool {
       }
     }
   }
+}
+
+// Nothing that's placed gives way, and a turn that's left out changes only within the limits.
+pub spec fn only_adds_offers(plan: Plan, amended: Plan, max_shift: Int) -> Bool {
+  amended.station == plan.station
+    and amended.entries.size == plan.entries.size
+    and every index, before in plan.entries {
+      after = amended.entries[index]
+      is_within_limits(plan.station, before.turn.trains, after.turn.trains, max_shift)
+        and if before.stops is not none { after == before }
+    }
+}
+
+// They're the same trains in the same order, and no gap has shrunk to less than the turnround.
+pub spec fn is_within_limits(
+  station: Station,
+  published: [Train],
+  offered: [Train],
+  max_shift: Int,
+) -> Bool {
+  offered.size == published.size
+    and (every index, train in published { is_retiming_of(train, offered[index], max_shift) })
+    and every index in 1..published.size {
+      gap = offered[index].time - offered[index - 1].time
+      gap >= station.turnround or gap >= published[index].time - published[index - 1].time
+    }
+}
+
+spec fn is_retiming_of(published: Train, offered: Train, max_shift: Int) -> Bool {
+  seconds = offered.time - published.time
+  offered == Train { ..published, time: offered.time }
+    and seconds % 60 == 0
+    and -60 * max_shift <= seconds <= 60 * max_shift
+    and (published.usual is none or seconds == 0)
+    and if published.leeway is some(cap) { -60 * cap <= seconds <= 60 * cap }
 }
 
 spec fn kind_of(station: Station, place: PlaceId) -> Kind {
