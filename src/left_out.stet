@@ -15,7 +15,7 @@ pub fn format(plan: Plan) -> Text {
   paragraphs.join("\n")
 }
 
-fn describe(turn: Turn) -> Text {
+pub fn describe(turn: Turn) -> Text {
   times = "{clock.format_time(turn.first_time())}-{clock.format_time(turn.last_time())}"
   "{turn.title()} ({times}{if turn.has_regular_train() { ", regular" } else { "" }})"
 }

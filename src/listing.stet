@@ -11,22 +11,42 @@ import ./turn { Turn }
 data Row { time: Int, train: Text, cars: Int, move: Move, is_inbound: Bool, notes: List<Text> = [] }
 
 pub fn format(plan: Plan) -> Text {
+  format_rows(plan.station, collect_rows(plan.station, plan.entries))
+}
+
+// The moves of one offer, with a note on each train whose time isn't the published one.
+pub fn format_offer(station: Station, published: Turn, offer: Entry) -> Text {
+  var rows = collect_rows(station, [offer])
+  for train in published.trains {
+    is_inbound = train.event is :arrive
+    edit row = rows.first_where(row => row.train == train.name and row.is_inbound == is_inbound)
+      else panic("the offer has each of the turn's trains")
+    minutes = (row.time - train.time) / 60
+    if minutes == 0 { continue }
+    direction = if minutes > 0 { "later" } else { "earlier" }
+    row.notes.push("{minutes.abs()} min {direction} than {clock.format_time(train.time)}")
+  }
+
+  format_rows(station, rows)
+}
+
+fn format_rows(station: Station, rows: [Row]) -> Text {
   var cells: List<List<Text>> = [["Time", "Train", "Cars", "Move", "Platform", "Path", "Notes"]]
-  for row in collect_rows(plan) { cells.push(row.cells(plan.station)) }
+  for row in rows { cells.push(row.cells(station)) }
   unicode.format_table(cells, [:left, :left, :right, :left, :left, :left, :left])
 }
 
-fn collect_rows(plan: Plan) -> List<Row> {
-  claim every entry in plan.entries { has_rows_for(result, entry) }
+fn collect_rows(station: Station, entries: [Entry]) -> List<Row> {
+  claim every entry in entries { has_rows_for(result, entry) }
 
   var rows = List<Row>()
-  for at, entry in plan.entries {
+  for at, entry in entries {
     stops = entry.stops else continue
     for index, stop in stops {
-      invariant every done in plan.entries[..at] { has_rows_for(rows, done) }
+      invariant every done in entries[..at] { has_rows_for(rows, done) }
       invariant every done in 0..index { has_row(rows, entry.turn.trains[done], stops[done]) }
 
-      rows.push(train_row(plan.station, entry.turn, index, stop))
+      rows.push(train_row(station, entry.turn, index, stop))
       if stop.trip is some(trip) { rows.append(trip_rows(entry.turn, index, trip)) }
     }
   }

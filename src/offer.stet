@@ -69,7 +69,7 @@ fn keeps_limits(station: Station, published: Turn, offered: Turn, max_shift: Min
   if offered.trains.size != published.trains.size { return false }
   for index, train in published.trains {
     time = offered.trains[index].time
-    if offered.trains[index] != Train { ..train, time } { return false }
+    if offered.trains[index] != Train { ..copy train, time } { return false }
     shift = (time - train.time).abs()
     if shift % 60 != 0 or shift > train.reach(max_shift) * 60 { return false }
     if index == 0 { continue }

@@ -21,6 +21,8 @@ pub data Train {
 
 pub fn Train.is_regular(self) -> Bool { @usual is not none }
 
+pub fn Train.may_move(self) -> Bool { @reach(1) > 0 }
+
 // The most minutes that an offer may move the train either way, if it may move any by `max_shift`.
 pub fn Train.reach(self, max_shift: Int) -> Int {
   if @is_regular() { return 0 }
