@@ -43,6 +43,7 @@ fn Router.limits_after(self, earlier: [Limit], index: Size, move: Move) -> List<
     if limit.leg > train { limits.push(limit) }
   }
 
+  if @is_retiming() { thin_limits(edit limits, move.end) }
   limits.sort()
   limits.dedup()
   limits

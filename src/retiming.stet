@@ -41,3 +41,53 @@ fn Router.renumber(self, edit ways: [Way]) {
     way.score.rank = Rank { seconds: position * (2 * @max_shift + 1) }
   }
 }
+
+// The rest drops what can't lead to better times, since there are many more choices than for a
+// plan. A plan does without it, as it would change which of two equal itineraries is taken.
+
+// The limits that every way to this choice sets.
+fn Router.unavoidable(self, index: Size, choice: Choice) -> List<Limit> {
+  if @is_retiming() { @limits_after([], index, choice.stop.move) } else { [] }
+}
+
+// Keeps the strictest limit on each leg and path, unless it's over by `now`.
+fn thin_limits(edit limits: List<Limit>, now: Int) {
+  limits.retain(limit => limit.until > now)
+  limits.sort_by(limit => (limit.leg, limit.path, -limit.until))
+  limits.dedup_by(limit => (limit.leg, limit.path))
+}
+
+fn thin_ways(edit ways: List<Way>) {
+  ways.sort_by(way => (way.stop.move.path, way.time, way.score))
+  var kept = List<Way>(), first = 0
+  for way in ways {
+    if first < kept.size and kept[first].stop != way.stop { first = kept.size }
+    if not kept[first..].any(better => are_as_loose(better.limits, way.limits)) { kept.push(way) }
+  }
+
+  kept.sort_by(way => way.score)
+  ways = kept
+}
+
+fn thin_exits(edit exits: List<Exit>) {
+  var kept = List<Exit>()
+  for exit in exits.sorted_by(exit => (exit.score, exit.out.end)) {
+    is_beaten = kept.any(better => {
+      better.out.end <= exit.out.end
+        and better.time <= exit.time
+        and are_as_loose(better.limits, exit.limits)
+    })
+
+    if not is_beaten { kept.push(exit) }
+  }
+
+  exits = kept
+}
+
+// Whether `limits` allow all that `others` do. Both have been thinned.
+fn are_as_loose(limits: [Limit], others: [Limit]) -> Bool {
+  limits.all(limit => {
+    others.get(others.partition_point(other => other < limit)) is some(other)
+      and (other.leg, other.path) == (limit.leg, limit.path)
+  })
+}

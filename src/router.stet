@@ -46,8 +46,13 @@ data Way {
   trip: Trip? = none,
 }
 
-// The best ways so far to one choice: the one that sets no limits, and one for each set of them.
-type BestWays { free: Way? = none, limited: Map<List<Limit>, Way> = Map() }
+// The best ways so far to one choice: the one that sets no limits but the `unavoidable`, and one
+// for each other set of them.
+type BestWays {
+  unavoidable: List<Limit> = [],
+  free: Way? = none,
+  limited: Map<List<Limit>, Way> = Map(),
+}
 
 // The first half of a trip, which continues the way at `previous`, whose train ran at `time`.
 data Exit { out: Move, time: Int, score: Score, limits: List<Limit>, previous: Size }
@@ -97,7 +102,11 @@ fn Router.search(self) -> Itinerary? {
   ]
   for index in 1..@turn.trains.size {
     if layers[index - 1].is_empty() { return none }
-    if @is_retiming() { @renumber(edit layers[index - 1]) }
+    if @is_retiming() {
+      thin_ways(edit layers[index - 1])
+      @renumber(edit layers[index - 1])
+    }
+
     layers.push(@extend(layers[index - 1], index))
   }
 
@@ -144,13 +153,14 @@ fn Router.find_choices(self, index: Size) -> List<Choice> {
 // Continues the ways so far to each of this train's choices that they can reach.
 fn Router.extend(self, ways: [Way], index: Size) -> List<Way> {
   least_gap = @least_gap(index)
-  var best = @choices[index].map(_ => BestWays {})
+  var best = @choices[index].map(choice => BestWays { unavoidable: @unavoidable(index, choice) })
   for at, choice in @choices[index] {
     for previous, way in ways {
-      if not @can_stay(way.stop, choice.stop) or choice.time - way.time < least_gap { continue }
+      if choice.time - way.time < least_gap or not @can_stay(way.stop, choice.stop) { continue }
       if not allows(way.limits, Leg { train: index }, choice.stop.move) { continue }
       wait = cost.of_wait(@station, way.stop.move, choice.stop.move)
       score = way.score.plus(@score(wait, Rank {}, way.stop.move.path)).plus(choice.score)
+      if best[at].beats(score) { continue }
       limits = @limits_after(way.limits, index, choice.stop.move)
       best[at].keep(Way { stop: choice.stop, time: choice.time, score, limits, previous })
     }
@@ -166,7 +176,7 @@ fn Router.extend(self, ways: [Way], index: Size) -> List<Way> {
   }
 
   var kept = List<Way>()
-  for BestWays { free, limited } in take best {
+  for BestWays { free, limited, unavoidable: _ } in take best {
     if free is some(way) { kept.push(way) }
     kept.append(limited.values())
   }
@@ -190,11 +200,13 @@ fn Router.exits(self, ways: [Way], index: Size, siding: PlaceId, span: Span) -> 
       wait = cost.of_wait(@station, way.stop.move, out)
       rank = Rank { seconds: out.end - way.time, paths: Int(id) }
       score = @score(wait.plus(Cost { trips: 1 }), rank, id)
-      limits = way.limits + @limits_set_by(trip, out)
+      var limits = way.limits + @limits_set_by(trip, out)
+      if @is_retiming() { thin_limits(edit limits, out.end + @station.dwell) }
       exits.push(Exit { out, time: way.time, score: way.score.plus(score), limits, previous })
     }
   }
 
+  if @is_retiming() { thin_exits(edit exits) }
   exits
 }
 
@@ -217,7 +229,8 @@ fn Router.try_trips(
       var to = min(span.to, next.move.start - @station.dwell)
       while @occupancy.latest_move(@station, id, Span { ..span, to }) is some(back) {
         if not @occupancy.is_free(next.platform, back.start, next.move.end) { break }
-        limits = @limits_set_by(Leg { train: index - 1, is_trip: true }, back)
+        var limits = @limits_set_by(Leg { train: index - 1, is_trip: true }, back)
+        if @is_retiming() { limits.retain(limit => limit.until > next.move.start) }
         @try_back(exits, back, limits, index, choice, edit best[at])
         last = limits.max_by(limit => limit.until) else break
         to = last.until - 1 - @station.margin
@@ -299,7 +312,7 @@ fn BestWays.beats(self, score: Score) -> Bool { @free is some(known) and known.s
 
 fn BestWays.keep(edit self, take way: Way) {
   if @beats(way.score) { return }
-  if way.limits.is_empty() {
+  if way.limits == @unavoidable {
     @free = way
   } else if @limited.get(way.limits) is not some(known) or way.score < known.score {
     @limited[way.limits] = way

@@ -11,7 +11,7 @@ import time
 from collections import defaultdict
 from itertools import combinations
 
-MARGIN, DWELL = 60, 180
+MARGIN, DWELL, TURNROUND = 60, 180, 600
 PLATFORMS = {f"{n}": cars for n, cars in enumerate([16, 16, 12, 12, 12, 10, 10, 8, 8, 8], 1)}
 SIDINGS = {"S1": 16, "S2": 12, "S3": 8}
 LENGTHS = PLATFORMS | SIDINGS
@@ -88,6 +88,23 @@ def timetable(seed, hours, tries_per_hour, overbooked=0, gap=None):
     return rows
 
 
+def crowded_turn(rng, number):
+    """A holiday turn of six trains, two of which are too close to run at their published times."""
+    a, b, c = (f"H{number}{letter}" for letter in "ABC")
+    trains = rng.choice([
+        [("A", 10, "")] + [(letter, 2, a) for letter in "VWXYZ"],
+        [("A", 8, ""), ("X", 4, a), ("B", 4, ""), ("Y", 2, b), ("C", 2, ""), ("Z", 8, f"{a}+{b}+{c}")],
+    ])
+    gaps = [rng.choice([120, 180, 300, 900, 2400]) for _ in trains]
+    gaps[2] = 30
+    rows, at = [], 5 * 3600 + number * 3000
+    for (letter, cars, source), gap in zip(trains, gaps):
+        at += gap
+        line = rng.choice(["North", "East", "South"])
+        rows.append((f"H{number}{letter}", "depart" if source else "arrive", at, line, cars, source, ""))
+    return rows
+
+
 def run(rows, *options):
     with open("station", "w") as file:
         file.write(station_text())
@@ -105,13 +122,17 @@ def run(rows, *options):
     return result
 
 
+def seconds(clock):
+    return sum(int(part) * unit for part, unit in zip(clock.split(":"), (3600, 60, 1)))
+
+
 def check(rows, output):
     """Follows the cars through the printed table, and returns the names of the trains in it."""
     published = {row[0]: row for row in rows}
     held, standing, placed = defaultdict(list), {}, set()
     for line in output.split("PLAN\n")[1].split("\n\n")[0].splitlines()[1:]:
         clock, name, cars, move, platform, path = re.split(r"  +", line)[:6]
-        at = sum(int(part) * unit for part, unit in zip(clock.split(":"), (3600, 60, 1)))
+        at = seconds(clock)
         far_end, own_platform, takes, via = PATHS[path]
         assert (far_end, own_platform) == (move.split()[-1], platform), line
 
@@ -152,6 +173,27 @@ def left_out(output):
     return set(re.findall(r"\w+", " ".join(headings)))
 
 
+def check_offers(rows, output, minutes):
+    """Adds every printed offer to the printed plan, checks that, and returns how many there are."""
+    table = output.split("PLAN\n")[1].split("\n\n")[0].splitlines()
+    published, offered, count = {row[0]: row for row in rows}, {}, 0
+    for paragraph in output.split("OFFERS\n")[1].split("\n\n")[:-1]:
+        moves = [line.strip() for line in paragraph.splitlines()[2:]]
+        cells = [re.split(r"  +", line) for line in moves]
+        times = {name: seconds(clock) for clock, name, *_ in cells if name in published}
+        before, after = [published[name][2] for name in times], list(times.values())
+        assert before == sorted(before), paragraph
+        assert all(b - a in range(-60 * minutes, 60 * minutes + 1, 60) for a, b in zip(before, after)), paragraph
+        for n in range(1, len(after)):
+            assert after[n] - after[n - 1] >= min(before[n] - before[n - 1], TURNROUND), paragraph
+        assert all(not published[name][6] or at == published[name][2] for name, at in times.items()), paragraph
+        table, offered, count = table + moves, offered | times, count + bool(moves)
+
+    retimed = [(name, event, offered.get(name, at), *rest) for name, event, at, *rest in rows]
+    assert check(retimed, "PLAN\n" + "\n".join(table)) == check(rows, output) | set(offered)
+    return count
+
+
 def main():
     rows = timetable(1, hours=19, tries_per_hour=2000)
     result = run(rows)
@@ -171,6 +213,19 @@ def main():
     placed = check(rows, result.stdout)
     assert sum(name[-1] in "BY" for name in placed) >= 20
     assert placed | left_out(result.stdout) == {row[0] for row in rows}
+
+    rng = random.Random(4)
+    rows = timetable(4, hours=19, tries_per_hour=25) + [row for n in range(20) for row in crowded_turn(rng, n)]
+    plain = run(rows).stdout
+    assert len(rows) >= 500
+    for minutes in (15, 30):
+        started = time.time()
+        result = run(rows, "--offer", str(minutes))
+        assert time.time() - started < 60 and result.returncode == 1
+        count = check_offers(rows, result.stdout, minutes)
+        assert count >= 10
+        without = re.sub(r"OFFERS\n.*\n\n(?=Placed)", "", result.stdout, flags=re.S)
+        assert without == f"{plain}Left-out turns with an offer: {count} of 20\n"
 
 
 if __name__ == "__main__":
