@@ -19,9 +19,12 @@ fn Router.limits_set_by(self, leg: Leg, move: Move) -> List<Limit> {
     } else {
       // A train can't wait, so a second's delay rules out its path. Recording no more than that
       // lets ways that rule out the same paths count as the same.
-      for choice in @choices[later.train] {
+      var done: PathId? = none
+      for _, choice in reverse @choices[later.train] {
         Move { path, start, .. } = choice.stop.move
-        if start < until and spacing.cross(@station, move.path, path) {
+        if start >= until or done == path { continue }
+        done = path  // Its earlier times are ruled out along with this one.
+        if spacing.cross(@station, move.path, path) {
           limits.push(Limit { leg: later, path, until: start + 1 })
         }
       }

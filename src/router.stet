@@ -123,7 +123,7 @@ fn Router.search(self) -> Itinerary? {
 }
 
 // Every clear path for this train, to or from a platform that's long enough, at each time that it
-// may take.
+// may take. They're in order of path, and then of time.
 fn Router.find_choices(self, index: Size) -> List<Choice> {
   train = @turn.trains[index]
   cars = @turn.cars_at(index)
