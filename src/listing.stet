@@ -15,9 +15,9 @@ pub fn format(plan: Plan) -> Text {
 }
 
 // The moves of one offer, with a note on each train whose time isn't the published one.
-pub fn format_offer(station: Station, published: Turn, offer: Entry) -> Text {
-  var rows = collect_rows(station, [offer])
-  for train in published.trains {
+pub fn format_offer(plan: Plan, amended: Plan, turn: Size) -> Text {
+  var rows = collect_rows(amended.station, [amended.entries[turn]])
+  for train in plan.entries[turn].turn.trains {
     is_inbound = train.event is :arrive
     edit row = rows.first_where(row => row.train == train.name and row.is_inbound == is_inbound)
       else panic("the offer has each of the turn's trains")
@@ -27,7 +27,7 @@ pub fn format_offer(station: Station, published: Turn, offer: Entry) -> Text {
     row.notes.push("{minutes.abs()} min {direction} than {clock.format_time(train.time)}")
   }
 
-  format_rows(station, rows)
+  format_rows(amended.station, rows)
 }
 
 fn format_rows(station: Station, rows: [Row]) -> Text {
@@ -37,6 +37,10 @@ fn format_rows(station: Station, rows: [Row]) -> Text {
 }
 
 fn collect_rows(station: Station, entries: [Entry]) -> List<Row> {
+  proved require every entry in entries {
+    if entry.stops is some(stops) { stops.size == entry.turn.trains.size }
+  }
+
   claim every entry in entries { has_rows_for(result, entry) }
 
   var rows = List<Row>()

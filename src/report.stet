@@ -27,7 +27,7 @@ fn offers(plan: Plan, amended: Plan) -> Text {
   paragraphs = offer.queue(plan).map(index => {
     published = plan.entries[index].turn
     answer = if amended.entries[index].stops is not none {
-      listing.format_offer(plan.station, published, amended.entries[index])
+      listing.format_offer(plan, amended, index)
     } else if published.trains.any(train => train.may_move()) {
       "No times within the limits fit this plan and the offers above."
     } else {
