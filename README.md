@@ -2,7 +2,7 @@
 
 Assigns a terminal's trains to platforms, paths and sidings, including trains that join or divide.
 It prints an occupation chart, a table of every move, and the trains that can't all fit. It never
-changes a published time.
+changes a published time, but it can offer nearby ones for the trains that are left out.
 
     stet build -o tmp/platform-plan
     tmp/platform-plan sample/station.txt sample/holiday.csv
@@ -21,6 +21,7 @@ cars stand, their trains' names are above the start of the bar:
 | `--sections` | Charts the approach sections too. |
 | `--width MINUTES` | The minutes on each page of the chart, 60 by default. |
 | `--effort N` | How hard to search, 50 by default. 0 takes the first fit. |
+| `--offer MINUTES` | Offers times within this many minutes, 1 to 30, for each turn that's left out. |
 
 The exit code is 0 if every train is placed, 1 if some are left out, 2 for bad input, and 3 if the
 output couldn't be written. The same input always gives the same plan. A day of 1,000 trains takes
@@ -35,6 +36,7 @@ comment begins with a `#` at the start of a line, or with a space on each side.
     margin 1m      # between trains that share no car (see below)
     dwell 3m       # the least stop before and after each move to or from a siding (the default)
     layover 30m    # a wait this long is better spent in a siding (the default)
+    turnround 10m  # an offer can't shrink the time between trains below this (the default)
 
     lines Main Branch
     sections MainIn MainOut Single North
@@ -75,6 +77,8 @@ A CSV file with a row for each arrival and departure. It needs these columns, an
 - `from` names the arrivals whose cars a departure takes. Two names make a join, and two departures
   that name one arrival make a division. Every car has to arrive and leave.
 - `usual` is a regular service's platform. Leave it empty for an extra train.
+- An optional column, `leeway`, caps how far an offer may move a train, in whole minutes, such as 0
+  where seats are on sale. Empty means no cap. It's ignored without `--offer`.
 
 A timetable is one run of time, and doesn't repeat daily: **0:05 is never compared with 24:05.** So
 include the next morning's first trains, with hours past 24.
@@ -88,6 +92,32 @@ A turn is placed or left out whole. For one that's left out, the report gives th
 that its own trains can't keep the margin, or a group of trains that no plan could hold. If others
 are in its way, it says which to withdraw. If the search neither finds room nor shows that there's
 none, it says so.
+
+## Offers
+With `--offer`, a section headed OFFERS follows LEFT OUT, and the summary counts the turns that have
+one. The rest of the report and the exit code stay the same. The sample with `--offer 30` has:
+
+    OFFERS
+    9001M > 9002M (09:22-09:38)
+      Time   Train  Cars  Move          Platform  Path  Notes
+      09:48  9001M    12  in from Main  2         In2   26 min later than 09:22
+      09:58  9002M    12  out to Main   2         Out2  formed from 9001M, 20 min later than 09:38
+
+An offer keeps every rule against the printed plan and the offers above it, none of which gives way.
+So any of them, or all together, can be added to that plan. **Planning again with the new times is a
+fresh search, which may give another plan.**
+
+- Each extra train may move by its own whole number of minutes, at most MINUTES or its `leeway`
+  either way, and not before 0:00. Regular trains keep their times.
+- A turn's trains keep their order. The time from one to the next may not shrink below `turnround`,
+  nor at all if it's already less.
+- Turns with a regular train are taken first, and then the rest, each in LEFT OUT's order.
+- The best offer moves the fewest minutes, added up over its trains, and then does best by the aims
+  above. After that, later times win, comparing the turn's trains in order.
+
+A turn with no offer says that none of its trains may be moved, or that no times within the limits
+fit. Offers for 20 turns of six trains take from under a second to some seconds. They took a minute
+at a station with 400 paths, a margin of 10m, and no dwell or turnround.
 
 ## What's proved and what's tested
 The proofs start from the station and the trains as they were read, and stop at the plan and the rows
@@ -113,9 +143,17 @@ failed this check, the program would stop with no plan. It's proved that a plan 
 - a turn makes one move at a time, its cars change platforms only by way of a siding, and they stand
   for the dwell before and after each such move
 
+The offers are checked on every run too. It's proved that they pass only if:
+- the plan with all of them added passes the check above, at their new times, and every placed turn
+  is just as it was
+- each has its turn's trains in their order, with nothing changed but their times
+- no regular train has moved, and the others have by whole minutes, within `--offer` and `leeway`
+- no time from one train to the next has shrunk to less than the turnround
+
 **Proved** of the report:
-- A row is made for every placed train, with its published time and length and its planned move.
-  The rows for moves to and from sidings are only tested.
+- A row is made for every placed train, with its published time and length and its planned move,
+  and for every train of an offer that's printed, with its new time. The rows for moves to and from
+  sidings, and the notes, are only tested.
 - Length, or the lack of a path, is only blamed if no plan at all could hold the turn. Which train
   and how many cars the message names are only tested.
 - If a plan is printed and the exit code is 0, no train was left out.
@@ -129,8 +167,11 @@ failed this check, the program would stop with no plan. It's proved that a plan 
 - That a turn which is said not to fit an empty station, for lack of time or of the margin, really
   can't, and that the margin is blamed just if the turn would fit without it. The same model is used.
 - That extra trains alone never keep a regular turn out, and that ties go to the first path listed.
+- That a turn is only refused an offer if none exists, that its offer is the best, and the order in
+  which turns are taken. These are compared with the same model for moves of a minute or two, and
+  with planning the turn at every combination of times for moves of up to five.
 - That the printed report has each train in its table or under LEFT OUT, and that the chart shows
   what the table says. Drawn reports are read back, and compared cell by cell. Where two moves share
   a minute on one row, the chart shows only one of them.
 - A full day at a large terminal, whose printed table a script checks against the margin, the
-  lengths and the published times.
+  lengths and the published times. Another day has its printed offers added, and is checked too.

@@ -58,3 +58,7 @@ expect_text out 'Placed 18 of 20 trains.'
 expect_text out 'Moved from their usual platforms: 0'
 expect_text out "These can't all fit."
 expect_text out 'MainIn   :>'
+
+expect_exit 1 "$PROGRAM" "$sample/station.txt" "$sample/holiday.csv" --offer 30
+expect_text out '  09:48  9001M    12  in from Main  2         In2   26 min later than 09:22'
+expect_text out 'Left-out turns with an offer: 1 of 1'
