@@ -203,6 +203,13 @@ test "a train only moves to a time that a timetable could hold" {
     == "9999:30 9999:52"
 }
 
+// The cars have to change platforms, and can't set off before 9:02 however early they arrive.
+test "an arrival moves for the turnround, even if its trip can't leave any sooner" {
+  rows = "A,arrive,9:00,Branch,8,,\nX,depart,9:10,Main,8,A,"
+  expect retimed(rows, 5, [("Z", "8:00", "9:01"), ("2", "9:04", "9:30"), ("X", "9:11", "9:30")])
+    == "08:59 09:09"
+}
+
 test "later times win in a turn of many trains" {
   var rows = "A,arrive,9:00,Main,12,,\n", held = List<(Text, Text, Text)>(), expected = "09:00"
   for hour in 10..22 {
