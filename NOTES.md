@@ -1,7 +1,10 @@
 # Notes
 
 ## Open questions
-None.
+- **May an announced extra train put a regular train out of the plan?** The first aim, to leave out
+  the fewest fixed trains, would have it so. Rule 8 forbids it, and the ticket for `fixed` doesn't
+  lift that rule. So where the two clash, the regular turn stays and the fixed extra turn is left
+  out. To run the extra one instead, take the regular one out of the timetable.
 
 ## Rules that must always hold
 1. No two turns hold the same section, platform or siding within the margin. A *turn* is the trains
@@ -13,7 +16,8 @@ None.
    has ended.
 6. No train is dropped silently. Each is in the plan, or is listed as left out.
 7. Trains are only said to be unable to all fit if no plan that keeps the rules here could hold them.
-8. A turn that has a regular train is never kept out just by turns that have none.
+8. A turn that has a regular train is never kept out just by turns that have none, even if those
+   have fixed trains.
 9. Two moves with no car in common are never on the same section of their paths within the margin,
    in one turn or in two.
 10. A turn is only said not to fit an empty station if no plan that keeps the rules could hold it.
@@ -21,6 +25,8 @@ None.
 12. No offer moves a regular train's time, or another's beyond its limits: `--offer`, its `leeway`,
     the times that a timetable can hold, its turn's order and the `turnround`.
 13. A turn is only refused an offer if none exists, beside the plan and the offers above it.
+14. A fixed train is never planned or offered at another platform.
+15. A `fixed` column that's empty throughout changes nothing in the answer.
 
 ## Other rules
 The owner has settled these:
@@ -49,8 +55,12 @@ And these are the rest:
 - Where choices cost the same and free the platforms for as long, the paths listed first win.
 - An arrival and a departure may share a name, but two arrivals or two departures can't.
 - Names are case-sensitive, and are read in Unicode's NFKC form, so `１０１Ｍ` is `101M`.
-- A timetable that has one of the needed columns twice is refused, and with `--offer`, so is one
-  that has `leeway` twice.
+- A timetable that has `fixed` or one of the needed columns twice is refused, and with `--offer`, so
+  is one that has `leeway` twice.
+- The first aim counts fixed trains, and not the other trains of their turns. Each also counts as a
+  regular or an extra train in the aims that follow.
+- For a fixed train, length is blamed before the lack of a path, and both are judged at its own
+  platform. The turn's first train with either problem, fixed or not, gives the reason.
 - A `leeway` is digits alone, and may be of any size. A regular train's has to be valid too, though
   it has no effect.
 - An offer keeps a train's seconds, so 9:05:30 can become 9:07:30.
