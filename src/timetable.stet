@@ -15,6 +15,7 @@ pub data Train {
   cars: Cars,
   formed_from: List<Text>,  // the arrivals whose cars a departure takes
   usual: PlaceId?,          // a regular service's platform
+  fixed: PlaceId?,          // the only platform that it may use, if one has been announced
   leeway: Size?,            // the most minutes that an offer may move it, if it has a cap
   row: Int,                 // its line in the file
 }
@@ -91,6 +92,7 @@ fn read_header(edit reader: csv.Reader) -> List<Text> {
   _ = reader.next()  // An empty file leaves the row empty.
   headings = reader.row.map(name => input.normalize(name).lower_ascii())
   for column in columns { check_column(headings, column, reader.line) }
+  if headings.has("fixed") { check_column(headings, "fixed", reader.line) }
   headings
 }
 
@@ -129,7 +131,8 @@ fn read_train(row: Row, station: Station, has_leeway: Bool) -> Train {
     line: read_line(row, station),
     cars: input.parse_cars(row.cell("cars"), row.line),
     formed_from: read_sources(row.cell("from"), event, row.line),
-    usual: read_usual(row, station),
+    usual: read_platform(row, station, "usual", "one of the station's platforms"),
+    fixed: read_fixed(row, station),
     leeway: if has_leeway { read_leeway(row) } else { none },
     row: row.line,
   }
@@ -143,14 +146,19 @@ fn read_line(row: Row, station: Station) -> PlaceId {
   fail row.bad_cell("line", "one of the station's lines")
 }
 
-fn read_usual(row: Row, station: Station) -> PlaceId? {
-  name = row.cell("usual")
+fn read_platform(row: Row, station: Station, column: Str, expected: Str) -> PlaceId? {
+  name = row.cell(column)
   if name.is_empty() { return none }
-  if station.find(name) is some(usual) and station.places[usual].kind is :platform(_) {
-    return usual
+  if station.find(name) is some(platform) and station.places[platform].kind is :platform(_) {
+    return platform
   }
 
-  fail row.bad_cell("usual", "one of the station's platforms")
+  fail row.bad_cell(column, expected)
+}
+
+fn read_fixed(row: Row, station: Station) -> PlaceId? {
+  if not row.headings.has("fixed") { return none }
+  read_platform(row, station, "fixed", "one of the station's platforms, as \"fixed\" has to be")
 }
 
 fn read_leeway(row: Row) -> Size? {

@@ -109,3 +109,27 @@ test "two leeway columns are refused, but only if the column is asked for" {
 
   expect parse(text, small_station())[0].leeway is none
 }
+
+fn with_fixed(cell: Str) -> Text { "{header.trim()},Fixed\n1M,arrive,9:00,Main,8,,,{cell}\n" }
+
+test "a train is fixed to a platform, or to none, and that doesn't make it regular" {
+  station = small_station()
+  train = parse(with_fixed(" ２ "), station)[0]
+  expect train.fixed == station.find("2") and not train.is_regular()
+  expect parse(with_fixed(""), station)[0].fixed is none
+  expect parse(with_fixed(" "), station) == parse("{header}1M,arrive,9:00,Main,8,,", station)
+}
+
+test "a train can't be fixed to anything but one platform" {
+  cell = each("S", "Main", "X", "M1", "3", "1+2", "yes")
+  message = "\"{cell}\" isn't one of the station's platforms, as \"fixed\" has to be"
+  expect parse(with_fixed(cell), small_station()) fails Mistake { line: 2, message }
+}
+
+test "two fixed columns are refused, even if they agree" {
+  text = with_fixed(each("1,2", "1,1", ",")).replace("Fixed", "Fixed,fixed")
+  expect parse(text, small_station()) fails Mistake {
+    line: 1,
+    message: "the header has more than one column called \"fixed\"",
+  }
+}
