@@ -650,3 +650,140 @@ test "a bad leeway is refused with --offer, and ignored without it" with scenari
     expect run_command("station trains").exit_code == 0
   })
 }
+
+const announced_layout = """
+  margin 1m
+  lines Main Branch
+  sections In Out Single Yard
+  platform 1 12 cars
+  platform 2 8 cars
+  platform 3 8 cars
+  siding S 12 cars
+  path In1 from Main to 1 takes 60s via In
+  path In2 from Main to 2 takes 60s via In
+  path In3 from Main to 3 takes 60s via In
+  path Out1 from 1 to Main takes 60s via Out
+  path Out2 from 2 to Main takes 60s via Out
+  path Out3 from 3 to Main takes 60s via Out
+  path B2 between Branch and 2 takes 60s via Single
+  path Y1 between 1 and S takes 2m via Yard
+  path Y3 between 3 and S takes 2m via Yard
+  """
+
+fn expect_announced(rows: Str, expected: CommandResult, options: Str = "") {
+  scenarios.run(main, autostart: false, () => {
+    write_file("station", announced_layout)
+    write_file("trains", "{header.trim()},fixed\n{rows}")
+    expect run_command("station trains --width 30 {options}") == expected
+  })
+}
+
+test "a fixed train takes its platform, though another is listed first" with scenarios {
+  rows = """
+    9001M,arrive,9:05,Main,8,,,3
+    9002M,depart,9:15,Main,8,9001M,,
+    9003M,arrive,9:10,Main,8,,,
+    9004M,depart,9:25,Main,8,9003M,,
+    """
+  stdout = """
+    OCCUPATION
+    > arriving   = standing   < departing   ~ moving to or from a siding
+
+            09:00     09:10     09:20
+                     9003M > 9004M
+    1 (12)  :........>===============<....
+    2 (8)   :.........:.........:.........
+                9001M > 9002M
+    3 (8)   :...>==========<....:.........
+    S (12)  :.........:.........:.........
+
+    PLAN
+    Time   Train  Cars  Move          Platform  Path  Notes
+    09:05  9001M     8  in from Main  3         In3
+    09:10  9003M     8  in from Main  1         In1
+    09:15  9002M     8  out to Main   3         Out3  formed from 9001M
+    09:25  9004M     8  out to Main   1         Out1  formed from 9003M
+
+    Placed 4 of 4 trains.
+    Moved from their usual platforms: 0
+    Trips to a siding: 0
+    Long layovers at a platform: 0
+
+    """
+  expect_announced(rows, CommandResult { stdout })
+}
+
+test "a regular turn moves to make room for a fixed train" with scenarios {
+  rows = """
+    101M,arrive,9:05,Main,8,,2,
+    102M,depart,9:15,Main,8,101M,2,
+    9001M,arrive,9:08,Main,8,,,
+    9002M,depart,9:20,Main,8,9001M,,2
+    """
+  stdout = """
+    OCCUPATION
+    > arriving   = standing   < departing   ~ moving to or from a siding
+
+            09:00     09:10     09:20
+                101M > 102M
+    1 (12)  :...>==========<....:.........
+                   9001M > 9002M
+    2 (8)   :......>============<.........
+    3 (8)   :.........:.........:.........
+    S (12)  :.........:.........:.........
+
+    PLAN
+    Time   Train  Cars  Move          Platform  Path  Notes
+    09:05  101M      8  in from Main  1         In1   MOVED from platform 2
+    09:08  9001M     8  in from Main  2         In2
+    09:15  102M      8  out to Main   1         Out1  formed from 101M, MOVED from platform 2
+    09:20  9002M     8  out to Main   2         Out2  formed from 9001M
+
+    Placed 4 of 4 trains.
+    Moved from their usual platforms: 2
+    Trips to a siding: 0
+    Long layovers at a platform: 0
+
+    """
+  expect_announced(rows, CommandResult { stdout })
+}
+
+test "a turn goes by a siding between its fixed platforms, and is noted as moved" with scenarios {
+  rows = """
+    101M,arrive,9:05,Main,8,,1,1
+    102M,depart,9:25,Main,8,101M,1,3
+    """
+  stdout = """
+    OCCUPATION
+    > arriving   = standing   < departing   ~ moving to or from a siding
+
+            09:00     09:10     09:20
+                101M > 102M
+    1 (12)  :...>===~~:.........:.........
+    2 (8)   :.........:.........:.........
+                                101M > 102M
+    3 (8)   :.........:.........~~===<....
+                    101M > 102M
+    S (12)  :.......~~==========~~........
+
+    PLAN
+    Time   Train        Cars  Move          Platform  Path  Notes
+    09:05  101M            8  in from Main  1         In1
+    09:08  101M > 102M     8  out to S      1         Y1    to siding
+    09:22  101M > 102M     8  in from S     3         Y3    from siding
+    09:25  102M            8  out to Main   3         Out3  formed from 101M, MOVED from platform 1
+
+    Placed 2 of 2 trains.
+    Moved from their usual platforms: 1
+    Trips to a siding: 1
+    Long layovers at a platform: 0
+
+    """
+  expect_announced(rows, CommandResult { stdout })
+}
+
+test "a train that's fixed to a siding is refused" with scenarios {
+  rows = "9001M,arrive,9:05,Main,8,,,S\n9002M,depart,9:15,Main,8,9001M,,"
+  message = "trains:2: \"S\" isn't one of the station's platforms, as \"fixed\" has to be"
+  expect_announced(rows, refusal(message))
+}

@@ -14,8 +14,9 @@ pub data World { station: Station, turns: List<Turn> }
 
 // An intricate world has a second siding and a short layover, and half of its turns have four or
 // five trains. A tight one is like it, but its margin can reach across several moves, and its turns
-// join and divide in any way.
-pub type Style = plain | intricate | tight
+// join and divide in any way. An announced one has an intricate station and short turns, and is the
+// only kind with fixed trains.
+pub type Style = plain | intricate | tight | announced
 
 pub fn world(seed: Int, turn_count: Int, style: Style) -> World {
   var rng = random.new(seed), rows = ""
@@ -30,7 +31,27 @@ pub fn world(seed: Int, turn_count: Int, style: Style) -> World {
     rows.add(random_rows(edit rng, number, trains))
   }
 
-  World { station, turns: turns_of(station, rows) }
+  turns = turns_of(station, rows)
+  World {
+    station,
+    turns: if style is :announced { announce(edit rng, station, turns) } else { turns },
+  }
+}
+
+// Fixes some trains, mostly to platforms where their turns could have them.
+fn announce(edit rng: random.Rng, station: Station, turns: [Turn]) -> List<Turn> {
+  var trains = List<Train>()
+  for original in turns {
+    ways = options(station, original)
+    way = if rng.chance(0.8) { rng.choice(ways) } else { none }
+    for index, train in original.trains {
+      platform =
+        way.map(option => option.stops[index].platform) else station.find("P{rng.below(3)}")
+      trains.push(Train { ..train, fixed: if rng.chance(0.3) { platform } else { none } })
+    }
+  }
+
+  turn.group(trains)
 }
 
 fn random_layout(edit rng: random.Rng, style: Style) -> Text {
@@ -189,6 +210,7 @@ pub fn drivable_options(station: Station, turn: Turn) -> List<Option> {
     for id: PathId, path in station.paths {
       platform = if is_arrival { path.to } else { path.from }
       if train.line != (if is_arrival { path.from } else { path.to }) { continue }
+      if train.fixed is some(announced) and announced != platform { continue }
       if length(station, platform) < standing + (if is_arrival { train.cars } else { 0 }) {
         continue
       }

@@ -3,7 +3,7 @@
 import ./itinerary { Hold, Itinerary, Move, Stop, Trip }
 import ./rules {
   is_on, can_be_driven, covers_cars, has_every_hold, has_room_for_cars, holds_cover_cars,
-  keeps_portions_apart, keeps_published_times, never_meet,
+  keeps_fixed_platforms, keeps_portions_apart, keeps_published_times, never_meet,
 }
 import ./spacing
 import ./station { PlaceId, Station }
@@ -18,6 +18,7 @@ pub type Plan { pub readonly station: Station, pub readonly entries: List<Entry>
     if entry.stops is some(stops) {
       stops.size == entry.turn.trains.size
         and keeps_published_times(entry.turn, stops)
+        and keeps_fixed_platforms(entry.turn, stops)
         and has_room_for_cars(@station, entry.turn, stops)
         and can_be_driven(@station, entry.turn, stops)
     }
@@ -75,12 +76,14 @@ spec fn are_apart(a: Hold, b: Hold, margin: Int) -> Bool {
 fn can_follow(station: Station, turn: Turn, stops: [Stop]) -> Bool {
   claim result
     == (keeps_published_times(turn, stops)
+      and keeps_fixed_platforms(turn, stops)
       and has_room_for_cars(station, turn, stops)
       and can_be_driven(station, turn, stops))
 
   if stops.size != turn.trains.size { return false }
   for index, stop in stops {
     if not runs_as_published(station, turn.trains[index], stop) { return false }
+    if not turn.trains[index].may_use(stop.platform) { return false }
     if not station.places[stop.platform].is_platform_for(turn.cars_at(index)) { return false }
 
     if stop.trip is some(trip)

@@ -1,6 +1,6 @@
 import random
 import ./model
-import ./samples { at, small_layout, small_station, turns_of }
+import ./samples { at, fixed_turns_of, small_layout, small_station, turns_of }
 import ./station { PathId }
 import ./station_file
 
@@ -46,6 +46,18 @@ test "a train keeps its times, its line and its platform" {
   expect not is_accepted(rows, [[arrival(), stop("1", move("M1", "1", "10:00:01"))]])
   expect not is_accepted(rows, [[arrival(), stop("1", move("1S", "1", "10:00"))]])
   expect not is_accepted(rows, [[arrival(), stop("2", move("M2", "2", "10:00"))]])
+}
+
+test "a fixed train has to be at its platform, wherever the rest of its turn is" {
+  (arrives_at, departs_from) = (each("", "1", "2"), each("", "1", "2"))
+  rows = "A,arrive,9:00,Main,8,,,{arrives_at}\nX,depart,10:00,Main,8,A,,{departs_from}"
+  stops: Itinerary = [
+    Stop { ..arrival(), trip: trip(move("1S", "1", "9:02"), move("2S", "S", "9:57")) },
+    stop("2", move("M2", "2", "10:00")),
+  ]
+  entry = Entry { turn: fixed_turns_of(small_station(), rows)[0], stops }
+  expect (Plan.checked(small_station(), [entry]) is not none)
+    == (arrives_at != "2" and departs_from != "1")
 }
 
 test "a platform has to be long enough for joined trains" {

@@ -122,8 +122,8 @@ fn Router.search(self) -> Itinerary? {
   stops
 }
 
-// Every clear path for this train, to or from a platform that's long enough, at each time that it
-// may take. They're in order of path, and then of time.
+// Every clear path for this train, to or from a platform that it may use and that's long enough, at
+// each time that it may take. They're in order of path, and then of time.
 fn Router.find_choices(self, index: Size) -> List<Choice> {
   train = @turn.trains[index]
   cars = @turn.cars_at(index)
@@ -136,6 +136,7 @@ fn Router.find_choices(self, index: Size) -> List<Choice> {
     }
 
     if line != train.line or not @station.places[platform].is_platform_for(cars) { continue }
+    if not train.may_use(platform) { continue }
 
     for shift in -reach..=reach {
       time = Time.of(train.time + shift * 60) else continue

@@ -15,6 +15,12 @@ pub spec fn keeps_published_times(turn: Turn, stops: [Stop]) -> Bool {
   }
 }
 
+pub spec fn keeps_fixed_platforms(turn: Turn, stops: [Stop]) -> Bool {
+  stops.size == turn.trains.size and every index, train in turn.trains {
+    if train.fixed is some(platform) { stops[index].platform == platform }
+  }
+}
+
 // The cars that are there before and after each train moves fit its platform, and any siding.
 pub spec fn has_room_for_cars(station: Station, turn: Turn, stops: [Stop]) -> Bool {
   stops.size == turn.trains.size and every index, stop in stops {

@@ -34,6 +34,11 @@ pub fn turns_of(station: Station, rows: Str) -> List<Turn> {
   turn.group(timetable.parse("{header}{rows}", station))
 }
 
+// These rows have one more cell, which is `fixed`.
+pub fn fixed_turns_of(station: Station, rows: Str) -> List<Turn> {
+  turn.group(timetable.parse("{header.trim()},fixed\n{rows}", station))
+}
+
 // Each move's path and start, such as "M1 08:59, M1 10:00".
 pub fn describe(station: Station, itinerary: Itinerary?) -> Text {
   stops = itinerary else return "left out"
