@@ -5,17 +5,19 @@ import ./itinerary { Stop }
 import ./occupancy { Occupancy }
 import ./plan { Plan }
 import ./router
-import ./rules { can_be_driven, has_room_for_cars }
-import ./station { Station }
+import ./rules { can_be_driven, has_room_for_cars, keeps_fixed_platforms }
+import ./station { PlaceId, Station }
 import ./timetable { Train }
 import ./turn { Turn }
 
 pub type Diagnosis =
-  | too_long(Int)        // No platform takes this many cars.
+  | too_long(Int)  // No platform takes this many cars.
   | no_path(Train, Int)  // No path joins the train's line to a platform that takes this many.
-  | no_sequence          // Each of its trains could run, but not one after another.
-  | no_margin            // They could, but for the margin between those that share no car.
-  | no_room(NoRoom)      // It would fit in an empty station.
+  | fixed_too_short(Train, PlaceId, Int)  // The train's fixed platform can't take this many.
+  | fixed_no_path(Train, PlaceId)  // No path joins the train's line to its fixed platform.
+  | no_sequence  // Each of its trains could run, but not one after another.
+  | no_margin  // They could, but for the margin between those that share no car.
+  | no_room(NoRoom)  // It would fit in an empty station.
 
 // The turn would fit into the plan as it is, if all of `blockers` were withdrawn.
 pub data NoRoom { blockers: List<Size>, conflict: Conflict }
@@ -29,6 +31,15 @@ pub fn diagnose(plan: Plan, left_out: Size) -> Diagnosis {
     every stops: [Stop] {
       not (has_room_for_cars(plan.station, plan.entries[left_out].turn, stops)
         and can_be_driven(plan.station, plan.entries[left_out].turn, stops))
+    }
+  }
+
+  // A fixed platform is only blamed if no plan for the turn could keep to its fixed platforms.
+  claim if result is :fixed_too_short(_, _, _) | :fixed_no_path(_, _) {
+    every stops: [Stop] {
+      not (has_room_for_cars(plan.station, plan.entries[left_out].turn, stops)
+        and can_be_driven(plan.station, plan.entries[left_out].turn, stops)
+        and keeps_fixed_platforms(plan.entries[left_out].turn, stops))
     }
   }
 
@@ -54,6 +65,10 @@ fn find_conflict(plan: Plan, left_out: Size, neighbors: [Size]) -> Conflict {
 fn diagnose_alone(station: Station, turn: Turn) -> Diagnosis {
   for index, train in turn.trains {
     cars = turn.cars_at(index)
+    if train.fixed is some(fixed) and not station.places[fixed].is_platform_for(cars) {
+      return :fixed_too_short(train, fixed, cars)
+    }
+
     if not station.places.any(place => place.is_platform_for(cars)) { return :too_long(cars) }
     has_path = station.paths.any(path => {
       (line, platform) = if train.event is :arrive {
@@ -62,10 +77,17 @@ fn diagnose_alone(station: Station, turn: Turn) -> Diagnosis {
         (path.to, path.from)
       }
 
-      line == train.line and station.places[platform].is_platform_for(cars)
+      line == train.line
+        and train.may_use(platform)
+        and station.places[platform].is_platform_for(cars)
     })
 
-    if not has_path { return :no_path(train, cars) }
+    if has_path { continue }
+    return if train.fixed is some(fixed) {
+      :fixed_no_path(train, fixed)
+    } else {
+      :no_path(train, cars)
+    }
   }
 
   // With no other turn there, the only margin to lose is the one between the turn's own moves.

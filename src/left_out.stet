@@ -28,6 +28,15 @@ fn explain(plan: Plan, left_out: Size) -> Text {
       direction = if train.event is :arrive { "from {line} to" } else { "to {line} from" }
       "  {train.name} has no path {direction} a platform for {cars.with_noun("car", "cars")}.\n"
     }
+    :fixed_too_short(train, platform, cars) => {
+      "  {train.name} is fixed to platform {plan.station.places[platform].name},"
+        + " which is too short for {cars.with_noun("car", "cars")}.\n"
+    }
+    :fixed_no_path(train, platform) => {
+      direction = if train.event is :arrive { "from" } else { "to" }
+      "  {train.name} is fixed to platform {plan.station.places[platform].name},"
+        + " which has no path {direction} {plan.station.places[train.line].name}.\n"
+    }
     :no_sequence => {
       "  Even in an empty station, its cars can't get from each of its trains to the next in time.\n"
     }

@@ -1,5 +1,5 @@
 import ./planner
-import ./samples { small_station, turns_of }
+import ./samples { fixed_turns_of, small_station, turns_of }
 
 fn explained(rows: Str) -> List<Text> {
   text = format(planner.make_plan(small_station(), turns_of(small_station(), rows)))
@@ -72,4 +72,46 @@ test "trains that need the same approach tracks are named, and bystanders aren't
   ]
   expect explained(rows)[5] == "It would fit into this plan without:"
   expect explained(rows.replace("9:13:30", "9:14")).is_empty()
+}
+
+// The reason for the one turn that's left out.
+fn reason(rows: Str) -> Text {
+  text = format(planner.make_plan(small_station(), fixed_turns_of(small_station(), rows)))
+  text.lines()[1].trim()
+}
+
+test "a fixed platform's length is blamed before its paths, and counts all the cars there" {
+  expect reason("A,arrive,9:00,Branch,14,,,1\nX,depart,9:10,Main,14,A,,")
+    == "A is fixed to platform 1, which is too short for 14 cars."
+  expect reason("A,arrive,9:00,Main,6,,,\nB,arrive,9:05,Main,4,,,2\nX,depart,9:10,Main,10,A+B,,")
+    == "B is fixed to platform 2, which is too short for 10 cars."
+  expect reason("A,arrive,9:00,Main,9,,,\nX,depart,9:20,Main,2,A,,2\nY,depart,9:30,Main,7,A,,")
+    == "X is fixed to platform 2, which is too short for 9 cars."
+}
+
+test "the first train with a problem gives the reason, whether it's fixed or not" {
+  expect reason("A,arrive,9:00,Main,14,,,\nX,depart,9:10,Main,14,A,,2")
+    == "No platform is long enough for 14 cars."
+  expect reason("A,arrive,9:00,Branch,10,,,\nX,depart,9:10,Main,10,A,,2")
+    == "A has no path from Branch to a platform for 10 cars."
+  expect reason("A,arrive,9:00,Branch,10,,,1\nX,depart,9:10,Main,10,A,,2")
+    == "A is fixed to platform 1, which has no path from Branch."
+  expect reason("A,arrive,9:00,Main,10,,,1\nX,depart,9:10,Branch,10,A,,")
+    == "X has no path to Branch from a platform for 10 cars."
+}
+
+test "the other reasons take fixed platforms as given" {
+  expect reason("A,arrive,9:00,Main,8,,,1\nX,depart,9:07,Main,8,A,,2")
+    == "Even in an empty station, its cars can't get from each of its trains to the next in time."
+  expect reason("A,arrive,9:00,Main,8,,,1\nX,depart,9:04,Main,4,A,,\nY,depart,9:05:30,Main,4,A,,")
+    == "Even in an empty station, its trains can't keep the margin from each other."
+
+  rows = """
+    A,arrive,9:00,Main,8,,,2
+    X,depart,9:06,Main,8,A,,
+    B,arrive,9:04,Main,8,,,2
+    Y,depart,9:10,Main,8,B,,
+    """
+  expect reason(rows)
+    == "These can't all fit. At 09:04 they need 2 tracks, with the margin, and can only use 1 (2):"
 }

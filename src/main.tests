@@ -787,3 +787,50 @@ test "a train that's fixed to a siding is refused" with scenarios {
   message = "trains:2: \"S\" isn't one of the station's platforms, as \"fixed\" has to be"
   expect_announced(rows, refusal(message))
 }
+
+test "a turn that can't have its fixed platforms is told why" with scenarios {
+  rows = """
+    101M,arrive,9:02,Main,8,,3,
+    102M,depart,9:12,Main,8,101M,3,
+    9001M,arrive,9:05,Main,6,,,
+    9003M,arrive,9:09,Main,4,,,
+    9002M,depart,9:15,Main,10,9001M+9003M,,2
+    9301D,arrive,9:07,Branch,4,,,1
+    9302D,depart,9:14,Branch,4,9301D,,1
+    9303D,arrive,9:18,Branch,2,,,
+    9304D,depart,9:28,Branch,2,9303D,,3
+    """
+  stdout = """
+    OCCUPATION
+    > arriving   = standing   < departing   ~ moving to or from a siding
+
+            09:00     09:10     09:20
+    1 (12)  :.........:.........:.........
+    2 (8)   :.........:.........:.........
+             101M > 102M
+    3 (8)   :>==========<.......:.........
+    S (12)  :.........:.........:.........
+
+    PLAN
+    Time   Train  Cars  Move          Platform  Path  Notes
+    09:02  101M      8  in from Main  3         In3
+    09:12  102M      8  out to Main   3         Out3  formed from 101M
+
+    LEFT OUT
+    9001M+9003M > 9002M (09:05-09:15)
+      9002M is fixed to platform 2, which is too short for 10 cars.
+
+    9301D > 9302D (09:07-09:14)
+      9301D is fixed to platform 1, which has no path from Branch.
+
+    9303D > 9304D (09:18-09:28)
+      9304D is fixed to platform 3, which has no path to Branch.
+
+    Placed 2 of 9 trains.
+    Moved from their usual platforms: 0
+    Trips to a siding: 0
+    Long layovers at a platform: 0
+
+    """
+  expect_announced(rows, CommandResult { exit_code: 1, stdout })
+}
