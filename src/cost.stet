@@ -6,6 +6,7 @@ import ./turn { Turn }
 
 // Each count matters more than all of those below it.
 pub data Cost {
+  fixed_left_out: Int = 0,  // Each of these is also one of the regular or the extra trains.
   regular_left_out: Int = 0,
   extra_left_out: Int = 0,
   moved: Int = 0,       // regular trains that aren't at their usual platforms
@@ -17,6 +18,7 @@ pub Cost is Ordered
 
 pub fn Cost.plus(self, other: Cost) -> Cost {
   Cost {
+    fixed_left_out: @fixed_left_out + other.fixed_left_out,
     regular_left_out: @regular_left_out + other.regular_left_out,
     extra_left_out: @extra_left_out + other.extra_left_out,
     moved: @moved + other.moved,
@@ -25,7 +27,9 @@ pub fn Cost.plus(self, other: Cost) -> Cost {
   }
 }
 
-pub fn Cost.left_out(self) -> (Int, Int) { (@regular_left_out, @extra_left_out) }
+pub fn Cost.left_out(self) -> (Int, Int, Int) {
+  (@fixed_left_out, @regular_left_out, @extra_left_out)
+}
 
 pub fn of_platform(train: Train, platform: PlaceId) -> Cost {
   Cost { moved: Int(train.is_regular() and train.usual != platform) }
@@ -38,7 +42,11 @@ pub fn of_wait(station: Station, entering: Move, leaving: Move) -> Cost {
 
 pub fn of_leaving_out(turn: Turn) -> Cost {
   regular = turn.trains.count(train => train.is_regular())
-  Cost { regular_left_out: regular, extra_left_out: turn.trains.size - regular }
+  Cost {
+    fixed_left_out: turn.trains.count(train => train.is_fixed()),
+    regular_left_out: regular,
+    extra_left_out: turn.trains.size - regular,
+  }
 }
 
 pub fn of_stops(station: Station, turn: Turn, stops: [Stop]) -> Cost {

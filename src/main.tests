@@ -834,3 +834,133 @@ test "a turn that can't have its fixed platforms is told why" with scenarios {
     """
   expect_announced(rows, CommandResult { exit_code: 1, stdout })
 }
+
+test "a fixed extra turn is kept before a larger one that isn't fixed" with scenarios {
+  rows = """
+    9001M,arrive,9:05,Main,12,,,
+    9002M,depart,9:15,Main,8,9001M,,
+    9004M,depart,9:20,Main,4,9001M,,
+    9005M,arrive,9:05,Main,8,,,2
+    9006M,depart,9:25,Main,8,9005M,,
+    """
+  stdout = """
+    OCCUPATION
+    > arriving   = standing   < departing   ~ moving to or from a siding
+
+            09:00     09:10     09:20
+    1 (12)  :.........:.........:.........
+                9005M > 9006M
+    2 (8)   :...>====================<....
+    3 (8)   :.........:.........:.........
+    S (12)  :.........:.........:.........
+
+    PLAN
+    Time   Train  Cars  Move          Platform  Path  Notes
+    09:05  9005M     8  in from Main  2         In2
+    09:25  9006M     8  out to Main   2         Out2  formed from 9005M
+
+    LEFT OUT
+    9001M > 9002M+9004M (09:05-09:20)
+      These can't all fit, whichever platforms, paths and sidings they take:
+        9001M > 9002M+9004M (09:05-09:20)
+        9005M > 9006M (09:05-09:25)
+      It would fit into this plan without:
+        9005M > 9006M (09:05-09:25)
+
+    Placed 2 of 5 trains.
+    Moved from their usual platforms: 0
+    Trips to a siding: 0
+    Long layovers at a platform: 0
+
+    """
+  expect_announced(rows, CommandResult { exit_code: 1, stdout })
+}
+
+test "a fixed regular turn is kept before a larger one that isn't fixed" with scenarios {
+  rows = """
+    101M,arrive,9:05,Main,12,,1,
+    102M,depart,9:15,Main,8,101M,1,
+    104M,depart,9:20,Main,4,101M,1,
+    105M,arrive,9:05,Main,8,,2,
+    106M,depart,9:25,Main,8,105M,2,2
+    """
+  stdout = """
+    OCCUPATION
+    > arriving   = standing   < departing   ~ moving to or from a siding
+
+            09:00     09:10     09:20
+    1 (12)  :.........:.........:.........
+                105M > 106M
+    2 (8)   :...>====================<....
+    3 (8)   :.........:.........:.........
+    S (12)  :.........:.........:.........
+
+    PLAN
+    Time   Train  Cars  Move          Platform  Path  Notes
+    09:05  105M      8  in from Main  2         In2
+    09:25  106M      8  out to Main   2         Out2  formed from 105M
+
+    LEFT OUT
+    101M > 102M+104M (09:05-09:20, regular)
+      These can't all fit, whichever platforms, paths and sidings they take:
+        101M > 102M+104M (09:05-09:20, regular)
+        105M > 106M (09:05-09:25, regular)
+      It would fit into this plan without:
+        105M > 106M (09:05-09:25, regular)
+
+    Placed 2 of 5 trains.
+    Moved from their usual platforms: 0
+    Trips to a siding: 0
+    Long layovers at a platform: 0
+
+    """
+  expect_announced(rows, CommandResult { exit_code: 1, stdout })
+}
+
+test "the turn with fewer fixed trains is left out, and its offer keeps its platform"
+    with scenarios {
+  rows = """
+    9001M,arrive,9:04,Main,8,,,3
+    9002M,depart,9:20,Main,8,9001M,,
+    9003M,arrive,9:08,Main,12,,,1
+    9004M,depart,9:20,Main,12,9003M,,1
+    """
+  stdout = """
+    OCCUPATION
+    > arriving   = standing   < departing   ~ moving to or from a siding
+
+            09:00     09:10     09:20
+                   9003M > 9004M
+    1 (12)  :......>============<.........
+    2 (8)   :.........:.........:.........
+    3 (8)   :.........:.........:.........
+    S (12)  :.........:.........:.........
+
+    PLAN
+    Time   Train  Cars  Move          Platform  Path  Notes
+    09:08  9003M    12  in from Main  1         In1
+    09:20  9004M    12  out to Main   1         Out1  formed from 9003M
+
+    LEFT OUT
+    9001M > 9002M (09:04-09:20)
+      These can't all fit, whichever platforms, paths and sidings they take:
+        9001M > 9002M (09:04-09:20)
+        9003M > 9004M (09:08-09:20)
+      It would fit into this plan without:
+        9003M > 9004M (09:08-09:20)
+
+    OFFERS
+    9001M > 9002M (09:04-09:20)
+      Time   Train  Cars  Move          Platform  Path  Notes
+      09:04  9001M     8  in from Main  3         In3
+      09:22  9002M     8  out to Main   3         Out3  formed from 9001M, 2 min later than 09:20
+
+    Placed 2 of 4 trains.
+    Moved from their usual platforms: 0
+    Trips to a siding: 0
+    Long layovers at a platform: 0
+    Left-out turns with an offer: 1 of 1
+
+    """
+  expect_announced(rows, CommandResult { exit_code: 1, stdout }, "--offer 5")
+}

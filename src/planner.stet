@@ -40,11 +40,11 @@ pub fn make_plan(station: Station, turns: [Turn], effort: Effort = default_effor
   var search = Search(station, turns)
 
   // The regular service is planned alone first. No later step leaves more of it out, so adding
-  // extra trains can't cost it a train.
-  for is_regular in [true, false] {
+  // extra trains can't cost it a train. Of each kind, the turns that have a fixed train go first.
+  for kind in [(true, true), (true, false), (false, true), (false, false)] {
     newcomers = List
       .filled_by(turns.size, turn => Size(turn))
-      .filter(turn => turns[turn].has_regular_train() == is_regular)
+      .filter(turn => (turns[turn].has_regular_train(), turns[turn].has_fixed_train()) == kind)
     if newcomers.is_empty() { continue }
     search.admit(newcomers)
     search.explore(effort)
@@ -146,6 +146,7 @@ fn Search.pick_group(edit self, turn: Size, neighbors: [Size]) -> List<Size> {
 
 fn Search.rework(edit self, group: [Size], goal: Goal) {
   cost_before = @cost_of(group)
+  loss_before = @regular_loss(group)
   var before = List<Itinerary?>(), wild = List<Size>()
   for turn in group { before.push(@draft.set(turn, none)) }
 
@@ -162,8 +163,11 @@ fn Search.rework(edit self, group: [Size], goal: Goal) {
   for turn in wild { @draft.reroute(turn, :varied(@new_seed())) }
 
   cost_after = @cost_of(group)
-  if cost_after <= cost_before { return }
-  if goal is :fit and cost_after.left_out() == cost_before.left_out() { return }
+  is_no_worse =
+    cost_after <= cost_before or (goal is :fit and cost_after.left_out() == cost_before.left_out())
+
+  // It costs less to leave out a regular turn than a fixed extra one, but that isn't allowed.
+  if is_no_worse and @regular_loss(group) <= loss_before { return }
   for turn in group { _ = @draft.set(turn, none) }
   for index, stops in take before { _ = @draft.set(group[index], stops) }
 }
@@ -174,6 +178,16 @@ fn Search.cost_of(self, group: [Size]) -> Cost {
   var total = Cost {}
   for turn in group { total = total.plus(@draft.cost(turn)) }
   total
+}
+
+// The fixed and the regular trains that are left out with the group's regular turns.
+fn Search.regular_loss(self, group: [Size]) -> (Int, Int) {
+  loss = @cost_of(@regular_left_out(group))
+  (loss.fixed_left_out, loss.regular_left_out)
+}
+
+fn Search.regular_left_out(self, turns: [Size]) -> List<Size> {
+  turns.filter(turn => @draft.is_left_out(turn) and @draft.entries[turn].turn.has_regular_train())
 }
 
 // Goes on until no turn can do better alone, and no regular turn is kept out just by extra ones.
@@ -203,10 +217,7 @@ fn Search.improve_each(edit self) -> Bool {
 // It takes that room, even from an extra turn. Returns whether any did.
 fn Search.put_regular_first(edit self) -> Bool {
   extras = @admitted.filter(turn => not @draft.entries[turn].turn.has_regular_train())
-  waiting = @admitted.filter(turn => {
-    @draft.is_left_out(turn) and @draft.entries[turn].turn.has_regular_train()
-  })
-
+  waiting = @regular_left_out(@admitted)
   var before = List<Itinerary?>()
   for turn in extras { before.push(@draft.set(turn, none)) }
   for turn in waiting { @draft.place(turn, :best) }

@@ -1,5 +1,5 @@
 import ./model
-import ./samples { describe, small_station, turns_of }
+import ./samples { describe, fixed_turns_of, small_station, turns_of }
 import ./station { PlaceId }
 import ./station_file
 
@@ -46,6 +46,61 @@ test "two layovers share the one siding, though each would take it at the other'
     W,depart,10:35,Branch,8,D,2
     """
   expect not planned(rows).any(line => line.ends_with("left out"))
+}
+
+// The titles of the turns that are placed. These rows have a cell for `fixed`.
+fn placed(rows: Str, effort: Effort = default_effort) -> List<Text> {
+  plan = make_plan(small_station(), fixed_turns_of(small_station(), rows), effort)
+  plan.entries.filter(entry => entry.stops is not none).map(entry => entry.turn.title())
+}
+
+// Only platform 1 is long enough for these. The second turn overlaps both of the others.
+fn three_in_a_row(first: Str, second: Str, third: Str) -> Text {
+  """
+    H,arrive,8:55,Main,12,,{first}
+    I,depart,9:04,Main,12,H,{first}
+    A,arrive,9:00,Main,12,,{second}
+    X,depart,9:20,Main,12,A,{second}
+    J,arrive,9:10,Main,12,,{third}
+    K,depart,9:15,Main,12,J,{third}
+    """
+}
+
+test "a fixed turn is kept before two of its kind that aren't fixed, even in a first fit" {
+  usual = each("", "1")
+  effort: Effort = each(0, default_effort)
+  expect placed(three_in_a_row("{usual},", "{usual},1", "{usual},"), effort) == ["A > X"]
+}
+
+test "the fewest fixed trains are left out, and then the other aims decide" {
+  usual = each("", "1")
+  fixed = "{usual},1"
+  expect placed(three_in_a_row("{usual},", fixed, fixed)) == ["H > I", "J > K"]
+  expect placed(three_in_a_row(fixed, fixed, fixed)) == ["H > I", "J > K"]
+}
+
+test "fixed extra turns don't keep a regular one out, whether it's fixed or not" {
+  effort: Effort = each(0, 1, default_effort)
+  expect placed(three_in_a_row(",1", each("1,", "1,1"), ",1"), effort) == ["A > X"]
+}
+
+// With A moved to platform 1 for H, only regular trains would be in B's way.
+test "a fixed extra turn doesn't keep a regular one out by moving another" {
+  rows = """
+    A,arrive,9:00,Main,8,,2,
+    X,depart,9:20,Main,8,A,2,
+    B,arrive,9:03,Main,12,,1,
+    Y,depart,9:14,Main,12,B,1,
+    H,arrive,9:04,Branch,8,,,2
+    I,depart,9:10,Branch,8,H,,2
+    """
+  expect placed(rows) == ["A > X", "B > Y"]
+  expect placed(rows.replace("12,,1,", "12,,,").replace("12,B,1,", "12,B,,")) == ["A > X", "H > I"]
+}
+
+test "a fixed extra train in a regular turn counts against another regular turn" {
+  rows = three_in_a_row("1,", "1,", "1,").replace("12,A,1,", "12,A,,1")
+  expect placed(rows) == ["A > X"]
 }
 
 fn left_out(plan: Plan) -> Int { plan.entries.count(entry => entry.stops is none) }

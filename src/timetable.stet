@@ -22,6 +22,8 @@ pub data Train {
 
 pub fn Train.is_regular(self) -> Bool { @usual is not none }
 
+pub fn Train.is_fixed(self) -> Bool { @fixed is not none }
+
 pub fn Train.may_use(self, platform: PlaceId) -> Bool { @fixed is none or @fixed == platform }
 
 pub fn Train.may_move(self) -> Bool { @reach(1) > 0 }

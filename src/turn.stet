@@ -148,6 +148,8 @@ pub fn Turn.last_time(self) -> Int { @trains[@trains.size - 1].time }
 
 pub fn Turn.has_regular_train(self) -> Bool { @trains.any(train => train.is_regular()) }
 
+pub fn Turn.has_fixed_train(self) -> Bool { @trains.any(train => train.is_fixed()) }
+
 // How long it is from the span of this turn's trains to that time.
 pub fn Turn.distance_to(self, time: Int) -> Int {
   max(max(@first_time() - time, time - @last_time()), 0)
