@@ -59,6 +59,9 @@ And these are the rest:
   is one that has `leeway` twice.
 - The first aim counts fixed trains, and not the other trains of their turns. Each also counts as a
   regular or an extra train in the aims that follow.
+- Under rule 8, a regular turn gives way to a fixed extra one only if it's shown not to fit beside
+  the regular turns that are placed, however those are moved. So where two regular turns clash, a
+  fixed extra train can decide which of them runs, even if that's the one with fewer trains.
 - For a fixed train, length is blamed before the lack of a path, and both are judged at its own
   platform. The turn's first train with either problem, fixed or not, gives the reason.
 - A `leeway` is digits alone, and may be of any size. A regular train's has to be valid too, though

@@ -432,3 +432,44 @@ pub fn shifted(original: Turn, shifts: [Int], minute: Int) -> List<Train> {
     Train { ..train, time: train.time + shifts[index] * minute }
   })
 }
+
+// Every set of turns that can all fit, with a bit for each turn.
+pub fn fitting_sets(world: World) -> List<u64> {
+  choices = world.turns.map(turn => least_busy(options(world.station, turn)))
+  var sets: List<u64> = [0]
+  for turn in 0..choices.size {
+    larger = sets.map(set => set | (u64(1) << turn))
+    sets.append(
+      larger.filter(set => can_all_be_busy(members(choices, set).sorted_by(busy => busy.size)))
+    )
+  }
+
+  sets
+}
+
+fn members<T: Copy>(items: [T], set: u64) -> List<T> {
+  var found = List<T>()
+  for at, item in items {
+    if (set >> at) % 2 == 1 { found.push(item) }
+  }
+
+  found
+}
+
+// Whether a regular turn that isn't in the set would fit, were the set's extra turns withdrawn.
+pub fn keeps_regular_out(world: World, sets: [u64], set: u64) -> Bool {
+  var regular: u64 = 0
+  for at, turn in world.turns {
+    if turn.trains.any(train => train.usual is not none) { regular |= u64(1) << at }
+  }
+
+  kept = set & regular
+  sets.any(other => (other & kept) == kept and (other & regular) != kept)
+}
+
+// How many fixed, regular and extra trains aren't in the set.
+pub fn missing(world: World, set: u64) -> (Int, Int, Int) {
+  trains = members(world.turns, ~set).flat_map(turn => turn.trains)
+  regular = trains.count(train => train.usual is not none)
+  (trains.count(train => train.fixed is not none), regular, trains.size - regular)
+}

@@ -9,7 +9,7 @@ import ./clash
 import ./cost { Cost }
 import ./draft { Draft }
 import ./itinerary { Itinerary }
-import ./plan { Plan }
+import ./plan { Entry, Plan }
 import ./station { Station }
 import ./turn { Turn }
 
@@ -28,8 +28,10 @@ type Goal = fit | lower_cost
 
 type Search {
   draft: Draft,
-  ideal: List<Cost>,                // what each turn would cost in an empty station
-  admitted: List<Size> = [],        // the turns that are being planned so far
+  ideal: List<Cost>,  // what each turn would cost in an empty station
+  admitted: List<Size> = [],  // the turns that are being planned so far
+  has_given_way: Bool = false,  // whether the regular service has lost a train to a fixed extra one
+  clashes: Map<Size, List<List<Size>>> = Map(),  // groups that each regular turn can't fit with
   rng: random.Rng = random.new(1),  // The seed is fixed, so the same input gives the same plan.
 }
 
@@ -39,8 +41,8 @@ pub fn make_plan(station: Station, turns: [Turn], effort: Effort = default_effor
 
   var search = Search(station, turns)
 
-  // The regular service is planned alone first. No later step leaves more of it out, so adding
-  // extra trains can't cost it a train. Of each kind, the turns that have a fixed train go first.
+  // The regular service is planned alone first. No later step leaves more of it out, unless that's
+  // for a fixed train and `spares_regular_turns` allows it. Of each kind, fixed turns go first.
   for kind in [(true, true), (true, false), (false, true), (false, false)] {
     newcomers = List
       .filled_by(turns.size, turn => Size(turn))
@@ -146,7 +148,7 @@ fn Search.pick_group(edit self, turn: Size, neighbors: [Size]) -> List<Size> {
 
 fn Search.rework(edit self, group: [Size], goal: Goal) {
   cost_before = @cost_of(group)
-  loss_before = @regular_loss(group)
+  missing_before = @regular_left_out(group)
   var before = List<Itinerary?>(), wild = List<Size>()
   for turn in group { before.push(@draft.set(turn, none)) }
 
@@ -166,8 +168,7 @@ fn Search.rework(edit self, group: [Size], goal: Goal) {
   is_no_worse =
     cost_after <= cost_before or (goal is :fit and cost_after.left_out() == cost_before.left_out())
 
-  // It costs less to leave out a regular turn than a fixed extra one, but that isn't allowed.
-  if is_no_worse and @regular_loss(group) <= loss_before { return }
+  if is_no_worse and @spares_regular_turns(group, missing_before) { return }
   for turn in group { _ = @draft.set(turn, none) }
   for index, stops in take before { _ = @draft.set(group[index], stops) }
 }
@@ -180,10 +181,48 @@ fn Search.cost_of(self, group: [Size]) -> Cost {
   total
 }
 
-// The fixed and the regular trains that are left out with the group's regular turns.
-fn Search.regular_loss(self, group: [Size]) -> (Int, Int) {
-  loss = @cost_of(@regular_left_out(group))
-  (loss.fixed_left_out, loss.regular_left_out)
+// Whether a rework may stand, as far as the regular service goes. The cost alone would give up a
+// regular turn for a fixed extra one, but that's only allowed if regular turns keep it out too.
+// Once one has given way, even a swap that loses no more trains has to be checked.
+fn Search.spares_regular_turns(edit self, group: [Size], missing_before: [Size]) -> Bool {
+  missing = @regular_left_out(group)
+  if missing.all(turn => missing_before.has(turn)) { return true }
+  if not @has_given_way and @loss(missing) <= @loss(missing_before) { return true }
+  if not @is_regular_service_full(group) { return false }
+  @has_given_way = true
+  true
+}
+
+// The fixed and the regular trains in these turns.
+fn Search.loss(self, turns: [Size]) -> (Int, Int) {
+  var total = Cost {}
+  for turn in turns {
+    total = total.plus(cost.of_leaving_out(@draft.entries[turn].turn))
+  }
+
+  (total.fixed_left_out, total.regular_left_out)
+}
+
+// Whether it's certain that no more regular turns would fit, even with every extra one withdrawn.
+// Those of the group are the likeliest to, so they're tried first.
+fn Search.is_regular_service_full(edit self, group: [Size]) -> Bool {
+  for turn in @regular_left_out(@admitted).sorted_by(turn => not group.has(turn)) {
+    if @is_shut_out(turn) { continue }
+    entries = @draft.entries.map(entry => {
+      Entry { ..entry, stops: if entry.turn.has_regular_train() { entry.stops } else { none } }
+    })
+
+    :cannot_fit(dead_end) = clash.make_room(@draft.station, entries, turn) else return false
+    @clashes.get_or_insert(turn, []).push(dead_end.turns)
+  }
+
+  true
+}
+
+// Whether the turn is already known not to fit with some regular turns that are all placed.
+fn Search.is_shut_out(self, turn: Size) -> Bool {
+  known = @clashes.get(turn) else return false
+  known.any(turns => turns.all(other => other == turn or not @draft.is_left_out(other)))
 }
 
 fn Search.regular_left_out(self, turns: [Size]) -> List<Size> {

@@ -98,6 +98,14 @@ test "a fixed extra turn doesn't keep a regular one out by moving another" {
   expect placed(rows.replace("12,,1,", "12,,,").replace("12,B,1,", "12,B,,")) == ["A > X", "H > I"]
 }
 
+// A and H can't both run, so one is kept out by a regular turn whichever is placed.
+test "of two regular turns that clash, the smaller is kept if that fits a fixed extra one" {
+  (fixed, expected) = each(("1", "H > I, J > K"), ("", "A > X+Y"))
+  rows = three_in_a_row("1,", "1,", ",{fixed}")
+    .replace("X,depart,9:20,Main,12,A,1,", "X,depart,9:18,Main,2,A,1,\nY,depart,9:20,Main,10,A,1,")
+  expect placed(rows).join(", ") == expected
+}
+
 test "a fixed extra train in a regular turn counts against another regular turn" {
   rows = three_in_a_row("1,", "1,", "1,").replace("12,A,1,", "12,A,,1")
   expect placed(rows) == ["A > X"]
@@ -147,8 +155,45 @@ test "in small stations, every train is placed whenever the model can place them
   expect possible >= 30
 }
 
+fn placed_set(plan: Plan) -> u64 {
+  var set: u64 = 0
+  for at, entry in plan.entries {
+    if entry.stops is not none { set |= u64(1) << at }
+  }
+
+  set
+}
+
+// Returns whether fewer trains could be left out, by the aims, if extra turns could keep a regular
+// one out.
+fn compare_left_out(seed: Int) -> Bool {
+  world = model.world(seed, 7, :announced)
+  sets = model.fitting_sets(world)
+  allowed = sets.filter(set => not model.keeps_regular_out(world, sets, set))
+  set = placed_set(make_plan(world.station, world.turns))
+  expect (seed, allowed.has(set)) == (seed, true)
+
+  missing = model.missing(world, set)
+  expect (seed, allowed.any(other => model.missing(world, other) < missing)) == (seed, false)
+  sets.any(other => model.missing(world, other) < missing)
+}
+
+// It's a search, so these seeds are fixed. Of the first 3,000, it leaves out a train too many in
+// one.
+test "the fewest fixed trains are left out that can be, with no regular turn kept out by extras" {
+  set_time_limit(120s)
+  first = each(0, 60, 120)
+  expect List.filled_by(60, seed => compare_left_out(first + seed)).count(clashes => clashes) >= 5
+}
+
+// In these, a regular turn rightly gives way, and a later swap would lose no more regular trains.
+test "a regular turn that has given way isn't then kept out by extra turns alone" {
+  _ = compare_left_out(each(466, 2617))
+}
+
+// With fixed trains they may, where other regular turns are in the way too.
 test "extra trains never cost the regular service a train" (seed: u32) {
-  world = model.world(seed, 6, each(model.Style.all))
+  world = model.world(seed, 6, each(model.Style.all.filter(style => style is not :announced)))
   alone = make_plan(world.station, world.turns.filter(turn => turn.has_regular_train()), 1)
   expect regular_left_out(make_plan(world.station, world.turns, 1)) <= regular_left_out(alone)
 }
