@@ -105,13 +105,20 @@ def crowded_turn(rng, number):
     return rows
 
 
-def run(rows, *options):
+def announce(rng, rows):
+    """Fixes some regular trains to their usual platforms, and some extra ones to any."""
+    return {row[0]: row[6] or rng.choice(list(PLATFORMS)) for row in rows if rng.random() < 0.25}
+
+
+def run(rows, *options, fixed=None):
     with open("station", "w") as file:
         file.write(station_text())
     with open("trains", "w") as file:
-        file.write("train,event,time,line,cars,from,usual\n")
+        file.write("train,event,time,line,cars,from,usual" + ("\n" if fixed is None else ",fixed\n"))
         for name, event, at, *rest in rows:
             clock = f"{at // 3600}:{at // 60 % 60:02}:{at % 60:02}"
+            if fixed is not None:
+                rest.append(fixed.get(name, ""))
             file.write(",".join(map(str, [name, event, clock, *rest])) + "\n")
 
     started = time.time()
@@ -194,6 +201,14 @@ def check_offers(rows, output, minutes):
     return count
 
 
+def count_fixed(fixed, output):
+    """Checks the platform of each fixed train that has a row, and returns how many there are."""
+    cells = [re.split(r"  +", line.strip()) for line in output.splitlines() if re.match(r" *\d+:\d\d.* (in from|out to) ", line)]
+    rows = [(name, platform) for _, name, _, _, platform, *_ in cells if name in fixed]
+    assert all(fixed[name] == platform for name, platform in rows), rows
+    return len(rows)
+
+
 def main():
     rows = timetable(1, hours=19, tries_per_hour=2000)
     result = run(rows)
@@ -226,6 +241,17 @@ def main():
         assert count >= 10
         without = re.sub(r"OFFERS\n.*\n\n(?=Placed)", "", result.stdout, flags=re.S)
         assert without == f"{plain}Left-out turns with an offer: {count} of 20\n"
+
+    assert run(rows, fixed={}).stdout == plain
+
+    # All the regular turns fit at their usual platforms, so no fixed extra train may keep one out.
+    rows = timetable(5, hours=19, tries_per_hour=100, overbooked=50)
+    fixed = announce(random.Random(5), rows)
+    output = run(rows, "--offer", "30", fixed=fixed).stdout
+    placed = check(rows, output)
+    assert all(name in placed for name, *_, usual in rows if usual)
+    assert check_offers(rows, output, 30) >= 1
+    assert count_fixed(fixed, output) > len(placed & set(fixed)) >= 100
 
 
 if __name__ == "__main__":
