@@ -77,6 +77,11 @@ A CSV file with a row for each arrival and departure. It needs these columns, an
 - `from` names the arrivals whose cars a departure takes. Two names make a join, and two departures
   that name one arrival make a division. Every car has to arrive and leave.
 - `usual` is a regular service's platform. Leave it empty for an extra train.
+- An optional column, `fixed`, names the platform that's been announced for a train. It arrives at
+  or departs from that platform, or else its turn is left out. Empty means no restriction. It binds
+  that train alone, so the rest of its turn may use another platform, by way of a siding. It doesn't
+  make a train regular, and a regular train that's fixed away from its usual platform counts as
+  moved.
 - An optional column, `leeway`, caps how far an offer may move a train, in whole minutes, such as 0
   where seats are on sale. Empty means no cap. It's ignored without `--offer`.
 
@@ -84,14 +89,19 @@ A timetable is one run of time, and doesn't repeat daily: **0:05 is never compar
 include the next morning's first trains, with hours past 24.
 
 ## What it aims for
-In this order: to leave out the fewest regular trains, then the fewest extra ones, to move the
-fewest from their usual platforms, to leave the fewest long layovers at a platform, and to make the
-fewest trips to a siding. It's a search, so a better plan may exist.
+In this order: to leave out the fewest fixed trains, then the fewest regular ones, then the fewest
+extra ones, to move the fewest from their usual platforms, to leave the fewest long layovers at a
+platform, and to make the fewest trips to a siding. It's a search, so a better plan may exist.
+
+**Extra trains alone never keep a regular turn out, even if they're fixed.** A regular turn moves to
+make room for a fixed extra one. But if only one of the two can run, it's the regular turn, unless
+other regular turns keep that out anyway.
 
 A turn is placed or left out whole. For one that's left out, the report gives the reason, such as
-that its own trains can't keep the margin, or a group of trains that no plan could hold. If others
-are in its way, it says which to withdraw. If the search neither finds room nor shows that there's
-none, it says so.
+that a fixed platform is too short, that its own trains can't keep the margin, or a group of trains
+that no plan could hold. Every reason takes fixed platforms as given. If others are in its way, it
+says which to withdraw, and those may be fixed too. If the search neither finds room nor shows that
+there's none, it says so.
 
 ## Offers
 With `--offer`, a section headed OFFERS follows LEFT OUT, and the summary counts the turns that have
@@ -108,7 +118,7 @@ So any of them, or all together, can be added to that plan. **Planning again wit
 fresh search, which may give another plan.**
 
 - Each extra train may move by its own whole number of minutes, at most MINUTES or its `leeway`
-  either way, and not before 0:00. Regular trains keep their times.
+  either way, and not before 0:00. Regular trains keep their times, and fixed ones their platforms.
 - A turn's trains keep their order. The time from one to the next may not shrink below `turnround`,
   nor at all if it's already less.
 - Turns with a regular train are taken first, and then the rest, each in LEFT OUT's order.
@@ -137,7 +147,8 @@ failed this check, the program would stop with no plan. It's proved that a plan 
 - no two moves of one turn are within the margin on a place that both name in `via`, unless some car
   is in both of them
 - every platform and siding is long enough for all the cars that stand there
-- every placed train arrives or departs at its published time
+- every placed train arrives or departs at its published time, and at its fixed platform if it has
+  one
 - each train runs between its own line and its platform, by one of the station's paths and in just
   that path's time, and so does each move to or from a siding
 - a turn makes one move at a time, its cars change platforms only by way of a siding, and they stand
@@ -154,8 +165,9 @@ The offers are checked on every run too. It's proved that they pass only if:
 - A row is made for every placed train, with its published time and length and its planned move,
   and for every train of an offer that's printed, with its new time. The rows for moves to and from
   sidings, and the notes, are only tested.
-- Length, or the lack of a path, is only blamed if no plan at all could hold the turn. Which train
-  and how many cars the message names are only tested.
+- Length, or the lack of a path, is only blamed if no plan at all could hold the turn, or for a
+  fixed train, none that keeps to the turn's fixed platforms. Which train, which platform and how
+  many cars the message names are only tested.
 - If a plan is printed and the exit code is 0, no train was left out.
 
 **Only tested:**
@@ -167,6 +179,8 @@ The offers are checked on every run too. It's proved that they pass only if:
 - That a turn which is said not to fit an empty station, for lack of time or of the margin, really
   can't, and that the margin is blamed just if the turn would fit without it. The same model is used.
 - That extra trains alone never keep a regular turn out, and that ties go to the first path listed.
+- That the fewest fixed trains are left out. This is compared with trying every set of turns, in 180
+  drawn stations with seven turns each.
 - That a turn is only refused an offer if none exists, that its offer is the best, and the order in
   which turns are taken. These are compared with the same model for moves of a minute or two, and
   with planning the turn at every combination of times for moves of up to five.
@@ -175,3 +189,4 @@ The offers are checked on every run too. It's proved that they pass only if:
   a minute on one row, the chart shows only one of them.
 - A full day at a large terminal, whose printed table a script checks against the margin, the
   lengths and the published times. Another day has its printed offers added, and is checked too.
+  So is one with fixed trains, and an empty `fixed` column is checked to change nothing.
