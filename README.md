@@ -162,12 +162,12 @@ The offers are checked on every run too. It's proved that they pass only if:
 - no time from one train to the next has shrunk to less than the turnround
 
 **Proved** of the report:
-- A row is made for every placed train, with its published time and length and its planned move,
-  and for every train of an offer that's printed, with its new time. The rows for moves to and from
-  sidings, and the notes, are only tested.
-- Length, or the lack of a path, is only blamed if no plan at all could hold the turn, or for a
-  fixed train, none that keeps to the turn's fixed platforms. Which train, which platform and how
-  many cars the message names are only tested.
+- A row is made for every placed train, with its published time and length and its planned move.
+  So is one for each train of an offer, with its new time. Putting those rows in the right tables,
+  the rows for moves to and from sidings, and the notes are only tested.
+- If the report blames a platform's length or a missing path, the turn really can't run, even in an
+  empty station, while it keeps to any fixed platforms. That this is the right reason, and the
+  train, platform and cars that it names, are only tested.
 - If a plan is printed and the exit code is 0, no train was left out.
 
 **Only tested:**
@@ -179,8 +179,9 @@ The offers are checked on every run too. It's proved that they pass only if:
 - That a turn which is said not to fit an empty station, for lack of time or of the margin, really
   can't, and that the margin is blamed just if the turn would fit without it. The same model is used.
 - That extra trains alone never keep a regular turn out, and that ties go to the first path listed.
-- That the fewest fixed trains are left out. This is compared with trying every set of turns, in 180
-  drawn stations with seven turns each.
+- That the fewest fixed trains are left out, short of letting extra trains keep a regular turn out.
+  This is compared with trying every set of turns, in 180 drawn stations with seven turns each.
+  **It can fail where regular trains overfill the station at any time of the day:** see REVIEWS.md.
 - That a turn is only refused an offer if none exists, that its offer is the best, and the order in
   which turns are taken. These are compared with the same model for moves of a minute or two, and
   with planning the turn at every combination of times for moves of up to five.
