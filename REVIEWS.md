@@ -68,3 +68,79 @@ once, and each evening hour has three turns that are fixed to platform 1.
   their 129 left-out regular turns was planned again with only the placed regular ones, and none fit.
 - Turns that stay all day, times at 0:00 and 9999:59:59, a byte-order mark before `fixed`, full-width
   text, bad quotes and line ends, repeated headers, bad options, and a full disk.
+
+## 2027-01-08, of 1b4f859
+A second look at the same code, mostly at long stays, sidings and timetables with a known answer.
+
+### Bugs
+README.md says that a better plan may exist. These two count anyway, since the better plan is plain
+by hand, trains are lost, and 100 times the effort doesn't find it. Both use these files. The station
+has six platforms, of which only platform 1 takes 12 cars, and a local turn comes every five minutes.
+
+    { echo 'margin 1m'; echo 'lines Main'; echo 'sections In Out'
+      for p in 1 2 3 4 5 6; do
+        echo "platform $p $((p == 1 ? 12 : 8)) cars"
+        echo "path I$p from Main to $p takes 1m via In"
+        echo "path O$p from $p to Main takes 1m via Out"
+      done; } > six.txt
+    at() { printf %d:%02d $(($1 / 60)) $(($1 % 60)); }
+    locals() {  # how many turns, their stay in minutes, and the lowest platform that they use
+      echo train,event,time,line,cars,from,usual,fixed
+      for i in $(seq 0 $(($1 - 1))); do
+        p=$(($3 + i % (7 - $3)))
+        echo "A$i,arrive,$(at $((360 + 5 * i))),Main,8,,$p,"
+        echo "D$i,depart,$(at $((360 + 5 * i + $2))),Main,8,A$i,$p,"
+      done; }
+    expresses() {
+      echo L1,arrive,6:12,Main,12,,1,
+      echo L2,depart,21:02,Main,6,L1,1,; echo L3,depart,21:07,Main,6,L1,1,
+      for h in 7 10 13 16 19; do
+        echo "E$h,arrive,$h:02,Main,12,,1,"; echo "F$h,depart,$h:17,Main,12,E$h,1,"
+      done; }
+    holiday() { echo X,arrive,6:02,Main,12,,,1; echo Y,depart,7:32,Main,12,X,,1; }
+    { locals 0 10 2; expresses; } > expresses.csv
+    { locals 192 10 2; expresses; } > parked.csv
+    sed -E 's/,([1-6]),$/,\1,\1/' parked.csv > parked-fixed.csv
+    { locals 24 20 1; holiday; } > holiday.csv
+    { locals 24 20 2; holiday; } > holiday-by-hand.csv
+
+**1. One long stay keeps out five regular turns, if unrelated trains run at other platforms.**
+- Input: `six.txt parked.csv`, 397 regular trains, none of them fixed.
+- Right answer: leave out `L1 > L2+L3`, which stands at platform 1 all day. That loses 3 trains and
+  places 394. It's what the program does with `expresses.csv`, and it places all 394 once the L rows
+  are deleted. The locals use platforms 2 to 6, and are in nobody's way.
+- What it did: it kept `L1` and left out all five expresses, which loses 10 regular trains. So did
+  `--effort 5000`. Each reason is "These can't all fit", and none says that the search fell short.
+- The first aim fails in the same way: `parked-fixed.csv`, where every train is fixed to its usual
+  platform, loses 10 fixed trains where 3 would do. Unlike the last review's bug 1, this needs no
+  extra train and no crowded hour.
+
+**2. An announced train is left out, though moving other turns would make room for it.**
+- Input: `six.txt holiday.csv`, 50 trains.
+- Right answer: place all 50, since "other turns move to make room". A local holds its platform for
+  23 minutes with the margin, so five platforms take them all, and `X > Y` can have platform 1.
+  `holiday-by-hand.csv` differs only in `usual`, and the program places all of it.
+- What it did: it left out `X > Y`, said "No room was found, though there may be some. A higher
+  --effort searches longer", and named four regular turns to withdraw. `--effort 20000` leaves it out
+  too, with or without `fixed`, and `--offer 30` has no offer.
+- It also happened with four platforms, locals that stay 10 minutes, and a holiday stay of four hours.
+
+### For the owner to decide
+- **The default effort can lose a regular turn where sidings are tight, even in a small timetable.**
+  Ten turns that come six minutes apart, and stay overnight at 4 platforms and 6 sidings, all fit. One
+  was left out with "No room was found". `--effort 1000` placed it, in about a second.
+- **Ditto marks in a notes column can swallow trains.** If two rows each end in a bare `"`, CSV makes
+  one cell of all that's between them. Four such hand-typed trains gave "Placed 2 of 2 trains", with
+  exit code 0. A spreadsheet would have quoted the marks. Should a cell of several lines be refused?
+
+### What was tried, with no other bug found
+- 2,000 timetables packed from a known plan, with up to 6 platforms and 6 sidings. One lost a turn,
+  which `--effort 1000` placed, and ten moved trains needlessly. Of 400 more at the terminal of
+  test/large.py, with and without fixed trains, none lost a train and 11 moved one or two.
+- 1,500 overbooked ones with sidings, half with fixed trains, at efforts of 0, 1, 5 and 50, with
+  `--offer 30`. None panicked or was slow. Each group that "can't all fit" was planned again alone,
+  and above effort 0, so was each left-out regular turn with just the placed regular ones. None fit.
+- 360 compared with `--effort 0`. The default did worse once, by two extra trains of 646.
+- A week of 4,072 trains, a turn of 62 trains, and 33 turns stabled overnight, each in under 4 s.
+- Both sample files cut at every byte, swapped files, a link, a folder, a pipe, the report fed back in,
+  UTF-16, CR line ends, a header alone, and a chart of an odd width that begins before 0:00.
