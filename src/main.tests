@@ -964,3 +964,81 @@ test "the turn with fewer fixed trains is left out, and its offer keeps its plat
     """
   expect_announced(rows, CommandResult { exit_code: 1, stdout }, "--offer 5")
 }
+
+const two_platforms = """
+  margin 1m
+  lines Main
+  sections T1 T2
+  platform 1 12 cars
+  platform 2 12 cars
+  path P1 between Main and 1 takes 1m via T1
+  path P2 between Main and 2 takes 1m via T2
+  """
+
+fn expect_from_file(trains: Str, expected: CommandResult) {
+  scenarios.run(main, autostart: false, () => {
+    write_file("station", two_platforms)
+    write_file("trains", trains)
+    expect run_command("station trains --width 30") == expected
+  })
+}
+
+const stray_quote = "a cell runs on over what looks like another row: look for a stray quote (\")"
+
+test "ditto marks that would swallow trains are refused" with scenarios {
+  trains = """
+    train,event,time,line,cars,from,usual,notes
+    1M,arrive,9:05,Main,8,,1,holiday crew
+    2M,depart,9:10,Main,8,1M,1,"
+    3M,arrive,9:20,Main,8,,1,holiday crew
+    4M,depart,9:25,Main,8,3M,1,"
+
+    """
+  expect_from_file(trains, refusal("trains:3: {stray_quote}"))
+}
+
+test "ditto marks that would give one train another's time are refused" with scenarios {
+  trains = """
+    train,notes,event,time,line,cars,from,usual
+    1M,holiday crew,arrive,9:05,Main,8,,1
+    2M,",depart,9:10,Main,8,1M,1
+    4M,",depart,9:25,Main,8,1M,1
+
+    """
+  expect_from_file(trains, refusal("trains:3: {stray_quote}"))
+}
+
+test "a quoted note may have many commas, several lines or a ditto mark" with scenarios {
+  trains = """
+    train,event,time,line,cars,from,usual,notes
+    1M,arrive,9:05,Main,8,,1,"cars 1,2,3,4,5,6,7,8"
+    2M,depart,9:10,Main,8,1M,1,"reserved:
+    cars 1,2,3,4,5,6,7"
+    3M,arrive,9:20,Main,8,,1,"\"\""
+    4M,depart,9:25,Main,8,3M,1,"\"\""
+
+    """
+  stdout = """
+    OCCUPATION
+    > arriving   = standing   < departing   ~ moving to or from a siding
+
+            09:00     09:10     09:20
+                1M > 2M        3M > 4M
+    1 (12)  :...>=====<........>=====<....
+    2 (12)  :.........:.........:.........
+
+    PLAN
+    Time   Train  Cars  Move          Platform  Path  Notes
+    09:05  1M        8  in from Main  1         P1
+    09:10  2M        8  out to Main   1         P1    formed from 1M
+    09:20  3M        8  in from Main  1         P1
+    09:25  4M        8  out to Main   1         P1    formed from 3M
+
+    Placed 4 of 4 trains.
+    Moved from their usual platforms: 0
+    Trips to a siding: 0
+    Long layovers at a platform: 0
+
+    """
+  expect_from_file(trains, CommandResult { stdout })
+}
