@@ -133,3 +133,42 @@ test "two fixed columns are refused, even if they agree" {
     message: "the header has more than one column called \"fixed\"",
   }
 }
+
+const ditto = "\""
+
+// The same trains, with one to four columns of notes put in anywhere. Each has a drawn heading.
+fn with_notes(edit rng: random.Rng, rows: [Text], notes: [Text]) -> Text {
+  var lines = rows.map(row => row.split(',').map(cell => Text(cell)))
+  position = rng.between(0, columns.size)
+  for _ in 0..rng.between(1, 4) {
+    column = if rng.chance(0.7) { position } else { rng.between(0, lines[0].size) }
+    for edit cells in lines { cells.insert(column, notes[rng.below(notes.size)]) }
+  }
+
+  lines.map(cells => cells.join(",")).join(if rng.chance(0.5) { "\n" } else { "\r\n" })
+}
+
+fn trains_in(text: Str) -> List<Train> {
+  parse(text, small_station()).map(train => Train { ..train, row: 0 })
+}
+
+test "whatever is typed in the notes, every train is read or the file is refused" (seed: u32) {
+  var rng = random.new(seed)
+  quoted: List<Text> = [
+    "",
+    "crew",
+    `""""`,
+    `"1,2,3,4,5,6,7,8,9,10,11"`,
+    "\"two\nlines, one comma\"",
+  ]
+  for _ in 0..50 {
+    var rows: List<Text> = [header.trim()]
+    for n in 0..rng.between(2, 4) { rows.push("{n}M,arrive,9:0{n},Main,8,,1") }
+    expected = trains_in(rows.join("\n"))
+    expect trains_in(with_notes(edit rng, rows, quoted)) == expected
+
+    notes = List.filled(rng.between(1, 5), Text(ditto)) + rng.sample(quoted, rng.between(1, 3))
+    text = with_notes(edit rng, rows, notes)
+    expect (text, trains_in(text) catch Mistake(_) { continue }) == (text, expected)
+  }
+}
