@@ -1,10 +1,10 @@
 # Notes
 
 ## Open questions
-- **May an announced extra train put a regular train out of the plan?** The first aim, to leave out
-  the fewest fixed trains, would have it so. Rule 8 forbids it, and the ticket for `fixed` doesn't
-  lift that rule. So where the two clash, the regular turn stays and the fixed extra turn is left
-  out. To run the extra one instead, take the regular one out of the timetable.
+- **Should ditto marks side by side be refused, though no one cell holds a whole row's commas?** With
+  three columns of notes that are all dittoed in two rows, the second train vanishes, and the cell
+  that holds it is two commas short of the limit. The owner asked that other quoted cells be read as
+  before, but rule 16 outranks that, so such a row is refused too. README.md gives the test.
 
 ## Rules that must always hold
 1. No two turns hold the same section, platform or siding within the margin. A *turn* is the trains
@@ -27,6 +27,7 @@
 13. A turn is only refused an offer if none exists, beside the plan and the offers above it.
 14. A fixed train is never planned or offered at another platform.
 15. A `fixed` column that's empty throughout changes nothing in the answer.
+16. No train's row is ever read as part of another row's cell.
 
 ## Other rules
 The owner has settled these:
@@ -39,6 +40,8 @@ The owner has settled these:
 - Platforms are dead ends, so the cars that came last leave first.
 - Every car has to arrive and leave within the timetable, and a wrong car count is refused.
 - If a portion runs through a track where its turn then stands, no margin applies between the two.
+- The turns that the report says to withdraw may be fixed ones, and aren't marked.
+- Where sidings are tight, a higher `--effort` may be needed, so long as the report says so.
 
 And these are the rest:
 - A turn makes one move at a time. Two parts of a train that would move at once are left out.

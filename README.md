@@ -64,6 +64,7 @@ rest of its turn sets off to stand there, or just after it has left. **A `dwell`
 
 ## The timetable
 A CSV file with a row for each arrival and departure. It needs these columns, and ignores others.
+**A column with any other heading, such as `fixed platform` for `fixed`, is ignored without a word.**
 
     train,event,time,line,cars,from,usual
     305M,arrive,9:40,Branch,4,,1
@@ -84,6 +85,13 @@ A CSV file with a row for each arrival and departure. It needs these columns, an
   moved.
 - An optional column, `leeway`, caps how far an offer may move a train, in whole minutes, such as 0
   where seats are on sale. Empty means no cap. It's ignored without `--offer`.
+
+A hand-typed ditto mark (`"`) opens a quoted cell, which would take in the rows below it. So **no cell
+may hold both a line break and enough commas for a whole row,** which is one fewer than the header
+has columns. That goes for every column, and for the header. Nor may a row of several lines have that
+many commas among its cells, along with a second train's event and time, or a header of several lines
+have any train's. Each is refused, with the line on which the row begins. Other quoted cells, such as
+notes of several lines, are fine.
 
 A timetable is one run of time, and doesn't repeat daily: **0:05 is never compared with 24:05.** So
 include the next morning's first trains, with hours past 24.
@@ -172,6 +180,7 @@ The offers are checked on every run too. It's proved that they pass only if:
 
 **Only tested:**
 - That a valid timetable is accepted. Drawn ones are compared with a model that follows each car.
+- That no train's row is read as part of another's cell, with drawn ditto marks and quoted notes.
 - That the planner finds a plan and that it's a good one, that trains said not to fit together
   really can't, and which to withdraw. These are compared with a brute-force model, on small drawn
   stations with one or two sidings, and turns of up to five trains. "Can't fit" means with one turn

@@ -71,6 +71,10 @@ fn read_trains(text: Str, station: Station, reads_leeway: Bool) -> List<Train> {
       and every train in trains { seen.has((train.event, train.name)) }
 
     if reader.row.all(cell => cell.is_blank()) { continue }  // Spreadsheets save their empty rows.
+    if has_row_in_cell(reader.row, headings.size) or is_two_rows(reader.row, headings.size) {
+      fail stray_quote(reader.line)
+    }
+
     if reader.row.size != headings.size {
       fail csv.ParseError { line: reader.line, kind: :wrong_cell_count }
     }
@@ -94,10 +98,40 @@ fn read_trains(text: Str, station: Station, reads_leeway: Bool) -> List<Train> {
 // csv.named_reader would refuse any repeated name, even of a column that isn't needed.
 fn read_header(edit reader: csv.Reader) -> List<Text> {
   _ = reader.next()  // An empty file leaves the row empty.
+  if has_row_in_cell(reader.row, reader.row.size) or runs_over_trains(reader.row, 1) {
+    fail stray_quote(reader.line)
+  }
+
   headings = reader.row.map(name => input.normalize(name).lower_ascii())
   for column in columns { check_column(headings, column, reader.line) }
   if headings.has("fixed") { check_column(headings, "fixed", reader.line) }
   headings
+}
+
+// A ditto mark opens a quoted cell, which takes in all that comes before the next one.
+fn has_row_in_cell(cells: [Text], width: Int) -> Bool {
+  cells.any(cell => has_line_break(cell) and cell.count(",") >= width - 1)
+}
+
+// Ditto marks in several columns can share a row's commas among several cells.
+fn is_two_rows(cells: [Text], width: Int) -> Bool {
+  cells.sum(cell => cell.count(",")) >= width - 1 and runs_over_trains(cells, 2)
+}
+
+// Whether the cells take several lines, which were typed with this many events and times.
+fn runs_over_trains(cells: [Text], count: Int) -> Bool {
+  if not cells.any(cell => has_line_break(cell)) { return false }
+  typed = cells.join(",").replace("\n", ",")
+  words = typed.split(',').map(word => input.normalize(word).lower_ascii())
+  words.count(word => Event.from_name(word) is not none) >= count
+    and words.count(word => clock.parse_time(word) is not none) >= count
+}
+
+fn has_line_break(cell: Str) -> Bool { cell.has('\n') or cell.has('\r') }
+
+fn stray_quote(line: Int) -> Mistake {
+  message = "a cell runs on over what looks like another row: look for a stray quote (\")"
+  Mistake { line, message }
 }
 
 fn check_column(headings: [Text], column: Str, line: Int) {

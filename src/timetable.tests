@@ -169,6 +169,43 @@ test "whatever is typed in the notes, every train is read or the file is refused
 
     notes = List.filled(rng.between(1, 5), Text(ditto)) + rng.sample(quoted, rng.between(1, 3))
     text = with_notes(edit rng, rows, notes)
-    expect (text, trains_in(text) catch Mistake(_) { continue }) == (text, expected)
+    found = trains_in(text) catch Mistake(_) { continue }
+
+    // Two ditto marks on one line are an ordinary quoted cell, which may hold that row's own name.
+    expect (text, found.size) == (text, expected.size)
+    for at, train in found {
+      expect train.name.contains(expected[at].name)
+      expect Train { ..train, name: expected[at].name } == expected[at]
+    }
   }
+}
+
+fn is_refused_at(text: Str, line: Int) -> Bool {
+  _ = parse(text, small_station()) catch mistake { return mistake == stray_quote(line) }
+  false
+}
+
+test "a cell of several lines is refused once it has the commas for a row, in any column" {
+  (commas, is_refused) = each((6, false), (7, true))
+  cell = "\"a{each("\n", "\r\n", "\r")}{",".repeat(commas)}\""
+  rows = "1M,arrive,9:00,Main,8,,,\"a\nb\"\n"
+  expect is_refused_at("{header.trim()},{cell}\n{rows}", 1) == is_refused
+  for row in ["2M,arrive,9:00,Main,8,,,{cell}", "{cell},arrive,9:00,Main,8,,,", "2M,{cell}"] {
+    expect is_refused_at("{header.trim()},notes\n{rows}{row}", 4) == is_refused
+  }
+}
+
+test "ditto marks side by side are refused, though no one cell has the commas for a row" {
+  rows = "1M,arrive,9:00,Main,8,,,\",\",\"\n2M,arrive,9:30,Main,8,,,\",\",\"\n"
+  expect is_refused_at("{header.trim()},crew,stock,notes\n{rows}", 2)
+}
+
+test "a header is refused if a ditto mark runs it into a train, but not for its headings" {
+  expect is_refused_at("notes,{header.trim()},\"\n\",1M,arrive,9:00,Main,8,,,\n", 1)
+  expect trains_in("{header.trim()},\"two\nlines\",depart\n1M,arrive,9:00,Main,8,,,,").size == 1
+}
+
+test "a note may quote most of a row, and several notes may have the commas for one between them" {
+  notes = each("\"was:\n2M,depart,9:10,Main,8,1M,1\",", "\"1,2,3,4,5,6\n7\",\"1,2,3,4,5,6\n7\"")
+  expect trains_in("{header.trim()},crew,notes\n1M,arrive,9:00,Main,8,,,{notes}").size == 1
 }
