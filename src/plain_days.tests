@@ -1,0 +1,123 @@
+// Timetables of regular patterns, whose best plans are plain by hand. Times are in minutes.
+import ./chart
+import ./clock
+import ./plan { Plan }
+import ./planner
+import ./report
+import ./samples { fixed_turns_of }
+import ./station_file
+
+// All the platforms share one track in and one out. The first few take 12 cars, and the rest 8.
+fn terminal(platforms: Int, long: Int = 1) -> Text {
+  var text = "margin 1m\nlines Main\nsections In Out\n"
+  for p in 1..=platforms {
+    text.add("platform {p} {if p <= long { 12 } else { 8 }} cars\n")
+    text.add("path I{p} from Main to {p} takes 1m via In\n")
+    text.add("path O{p} from {p} to Main takes 1m via Out\n")
+  }
+
+  text
+}
+
+// The `usual` and `fixed` cells of a regular train.
+fn usually(platform: Int, is_fixed: Bool = false) -> Text {
+  if is_fixed { "{platform},{platform}" } else { "{platform}," }
+}
+
+fn arrival(name: Str, time: Int, cars: Int, cells: Str) -> Text {
+  "{name},arrive,{clock.format_time(time * 60)},Main,{cars},,{cells}\n"
+}
+
+fn departure(name: Str, time: Int, cars: Int, from: Str, cells: Str) -> Text {
+  "{name},depart,{clock.format_time(time * 60)},Main,{cars},{from},{cells}\n"
+}
+
+// A turn of 8 cars every five minutes from 6:00.
+fn locals(count: Int, stay: Int, cells: fn(Int) -> Text) -> Text {
+  var rows = ""
+  for n in 0..count {
+    rows.add(arrival("A{n}", 360 + 5 * n, 8, cells(n)))
+    rows.add(departure("D{n}", 360 + 5 * n + stay, 8, "A{n}", cells(n)))
+  }
+
+  rows
+}
+
+// A train of 12 cars, which leaves in equal portions five minutes apart.
+fn long_stay(name: Str, from: Int, to: Int, portions: Int, cells: Str) -> Text {
+  var rows = arrival("{name}1", from, 12, cells)
+  for n in 0..portions {
+    rows.add(departure("{name}{n + 2}", to + 5 * n, 12 / portions, "{name}1", cells))
+  }
+
+  rows
+}
+
+fn expresses(hours: [Int], cells: Str) -> Text {
+  var rows = ""
+  for hour in hours {
+    rows.add(arrival("E{hour}", hour * 60 + 2, 12, cells))
+    rows.add(departure("F{hour}", hour * 60 + 17, 12, "E{hour}", cells))
+  }
+
+  rows
+}
+
+fn planned(layout: Str, rows: Str) -> Plan {
+  station = station_file.parse(layout)
+  planner.make_plan(station, fixed_turns_of(station, rows))
+}
+
+fn left_out(plan: Plan) -> List<Text> {
+  plan.entries.filter(entry => entry.stops is none).map(entry => entry.turn.title())
+}
+
+fn printed(plan: Plan) -> Text {
+  report.format(plan, chart.Options { width: 60, shows_sections: false })
+}
+
+fn summary(placed: Int, trains: Int, moved: Int, long_waits: Int) -> Text {
+  """
+    Placed {placed} of {trains} trains.
+    Moved from their usual platforms: {moved}
+    Trips to a siding: 0
+    Long layovers at a platform: {long_waits}
+
+    """
+}
+
+// L1 stands at the only platform that takes the expresses, until two minutes past this hour.
+fn parked(local_turns: Int, hour: Int, express_hours: [Int], is_fixed: Bool) -> Plan {
+  rows = locals(local_turns, 10, n => usually(2 + n % 5, is_fixed))
+    + long_stay("L", 372, hour * 60 + 2, 2, usually(1, is_fixed))
+    + expresses(express_hours, usually(1, is_fixed))
+  planned(terminal(6), rows)
+}
+
+test "a stay of eight hours gives way to three expresses" {
+  reason = """
+    LEFT OUT
+    L1 > L2+L3 (06:12-14:07, regular)
+      These can't all fit. At 07:02 they need 2 tracks, with the margin, and can only use 1 (1):
+        L1 > L2+L3 (06:12-14:07, regular)
+        E7 > F7 (07:02-07:17, regular)
+      It would fit into this plan without:
+        E7 > F7 (07:02-07:17, regular)
+        E10 > F10 (10:02-10:17, regular)
+        E13 > F13 (13:02-13:17, regular)
+    """
+  expect printed(parked(96, 14, [7, 10, 13], false))
+    .ends_with("{reason}\n\n{summary(198, 201, 0, 0)}")
+}
+
+test "a fixed long stay gives way to two fixed expresses" {
+  plan = parked(60, 11, [7, 10], true)
+  expect left_out(plan) == ["L1 > L2+L3"]
+  expect printed(plan).ends_with(summary(124, 127, 0, 0))
+}
+
+test "a stay of a whole day gives way to five expresses" {
+  plan = parked(192, 21, [7, 10, 13, 16, 19], each(false, true))
+  expect left_out(plan) == ["L1 > L2+L3"]
+  expect printed(plan).ends_with(summary(394, 397, 0, 0))
+}
