@@ -1,4 +1,5 @@
 // Timetables of regular patterns, whose best plans are plain by hand. Times are in minutes.
+import random
 import ./chart
 import ./clock
 import ./plan { Plan }
@@ -120,4 +121,32 @@ test "a stay of a whole day gives way to five expresses" {
   plan = parked(192, 21, [7, 10, 13, 16, 19], each(false, true))
   expect left_out(plan) == ["L1 > L2+L3"]
   expect printed(plan).ends_with(summary(394, 397, 0, 0))
+}
+
+fn trains_left_out(plan: Plan) -> Int {
+  plan.entries.filter(entry => entry.stops is none).sum(entry => entry.turn.trains.size)
+}
+
+// Each long platform has a stay of its own. So the expresses either all go, or else take the
+// platform of the stay that has the fewest trains.
+test "long stays and short ones cost the fewest trains, however many others run" {
+  var rng = random.new(each(0..60))
+  long = rng.between(1, 3)
+  short = rng.between(3, 9)
+  hours = rng.between(5, 15)
+  kind = rng.below(3)  // extra, regular or fixed
+  var rows = locals(hours * 12, 10, n => usually(long + 1 + n % short, kind == 2))
+  express_hours = rng.sample(List.filled_by(hours - 2, n => 7 + n), rng.between(1, 5))
+  rows.add(expresses(express_hours, if kind == 0 { "," } else { usually(1, kind == 2) }))
+
+  var fewest = 2 * express_hours.size
+  for platform in 1..=long {
+    portions = [1, 2, 3, 4, 6][rng.below(5)]
+    cells = if kind == 0 { "," } else { usually(platform, kind == 2) }
+    (from, to) = (367 + 5 * platform, (5 + hours) * 60 + 2 + 30 * platform)
+    rows.add(long_stay("L{platform}-", from, to, portions, cells))
+    if kind != 2 or platform == 1 { fewest = min(fewest, 1 + portions) }
+  }
+
+  expect trains_left_out(planned(terminal(long + short, long), rows)) == fewest
 }
