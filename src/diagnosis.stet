@@ -1,5 +1,7 @@
 // Works out why a turn was left out. A turn is known by its position in the plan's entries.
+import ./blockers
 import ./clash
+import ./cost
 import ./crowd { Crowd }
 import ./itinerary { Stop }
 import ./occupancy { Occupancy }
@@ -51,7 +53,7 @@ pub fn diagnose(plan: Plan, left_out: Size) -> Diagnosis {
 
   nearby = neighbors(plan, left_out)
   :no_room(NoRoom {
-    blockers: blockers(plan, left_out, nearby),
+    blockers: find_blockers(plan, left_out, nearby),
     conflict: find_conflict(plan, left_out, nearby),
   })
 }
@@ -124,19 +126,9 @@ fn closest_trains(turn: Turn, other: Turn) -> Int {
   closest
 }
 
-// Fills an empty station with the neighbors, apart from those that would shut the turn out. Regular
-// turns go in first, so that the blame falls on extra ones where it can.
-fn blockers(plan: Plan, left_out: Size, neighbors: [Size]) -> List<Size> {
-  var occupancy = Occupancy(plan.station), found = List<Size>()
-  for other in neighbors.reversed()
-      .sorted_by(other => not plan.entries[other].turn.has_regular_train()) {
-    holds = plan.holds(other)
-    occupancy.book(holds)
-    if router.route(plan.station, occupancy, plan.entries[left_out].turn) is none {
-      occupancy.release(holds)
-      found.push(other)
-    }
-  }
-
-  found.sorted()
+// Regular turns are spared first, so that the blame falls on extra ones where it can.
+fn find_blockers(plan: Plan, left_out: Size, neighbors: [Size]) -> List<Size> {
+  order = neighbors.reversed().sorted_by(other => not plan.entries[other].turn.has_regular_train())
+  limit = cost.of_leaving_out(plan.entries[left_out].turn)
+  blockers.find(plan.station, plan.entries, left_out, order, limit).sorted()
 }

@@ -13,6 +13,9 @@ pub type Draft {
   occupancy: Occupancy,  // always has just the entries' holds
 }
 
+// The itineraries that some turns had before a change, which can then be judged and taken back.
+pub type Before = Map<Size, Itinerary?>
+
 // Every turn starts out left out.
 pub fn Draft.new(station: Station, turns: [Turn]) -> Draft {
   entries = turns.map(turn => Entry { turn, stops: none })
@@ -33,6 +36,17 @@ pub fn Draft.set(edit self, turn: Size, take stops: Itinerary?) -> Itinerary? {
   replace(edit entry.stops, stops)
 }
 
+// Leaves the turn out, and notes what it had, unless that's been noted already.
+pub fn Draft.lift(edit self, turn: Size, edit before: Before) {
+  stops = @set(turn, none)
+  if not before.has(turn) { before[turn] = stops }
+}
+
+pub fn Draft.restore(edit self, take before: Before) {
+  for turn, _ in before { _ = @set(turn, none) }
+  for turn, stops in take before { _ = @set(turn, stops) }
+}
+
 // Gives a turn that's left out an itinerary, if one is free.
 pub fn Draft.place(edit self, turn: Size, aim: Aim) {
   require @is_left_out(turn)
@@ -46,10 +60,17 @@ pub fn Draft.reroute(edit self, turn: Size, aim: Aim) {
   @place(turn, aim)
 }
 
-pub fn Draft.cost(self, turn: Size) -> Cost {
-  entry = @entries[turn]
-  stops = entry.stops else return cost.of_leaving_out(entry.turn)
-  cost.of_stops(@station, entry.turn, stops)
+pub fn Draft.cost(self, turn: Size) -> Cost { @cost_with(turn, @entries[turn].stops) }
+
+pub fn Draft.cost_before(self, before: Before) -> Cost {
+  var total = Cost {}
+  for turn, stops in before { total = total.plus(@cost_with(turn, stops)) }
+  total
+}
+
+fn Draft.cost_with(self, turn: Size, chosen: Itinerary?) -> Cost {
+  stops = chosen else return cost.of_leaving_out(@entries[turn].turn)
+  cost.of_stops(@station, @entries[turn].turn, stops)
 }
 
 pub fn Draft.rank(self, turn: Size) -> Rank {

@@ -7,7 +7,7 @@
 import random
 import ./clash
 import ./cost { Cost }
-import ./draft { Draft }
+import ./draft { Before, Draft }
 import ./itinerary { Itinerary }
 import ./plan { Entry, Plan }
 import ./station { Station }
@@ -147,10 +147,8 @@ fn Search.pick_group(edit self, turn: Size, neighbors: [Size]) -> List<Size> {
 }
 
 fn Search.rework(edit self, group: [Size], goal: Goal) {
-  cost_before = @cost_of(group)
-  missing_before = @regular_left_out(group)
-  var before = List<Itinerary?>(), wild = List<Size>()
-  for turn in group { before.push(@draft.set(turn, none)) }
+  var before = Before(), wild = List<Size>()
+  for turn in group { @draft.lift(turn, edit before) }
 
   // Sometimes every turn has to give up its first choice for all of them to fit.
   for turn in group {
@@ -163,14 +161,20 @@ fn Search.rework(edit self, group: [Size], goal: Goal) {
   }
 
   for turn in wild { @draft.reroute(turn, :varied(@new_seed())) }
+  @keep_or_undo(before, goal)
+}
 
+// Every change that the search tries is judged here.
+fn Search.keep_or_undo(edit self, take before: Before, goal: Goal) {
+  group = before.keys()
+  cost_before = @draft.cost_before(before)
   cost_after = @cost_of(group)
   is_no_worse =
     cost_after <= cost_before or (goal is :fit and cost_after.left_out() == cost_before.left_out())
 
+  missing_before = group.filter(turn => before[turn] is none and @is_regular(turn))
   if is_no_worse and @spares_regular_turns(group, missing_before) { return }
-  for turn in group { _ = @draft.set(turn, none) }
-  for index, stops in take before { _ = @draft.set(group[index], stops) }
+  @draft.restore(before)
 }
 
 fn Search.new_seed(edit self) -> Int { @rng.below(Int.max_value()) }
@@ -226,8 +230,10 @@ fn Search.is_shut_out(self, turn: Size) -> Bool {
 }
 
 fn Search.regular_left_out(self, turns: [Size]) -> List<Size> {
-  turns.filter(turn => @draft.is_left_out(turn) and @draft.entries[turn].turn.has_regular_train())
+  turns.filter(turn => @draft.is_left_out(turn) and @is_regular(turn))
 }
+
+fn Search.is_regular(self, turn: Size) -> Bool { @draft.entries[turn].turn.has_regular_train() }
 
 // Goes on until no turn can do better alone, and no regular turn is kept out just by extra ones.
 // A lower rank counts as better, which takes back the search's arbitrary choices.
@@ -255,7 +261,7 @@ fn Search.improve_each(edit self) -> Bool {
 // Fitting extra turns moves regular ones about, which can open up room for one that was left out.
 // It takes that room, even from an extra turn. Returns whether any did.
 fn Search.put_regular_first(edit self) -> Bool {
-  extras = @admitted.filter(turn => not @draft.entries[turn].turn.has_regular_train())
+  extras = @admitted.filter(turn => not @is_regular(turn))
   waiting = @regular_left_out(@admitted)
   var before = List<Itinerary?>()
   for turn in extras { before.push(@draft.set(turn, none)) }
