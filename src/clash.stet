@@ -45,14 +45,15 @@ pub fn make_room(station: Station, entries: [Entry], left_out: Size) -> Verdict 
   loop {
     verdict = decide(station, entries, group)
     :fits(members) = verdict else return verdict
-    displaced = displaced_by(station, entries, members).filter(turn => not group.has(turn))
+    holds = members.flat_map(member => member.holds)
+    displaced = displaced_by(station, entries, holds).filter(turn => not group.has(turn))
     if displaced.is_empty() { return verdict }
     group.append(displaced)
   }
 }
 
-fn displaced_by(station: Station, entries: [Entry], members: [Member]) -> List<Size> {
-  holds = members.flat_map(member => member.holds)
+// The placed turns that are in the way of any of these holds.
+pub fn displaced_by(station: Station, entries: [Entry], holds: [Hold]) -> List<Size> {
   from = holds.map(hold => hold.from).min() else panic("a turn holds some track")
   to = holds.map(hold => hold.to).max() else panic("a turn holds some track")
   var occupancy = Occupancy(station), displaced = List<Size>()

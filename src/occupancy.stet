@@ -76,6 +76,8 @@ pub fn Occupancy.is_clear(self, station: Station, move: Move) -> Bool {
 
 pub data Span { from: Int, to: Int }
 
+pub fn Span.overlaps(self, other: Span) -> Bool { @from < other.to and other.from < @to }
+
 // The first clear move along the path that starts and ends within the span.
 pub fn Occupancy.earliest_move(self, station: Station, path: PathId, span: Span) -> Move? {
   takes = station.paths[path].takes

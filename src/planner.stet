@@ -2,15 +2,22 @@
 //
 // It places them one at a time, and then improves on that by large neighborhood search: wherever a
 // turn is worse off than it would be in an empty station, it takes that turn and a few near it out
-// of the plan, puts them back in another order, and keeps the result unless it's worse. For a
-// turn that's still left out, it then tries an exhaustive search.
+// of the plan, puts them back in another order, and keeps the result unless it's worse. A rival
+// search also pushes such turns in, and the plan takes the best of both. For a turn that's still
+// left out, it then tries an exhaustive search.
+part push, rival
+
+import graph
 import random
+import ./blockers
 import ./clash
 import ./cost { Cost }
 import ./draft { Before, Draft }
 import ./itinerary { Itinerary }
+import ./occupancy { Span }
 import ./plan { Entry, Plan }
 import ./station { Station }
+import ./timespan
 import ./turn { Turn }
 
 // The number of passes that each stage of the search makes over the timetable.
@@ -29,6 +36,8 @@ type Goal = fit | lower_cost
 type Search {
   draft: Draft,
   ideal: List<Cost>,  // what each turn would cost in an empty station
+  spans: List<Span>,  // within which each turn can get in another's way
+  pushes: Bool = false,  // whether this is the rival search
   admitted: List<Size> = [],  // the turns that are being planned so far
   has_given_way: Bool = false,  // whether the regular service has lost a train to a fixed extra one
   clashes: Map<Size, List<List<Size>>> = Map(),  // groups that each regular turn can't fit with
@@ -49,9 +58,7 @@ pub fn make_plan(station: Station, turns: [Turn], effort: Effort = default_effor
       .filter(turn => (turns[turn].has_regular_train(), turns[turn].has_fixed_train()) == kind)
     if newcomers.is_empty() { continue }
     search.admit(newcomers)
-    search.explore(effort)
-    search.mend(effort)
-    search.settle()
+    search.improve(effort)
     while effort > 0 and search.make_room() {
       search.mend(effort)
       search.settle()
@@ -69,7 +76,7 @@ fn Search.new(station: Station, turns: [Turn]) -> Search {
     _ = draft.set(turn, none)
   }
 
-  Search { draft, ideal }
+  Search { draft, ideal, spans: turns.map(turn => timespan.of_turn(station, turn)) }
 }
 
 fn Search.admit(edit self, newcomers: [Size]) {
@@ -99,9 +106,13 @@ fn Search.mend(edit self, passes: Int) {
 
 fn Search.work_on(edit self, turn: Size, goal: Goal) {
   neighbors = @neighbors(turn)
-  for _ in 0..tries_per_pass {
+  for attempt in 0..tries_per_pass {
     if not @is_unhappy(turn) or (goal is :fit and not @draft.is_left_out(turn)) { return }
-    @rework(@pick_group(turn, neighbors), goal)
+    if @pushes and attempt == 0 {
+      @push(turn, goal)
+    } else {
+      @rework(@pick_group(turn, neighbors), goal)
+    }
   }
 }
 
@@ -120,6 +131,11 @@ fn Search.make_room(edit self) -> Bool {
 }
 
 fn Search.is_unhappy(self, turn: Size) -> Bool { @draft.cost(turn) > @ideal[turn] }
+
+// The other turns that could be in this one's way.
+fn Search.overlapping(self, turn: Size) -> List<Size> {
+  @admitted.filter(other => other != turn and @spans[other].overlaps(@spans[turn]))
+}
 
 // The turns that are nearest to some moment of this one, nearest first.
 fn Search.neighbors(edit self, turn: Size) -> List<Size> {

@@ -1,0 +1,43 @@
+// Two searches from the same first fit, one of which pushes too. A search often gets stuck at a few
+// times of the day, and the two seldom get stuck at the same ones.
+part of planner
+
+fn Search.improve(edit self, effort: Effort) {
+  if effort > 0 and @admitted.any(turn => @is_unhappy(turn)) {
+    var rival = Search { ..self, pushes: true }
+    rival.run(effort)
+    @run(effort)
+    @take_best_of(rival)
+  }
+
+  @settle()
+}
+
+fn Search.run(edit self, effort: Effort) {
+  @explore(effort)
+  @mend(effort)
+  @settle()
+}
+
+// The turns on which the two differ fall into groups, each of which can take the rival's
+// itineraries whatever the others do. Those that cost less that way do so.
+fn Search.take_best_of(edit self, rival: Search) {
+  theirs = rival.draft.entries
+  different = @admitted.filter(turn => @draft.entries[turn].stops != theirs[turn].stops)
+  var linked = graph.UnionFind.new()
+  for turn in different {
+    holds = itinerary.holds(@draft.station, theirs[turn].stops else continue)
+    for other in clash.displaced_by(@draft.station, @draft.entries, holds) {
+      _ = linked.union(turn, other)
+    }
+  }
+
+  labels = linked.labels(theirs.size)
+  for group in different.group_by(turn => labels[turn]).values() {
+    if rival.cost_of(group) >= @cost_of(group) { continue }
+    var before = Before()
+    for turn in group { @draft.lift(turn, edit before) }
+    for turn in group { _ = @draft.set(turn, theirs[turn].stops) }
+    @keep_or_undo(before, :lower_cost)
+  }
+}

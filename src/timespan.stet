@@ -1,0 +1,33 @@
+// The time within which a turn can get in another's way.
+import ./occupancy { Span }
+import ./station { Station }
+import ./turn { Turn }
+
+// Whatever its itinerary, the turn holds nothing outside this span, even counting the margin.
+pub fn of_turn(station: Station, turn: Turn) -> Span {
+  Span {
+    from: turn.first_time() - longest_move(station, turn, 0),
+    to: turn.last_time() + longest_move(station, turn, turn.trains.size - 1) + station.margin,
+  }
+}
+
+fn longest_move(station: Station, turn: Turn, index: Size) -> Int {
+  train = turn.trains[index]
+  cars = turn.cars_at(index)
+  var longest = 0
+  for path in station.paths {
+    (line, platform) = if train.event is :arrive {
+      (path.from, path.to)
+    } else {
+      (path.to, path.from)
+    }
+
+    if line == train.line
+        and train.may_use(platform)
+        and station.places[platform].is_platform_for(cars) {
+      longest = max(longest, path.takes)
+    }
+  }
+
+  longest
+}
