@@ -150,3 +150,30 @@ test "long stays and short ones cost the fewest trains, however many others run"
 
   expect trains_left_out(planned(terminal(long + short, long), rows)) == fewest
 }
+
+fn holiday(from: Int, to: Int, cells: Str) -> Text {
+  arrival("X", from, 12, cells) + departure("Y", to, 12, "X", cells)
+}
+
+fn first_platforms(plan: Plan) -> Text {
+  names = plan.entries.filter_map(entry => plan.station.places[(try entry.stops)[0].platform].name)
+  names.join("")
+}
+
+// Three of the first locals are fixed, so there's only one way for them all to take turns.
+test "every local moves to make room for an announced train" {
+  rows = locals(36, 15, n => usually(1 + n % 5, 1 <= n <= 3)) + holiday(362, 552, ",1")
+  plan = planned(terminal(5), rows)
+  expect first_platforms(plan) == "51{"2345".repeat(8)}234"
+  expect printed(plan).ends_with(summary(74, 74, 56, 1))
+}
+
+test "the locals make room for a holiday turn of 90 minutes, whether it's announced or not" {
+  rows = locals(24, 20, n => usually(1 + n % 6)) + holiday(362, 452, each(",1", ","))
+  expect printed(planned(terminal(6), rows)).ends_with(summary(50, 50, 30, 1))
+}
+
+test "the locals make room for a holiday turn of four hours" {
+  rows = locals(60, 10, n => usually(1 + n % 4)) + holiday(362, 602, ",1")
+  expect left_out(planned(terminal(4), rows)).is_empty()
+}
