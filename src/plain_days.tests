@@ -177,3 +177,19 @@ test "the locals make room for a holiday turn of four hours" {
   rows = locals(60, 10, n => usually(1 + n % 4)) + holiday(362, 602, ",1")
   expect left_out(planned(terminal(4), rows)).is_empty()
 }
+
+// The locals could just keep to the other platforms by taking them in turn, and a few are fixed to
+// the ones that they'd have then. They usually take all the platforms in turn.
+test "a stay of any length is placed if the locals could all make room for it" {
+  var rng = random.new(each(0..30))
+  platforms = rng.between(4, 9)
+  count = rng.between(24, 80)
+  fixed = rng.sample(List.filled_by(count, n => n), rng.below(3))
+  var rows = locals(count, 5 * (platforms - 2), n => {
+    if fixed.has(n) { usually(2 + n % (platforms - 1), true) } else { usually(1 + n % platforms) }
+  })
+
+  from = 362 + 5 * rng.below(count / 2)
+  rows.add(holiday(from, from + 5 * rng.between(2, count), [",", ",1", "1,", "1,1"][rng.below(4)]))
+  expect left_out(planned(terminal(platforms), rows)) == []
+}
