@@ -168,6 +168,7 @@ test "every local moves to make room for an announced train" {
   expect printed(plan).ends_with(summary(74, 74, 56, 1))
 }
 
+// No plan for all 50 moves fewer than 30.
 test "the locals make room for a holiday turn of 90 minutes, whether it's announced or not" {
   rows = locals(24, 20, n => usually(1 + n % 6)) + holiday(362, 452, each(",1", ","))
   expect printed(planned(terminal(6), rows)).ends_with(summary(50, 50, 30, 1))

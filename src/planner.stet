@@ -29,6 +29,7 @@ pub const default_effort = 50
 const tries_per_pass = 10
 const max_neighbors = 24
 const max_reworked = 14
+const max_steps_per_neighbor = 32
 const wild_share = 0.15
 
 type Goal = fit | lower_cost
@@ -109,7 +110,9 @@ fn Search.work_on(edit self, turn: Size, goal: Goal) {
   for attempt in 0..tries_per_pass {
     if not @is_unhappy(turn) or (goal is :fit and not @draft.is_left_out(turn)) { return }
     if @pushes and attempt == 0 {
-      @push(turn, goal)
+      @push(turn, 0, goal)
+    } else if @pushes and attempt == 1 {
+      @push(turn, @pick_steps(turn, goal), goal)
     } else {
       @rework(@pick_group(turn, neighbors), goal)
     }
