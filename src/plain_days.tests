@@ -194,3 +194,59 @@ test "a stay of any length is placed if the locals could all make room for it" {
   rows.add(holiday(from, from + 5 * rng.between(2, count), [",", ",1", "1,", "1,1"][rng.below(4)]))
   expect left_out(planned(terminal(platforms), rows)) == []
 }
+
+// Each platform takes 12 cars, and has a track of its own.
+fn separate(platforms: Int) -> Text {
+  var text = "margin 1m\nlines Main\n"
+  for p in 1..=platforms {
+    text.add("sections T{p}\nplatform {p} 12 cars\n")
+    text.add("path P{p} between Main and {p} takes 1m via T{p}\n")
+  }
+
+  text
+}
+
+// One turn too many for the platforms. The last has only one regular train, so it's the one to go.
+fn crowded_morning(platforms: Int) -> Text {
+  var rows = ""
+  for n in 0..=platforms {
+    cells = usually(1 + n % platforms)
+    rows.add(arrival("M{n}", 480 + n, 8, cells))
+    rows.add(departure("N{n}", 510 + n, 8, "M{n}", if n < platforms { cells } else { "," }))
+  }
+
+  rows
+}
+
+// In each hour, 1M clashes with both of the others at platform 1. The regular 3M keeps it out
+// anyway, so it may give way to the fixed extra turn.
+fn evenings(hours: [Int]) -> Text {
+  var rows = ""
+  for hour in hours {
+    rows.add(arrival("1M-{hour}", hour * 60 + 5, 8, "1,1"))
+    rows.add(departure("2M-{hour}", hour * 60 + 20, 8, "1M-{hour}", "1,1"))
+    rows.add(arrival("3M-{hour}", hour * 60, 8, "1,1"))
+    rows.add(departure("4M-{hour}", hour * 60 + 8, 8, "3M-{hour}", "1,"))
+    rows.add(arrival("9001M-{hour}", hour * 60 + 15, 8, ",1"))
+    rows.add(departure("9002M-{hour}", hour * 60 + 25, 8, "9001M-{hour}", ",1"))
+  }
+
+  rows
+}
+
+fn lost_in_evenings(hours: [Int]) -> List<Text> { hours.map(hour => "1M-{hour} > 2M-{hour}") }
+
+test "a crowded morning costs no fixed train in the evening" {
+  set_time_limit(20s)
+  plan = planned(separate(7), crowded_morning(7) + evenings([20]))
+  expect left_out(plan) == ["M7 > N7", "1M-20 > 2M-20"]
+  expect printed(plan).ends_with(summary(18, 22, 0, 7))
+}
+
+test "a crowded morning and ten such evening hours don't take long" {
+  set_time_limit(20s)
+  hours = List.filled_by(10, n => 11 + n)
+  plan = planned(separate(7), crowded_morning(7) + evenings(hours))
+  expect left_out(plan) == ["M7 > N7"] + lost_in_evenings(hours)
+  expect printed(plan).ends_with(summary(54, 76, 0, 7))
+}
