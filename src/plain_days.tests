@@ -237,16 +237,53 @@ fn evenings(hours: [Int]) -> Text {
 fn lost_in_evenings(hours: [Int]) -> List<Text> { hours.map(hour => "1M-{hour} > 2M-{hour}") }
 
 test "a crowded morning costs no fixed train in the evening" {
-  set_time_limit(20s)
   plan = planned(separate(7), crowded_morning(7) + evenings([20]))
   expect left_out(plan) == ["M7 > N7", "1M-20 > 2M-20"]
   expect printed(plan).ends_with(summary(18, 22, 0, 7))
 }
 
 test "a crowded morning and ten such evening hours don't take long" {
-  set_time_limit(20s)
   hours = List.filled_by(10, n => 11 + n)
   plan = planned(separate(7), crowded_morning(7) + evenings(hours))
   expect left_out(plan) == ["M7 > N7"] + lost_in_evenings(hours)
   expect printed(plan).ends_with(summary(54, 76, 0, 7))
+}
+
+// Any track leads to any platform, and there are platforms to spare.
+fn narrow_throat(tracks: Int) -> Text {
+  var text = "margin 1m\nlines Main\n"
+  for t in 1..=tracks { text.add("sections T{t}\n") }
+  for p in 1..=tracks + 2 {
+    text.add("platform {p} 12 cars\n")
+    for t in 1..=tracks {
+      text.add("path P{p}-{t} between Main and {p} takes 1m via T{t}\n")
+    }
+  }
+
+  text
+}
+
+// One arrival too many for the tracks, which takes too long to show by trying everything.
+fn jammed_morning(tracks: Int) -> Text {
+  var rows = ""
+  for n in 0..=tracks {
+    rows.add(arrival("M{n}", 480, 8, usually(1 + n)))
+    rows.add(
+      departure("N{n}", 490 + 2 * n, 8, "M{n}", if n < tracks { usually(1 + n) } else { "," })
+    )
+  }
+
+  rows
+}
+
+test "a morning of any size costs the evening nothing, even if a stay links the two" {
+  set_time_limit(60s)
+  (layout, morning, size) = each(
+    (separate(9), crowded_morning(8), 8),
+    (separate(21), crowded_morning(20), 20),
+    (narrow_throat(7), jammed_morning(7), 8),
+  )
+  spare = usually(size + 1, true)
+  rows = morning + evenings([19, 20]) + long_stay("L", 300, 1380, 1, spare)
+  expect left_out(planned(layout, rows))[1..] == lost_in_evenings([19, 20])
 }

@@ -1,7 +1,8 @@
-import ./model
+import ./model { World }
 import ./samples { describe, fixed_turns_of, small_station, turns_of }
 import ./station { PlaceId }
 import ./station_file
+import ./timetable { Train }
 
 fn planned(rows: Str, effort: Effort = default_effort) -> List<Text> {
   station = small_station()
@@ -376,4 +377,30 @@ test "plans in intricate worlds have trains that divide and then join, and use b
 
   expect divide_then_join >= 50 and two_trips >= 20
   expect both_sidings >= 10 and two_sidings_in_a_turn >= 1
+}
+
+fn missing_trains(station: Station, turns: [Turn], effort: Effort) -> Cost {
+  var total = Cost {}
+  for entry in make_plan(station, turns, effort).entries {
+    if entry.stops is none { total = total.plus(cost.of_leaving_out(entry.turn)) }
+  }
+
+  total
+}
+
+fn delayed(turns: [Turn], seconds: Int) -> List<Turn> {
+  trains = turns.flat_map(turn => turn.trains)
+  turn.group(trains.map(train => Train { ..train, time: train.time + seconds }))
+}
+
+// A drawn turn is over within a minute. The low effort leaves much to chance.
+test "hours that can't affect each other lose no more trains together than alone" (seed: u32) {
+  World { station, turns } = model.world(seed, 60, each(model.Style.all))
+  var rng = random.new(seed), hours = List.filled(3, List<Turn>())
+  for turn in turns { hours[rng.below(3)].push(turn) }
+
+  early = hours[0] + delayed(hours[1], 3600)
+  late = delayed(hours[2], 7200)
+  alone = missing_trains(station, early, 1).plus(missing_trains(station, late, 1))
+  expect missing_trains(station, early + late, 1).left_out() <= alone.left_out()
 }
