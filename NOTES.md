@@ -28,6 +28,8 @@
 14. A fixed train is never planned or offered at another platform.
 15. A `fixed` column that's empty throughout changes nothing in the answer.
 16. No train's row is ever read as part of another row's cell.
+17. Parts of a timetable that are too far apart in time to affect each other lose no more trains
+    together, by the aims, than when each is planned alone.
 
 ## Other rules
 The owner has settled these:

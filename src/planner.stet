@@ -32,6 +32,8 @@ const max_reworked = 14
 const max_steps_per_neighbor = 32
 const wild_share = 0.15
 
+const first_seed = 1  // It's fixed, so the same input gives the same plan.
+
 type Goal = fit | lower_cost
 
 type Search {
@@ -42,31 +44,23 @@ type Search {
   admitted: List<Size> = [],  // the turns that are being planned so far
   has_given_way: Bool = false,  // whether the regular service has lost a train to a fixed extra one
   clashes: Map<Size, List<List<Size>>> = Map(),  // groups that each regular turn can't fit with
-  rng: random.Rng = random.new(1),  // The seed is fixed, so the same input gives the same plan.
+  rng: random.Rng = random.new(first_seed),
 }
 
 pub fn make_plan(station: Station, turns: [Turn], effort: Effort = default_effort) -> Plan {
   // The plan is for this station, and has an entry for each turn, whether it's placed or not.
   claim result.station == station and result.entries.map(entry => entry.turn) == turns
 
-  var search = Search(station, turns)
-
-  // The regular service is planned alone first. No later step leaves more of it out, unless that's
-  // for a fixed train and `spares_regular_turns` allows it. Of each kind, fixed turns go first.
-  for kind in [(true, true), (true, false), (false, true), (false, false)] {
-    newcomers = List
-      .filled_by(turns.size, turn => Size(turn))
-      .filter(turn => (turns[turn].has_regular_train(), turns[turn].has_fixed_train()) == kind)
-    if newcomers.is_empty() { continue }
-    search.admit(newcomers)
-    search.improve(effort)
-    while effort > 0 and search.make_room() {
-      search.mend(effort)
-      search.settle()
-    }
+  // Each part has a search of its own, so it gets just the plan that it would get alone.
+  var entries = turns.map(turn => Entry { turn, stops: none })
+  spans = turns.map(turn => timespan.of_turn(station, turn))
+  for members in timespan.parts(spans, List.filled_by(turns.size, turn => Size(turn))) {
+    var search = Search(station, members.map(turn => turns[turn]))
+    search.plan_all(effort)
+    for at, turn in members { entries[turn].stops = search.draft.entries[at].stops }
   }
 
-  Plan.checked(station, search.draft.entries) else panic("the planner proposed an unsafe plan")
+  Plan.checked(station, entries) else panic("the planner proposed an unsafe plan")
 }
 
 fn Search.new(station: Station, turns: [Turn]) -> Search {
@@ -78,6 +72,36 @@ fn Search.new(station: Station, turns: [Turn]) -> Search {
   }
 
   Search { draft, ideal, spans: turns.map(turn => timespan.of_turn(station, turn)) }
+}
+
+// The regular service is planned first, in the same parts as if there were no extra trains. No
+// later step leaves more of it out, unless that's for a fixed train and `spares_regular_turns`
+// allows it.
+fn Search.plan_all(edit self, effort: Effort) {
+  all = List.filled_by(@spans.size, turn => Size(turn))
+  var regular = List<Size>()
+  for members in timespan.parts(@spans, all.filter(turn => @is_regular(turn))) {
+    @rng = random.new(first_seed)
+    @add(members, effort)
+    regular.append(replace(edit @admitted, []))
+  }
+
+  @admitted = regular
+  @add(all.filter(turn => not @is_regular(turn)), effort)
+}
+
+// Plans these turns along with those that are admitted already. Fixed turns go first.
+fn Search.add(edit self, turns: [Size], effort: Effort) {
+  for is_fixed in [true, false] {
+    newcomers = turns.filter(turn => @draft.entries[turn].turn.has_fixed_train() == is_fixed)
+    if newcomers.is_empty() { continue }
+    @admit(newcomers)
+    @improve(effort)
+    while effort > 0 and @make_room() {
+      @mend(effort)
+      @settle()
+    }
+  }
 }
 
 fn Search.admit(edit self, newcomers: [Size]) {

@@ -1,4 +1,4 @@
-// The time within which a turn can get in another's way.
+// The time within which a turn can get in another's way, and the parts of a timetable that can't.
 import ./occupancy { Span }
 import ./station { Station }
 import ./turn { Turn }
@@ -30,4 +30,17 @@ fn longest_move(station: Station, turn: Turn, index: Size) -> Int {
   }
 
   longest
+}
+
+// Splits these turns, which are positions in `spans`, wherever there's a moment that none of them
+// runs across. Each part has its turns in order.
+pub fn parts(spans: [Span], turns: [Size]) -> List<List<Size>> {
+  var found = List<List<Size>>(), end = Int.min_value()
+  for turn in turns.sorted_by(turn => spans[turn].from) {
+    if spans[turn].from >= end { found.push([]) }
+    found[found.size - 1].push(turn)
+    end = max(end, spans[turn].to)
+  }
+
+  found.map(members => members.sorted())
 }

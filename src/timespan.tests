@@ -11,3 +11,10 @@ test "every way that a turn could run is within its span" (seed: u32) {
     }
   }
 }
+
+test "a part ends just where no span runs on, even a long one that began earlier" {
+  spans = [(30, 40), (0, 20), (5, 10), (19, 30), (50, 60)].map(((from, to)) => Span { from, to })
+  expect parts(spans, [0, 1, 2, 3, 4]) == [[1, 2, 3], [0], [4]]
+  expect parts(spans, [2, 3]) == [[2], [3]]
+  expect parts(spans, []).is_empty()
+}
