@@ -67,6 +67,7 @@ And these are the rest:
 - Under rule 8, a regular turn gives way to a fixed extra one only if it's shown not to fit beside
   the regular turns that are placed, however those are moved. So where two regular turns clash, a
   fixed extra train can decide which of them runs, even if that's the one with fewer trains.
+  A left-out regular turn at another time only prevents that if it's shown that it would fit.
 - For a fixed train, length is blamed before the lack of a path, and both are judged at its own
   platform. The turn's first train with either problem, fixed or not, gives the reason.
 - A `leeway` is digits alone, and may be of any size. A regular train's has to be valid too, though

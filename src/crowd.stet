@@ -2,9 +2,9 @@
 // platforms and sidings that they could be at.
 import ./itinerary { Hold }
 import ./occupancy { Occupancy }
-import ./plan { Plan }
+import ./plan { Entry }
 import ./router
-import ./station { PlaceId }
+import ./station { PlaceId, Station }
 
 // In any plan, each of these turns holds one of these tracks at the moment, counting the margin.
 pub type Crowd {
@@ -15,31 +15,36 @@ pub type Crowd {
   claim @turns.size > @tracks.size
 
 // Looks for the smallest crowd that keeps this turn out, among its placed neighbors.
-pub fn find(plan: Plan, left_out: Size, neighbors: [Size]) -> Crowd? {
+pub fn find(station: Station, entries: [Entry], left_out: Size, neighbors: [Size]) -> Crowd? {
   var held = List<(Size, Hold)>(), moments = Set<Int>()
   for turn in neighbors {
-    for hold in plan.holds(turn) {
-      if plan.station.places[hold.place].is_track() { held.push((turn, hold)) }
+    for hold in itinerary.holds(station, entries[turn].stops else continue) {
+      if station.places[hold.place].is_track() { held.push((turn, hold)) }
     }
   }
 
   // A crowd is at its largest just as a train comes. Published times read best, so they're first.
-  trains = ([left_out] + neighbors).flat_map(turn => plan.entries[turn].turn.trains)
+  trains = ([left_out] + neighbors).flat_map(turn => entries[turn].turn.trains)
   for time in trains.map(train => train.time).sorted() { moments.add(time) }
   for (_, hold) in held { moments.add(hold.from) }
 
-  crowds = moments.keys().filter_map(moment => crowd_at(plan, left_out, moment, held))
+  crowds = moments.keys().filter_map(moment => crowd_at(station, entries, left_out, moment, held))
   crowds.min_by(crowd => crowd.turns.size)
 }
 
 // Bars each turn from the track that it would hold at the moment, until it has nowhere left to be.
 // Whoever has such a track in the plan joins the crowd, and is treated in the same way.
-fn crowd_at(plan: Plan, left_out: Size, moment: Int, held: [(Size, Hold)]) -> Crowd? {
-  station = plan.station
+fn crowd_at(
+  station: Station,
+  entries: [Entry],
+  left_out: Size,
+  moment: Int,
+  held: [(Size, Hold)],
+) -> Crowd? {
   var turns: List<Size> = [left_out], tracks = List<PlaceId>()
   var barred = Occupancy(station), cornered = 0
   while cornered < turns.size {
-    stops = router.route(station, barred, plan.entries[turns[cornered]].turn) else {
+    stops = router.route(station, barred, entries[turns[cornered]].turn) else {
       cornered += 1
       continue
     }

@@ -59,7 +59,10 @@ pub fn diagnose(plan: Plan, left_out: Size) -> Diagnosis {
 }
 
 fn find_conflict(plan: Plan, left_out: Size, neighbors: [Size]) -> Conflict {
-  if crowd.find(plan, left_out, neighbors) is some(found) { return :crowd(found) }
+  if crowd.find(plan.station, plan.entries, left_out, neighbors) is some(found) {
+    return :crowd(found)
+  }
+
   if clash.find(plan.station, plan.entries, left_out) is some(turns) { return :clash(turns) }
   :not_found
 }

@@ -10,8 +10,9 @@ part push, rival
 import graph
 import random
 import ./blockers
-import ./clash
+import ./clash { DeadEnd, Verdict }
 import ./cost { Cost }
+import ./crowd
 import ./draft { Before, Draft }
 import ./itinerary { Itinerary }
 import ./occupancy { Span }
@@ -36,6 +37,9 @@ const first_seed = 1  // It's fixed, so the same input gives the same plan.
 
 type Goal = fit | lower_cost
 
+// A regular turn that would fit, were the extra ones withdrawn, while these near it are left out.
+data Opening { turn: Size, missing: List<Size> }
+
 type Search {
   draft: Draft,
   ideal: List<Cost>,  // what each turn would cost in an empty station
@@ -44,6 +48,8 @@ type Search {
   admitted: List<Size> = [],  // the turns that are being planned so far
   has_given_way: Bool = false,  // whether the regular service has lost a train to a fixed extra one
   clashes: Map<Size, List<List<Size>>> = Map(),  // groups that each regular turn can't fit with
+  undecided: Set<Size> = Set(),  // regular turns on which the exhaustive search has given up
+  openings: Set<Opening> = Set(),
   rng: random.Rng = random.new(first_seed),
 }
 
@@ -148,6 +154,7 @@ fn Search.make_room(edit self) -> Bool {
   var has_placed = false
   for turn in @admitted {
     if not @draft.is_left_out(turn) { continue }
+    if crowd.find(@draft.station, @draft.entries, turn, @overlapping(turn)) is not none { continue }
     :fits(members) = clash.make_room(@draft.station, @draft.entries, turn) else continue
     for member in members { _ = @draft.set(member.turn, none) }
     for member in members { _ = @draft.set(member.turn, member.stops) }
@@ -233,9 +240,13 @@ fn Search.cost_of(self, group: [Size]) -> Cost {
 // Once one has given way, even a swap that loses no more trains has to be checked.
 fn Search.spares_regular_turns(edit self, group: [Size], missing_before: [Size]) -> Bool {
   missing = @regular_left_out(group)
-  if missing.all(turn => missing_before.has(turn)) { return true }
+  dropped = missing.filter(turn => not missing_before.has(turn))
+  if dropped.is_empty() { return true }
   if not @has_given_way and @loss(missing) <= @loss(missing_before) { return true }
-  if not @is_regular_service_full(group) { return false }
+
+  // If no regular turn has come in, the plan before shows that the dropped ones fit with the rest.
+  if missing_before.all(turn => missing.has(turn)) { return false }
+  if not @is_regular_service_full(dropped) { return false }
   @has_given_way = true
   true
 }
@@ -250,20 +261,44 @@ fn Search.loss(self, turns: [Size]) -> (Int, Int) {
   (total.fixed_left_out, total.regular_left_out)
 }
 
-// Whether it's certain that no more regular turns would fit, even with every extra one withdrawn.
-// Those of the group are the likeliest to, so they're tried first.
-fn Search.is_regular_service_full(edit self, group: [Size]) -> Bool {
-  for turn in @regular_left_out(@admitted).sorted_by(turn => not group.has(turn)) {
+// Whether no more regular turns would fit, even with every extra one withdrawn. That has to be
+// certain of those that have just been dropped, and of any that could use their room. A turn at
+// another time that can't be decided was left out already, and doesn't hold up this change.
+fn Search.is_regular_service_full(edit self, dropped: [Size]) -> Bool {
+  // The dropped turns are the likeliest to fit, so they're tried first.
+  for turn in @regular_left_out(@admitted).sorted_by(turn => not dropped.has(turn)) {
     if @is_shut_out(turn) { continue }
-    entries = @draft.entries.map(entry => {
-      Entry { ..entry, stops: if entry.turn.has_regular_train() { entry.stops } else { none } }
-    })
-
-    :cannot_fit(dead_end) = clash.make_room(@draft.station, entries, turn) else return false
-    @clashes.get_or_insert(turn, []).push(dead_end.turns)
+    opening = Opening { turn, missing: @regular_left_out(@overlapping(turn)) }
+    if @openings.has(opening) { return false }
+    match @fit_with_regular(turn) {
+      :cannot_fit(dead_end) => @clashes.get_or_insert(turn, []).push(dead_end.turns)
+      :fits(_) => {
+        @openings.add(opening)
+        return false
+      }
+      :gave_up => {
+        @undecided.add(turn)
+        if dropped.any(other => @spans[other].overlaps(@spans[turn])) { return false }
+      }
+    }
   }
 
   true
+}
+
+// Counting comes first, since it would take far too long to try a crowd at every platform.
+fn Search.fit_with_regular(self, turn: Size) -> Verdict {
+  near = @overlapping(turn).filter(other => @is_regular(other))
+  if crowd.find(@draft.station, @draft.entries, turn, near) is some(found) {
+    return :cannot_fit(DeadEnd { turns: found.turns, depths: [] })
+  }
+
+  if @undecided.has(turn) { return :gave_up }
+  entries = @draft.entries.map(entry => {
+    Entry { ..entry, stops: if entry.turn.has_regular_train() { entry.stops } else { none } }
+  })
+
+  clash.make_room(@draft.station, entries, turn)
 }
 
 // Whether the turn is already known not to fit with some regular turns that are all placed.
