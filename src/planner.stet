@@ -197,20 +197,25 @@ fn Search.pick_group(edit self, turn: Size, neighbors: [Size]) -> List<Size> {
 }
 
 fn Search.rework(edit self, group: [Size], goal: Goal) {
-  var before = Before(), wild = List<Size>()
+  affordable = @cost_of(group).left_out()
+  var before = Before(), wild = List<Size>(), lost = Cost {}
   for turn in group { @draft.lift(turn, edit before) }
 
-  // Sometimes every turn has to give up its first choice for all of them to fit.
+  // Sometimes every turn has to give up its first choice for all of them to fit. Most reworks soon
+  // lose too many trains to be kept, and then the rest of the group needn't be routed.
   for turn in group {
-    if @rng.chance(wild_share) {
-      wild.push(turn)
-      @draft.place(turn, :wild(@new_seed()))
-    } else {
-      @draft.place(turn, :varied(@new_seed()))
-    }
+    (is_wild, seed) = (@rng.chance(wild_share), @new_seed())
+    if is_wild { wild.push(turn) }
+    if lost.left_out() > affordable { continue }
+    @draft.place(turn, if is_wild { :wild(seed) } else { :varied(seed) })
+    if not is_wild and @draft.is_left_out(turn) { lost = lost.plus(@draft.cost(turn)) }
   }
 
-  for turn in wild { @draft.reroute(turn, :varied(@new_seed())) }
+  for turn in wild {
+    seed = @new_seed()
+    if lost.left_out() <= affordable { @draft.reroute(turn, :varied(seed)) }
+  }
+
   @keep_or_undo(before, goal)
 }
 

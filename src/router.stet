@@ -169,8 +169,9 @@ fn Router.extend(self, ways: [Way], index: Size) -> List<Way> {
 
   gap = @trip_span(index)
   cars = @turn.cars_after(index)
+  needs_no_trip = @needs_no_trip(ways, index, best)
   for siding: PlaceId, place in @station.places {
-    if not place.is_siding_for(cars) { continue }
+    if needs_no_trip or not place.is_siding_for(cars) { continue }
     for span in @occupancy.free_spans(siding, gap) {
       @try_trips(@exits(ways, index - 1, siding, span), index, siding, span, edit best)
     }
@@ -183,6 +184,15 @@ fn Router.extend(self, ways: [Way], index: Size) -> List<Way> {
   }
 
   kept
+}
+
+// Whether this is the turn's last train, and staying for it already beats any trip to a siding.
+fn Router.needs_no_trip(self, ways: [Way], index: Size, best: [BestWays]) -> Bool {
+  if index < @turn.trains.size - 1 or @aim is :wild(_) { return false }
+  way = ways.min_by(way => way.score) else return false
+  choice = @choices[index].min_by(choice => choice.score) else return false
+  least = way.score.plus(choice.score).plus(Score { cost: Cost { trips: 1 }, rank: Rank {} })
+  best.any(known => known.free is some(stay) and stay.score < least)
 }
 
 // The moves by which the ways to the train at `index` can reach a siding that's free for `span`.
