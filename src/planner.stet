@@ -48,8 +48,8 @@ type Search {
   admitted: List<Size> = [],  // the turns that are being planned so far
   has_given_way: Bool = false,  // whether the regular service has lost a train to a fixed extra one
   clashes: Map<Size, List<List<Size>>> = Map(),  // groups that each regular turn can't fit with
-  undecided: Set<Size> = Set(),  // regular turns on which the exhaustive search has given up
-  openings: Set<Opening> = Set(),
+  undecided: List<Size> = [],  // regular turns on which the exhaustive search has given up
+  openings: Set<Opening> = Set(),  // that have been found, each of which ruled out a change
   rng: random.Rng = random.new(first_seed),
 }
 
@@ -171,6 +171,10 @@ fn Search.overlapping(self, turn: Size) -> List<Size> {
   @admitted.filter(other => other != turn and @spans[other].overlaps(@spans[turn]))
 }
 
+fn Search.overlaps_any(self, turn: Size, others: [Size]) -> Bool {
+  others.any(other => @spans[other].overlaps(@spans[turn]))
+}
+
 // The turns that are nearest to some moment of this one, nearest first.
 fn Search.neighbors(edit self, turn: Size) -> List<Size> {
   trains = @draft.entries[turn].turn.trains
@@ -267,8 +271,8 @@ fn Search.loss(self, turns: [Size]) -> (Int, Int) {
 }
 
 // Whether no more regular turns would fit, even with every extra one withdrawn. That has to be
-// certain of those that have just been dropped, and of any that could use their room. A turn at
-// another time that can't be decided was left out already, and doesn't hold up this change.
+// certain of those that have just been dropped, and of any that could use their room. Turns at
+// another time that can't be decided were left out already, and don't hold up this change.
 fn Search.is_regular_service_full(edit self, dropped: [Size]) -> Bool {
   // The dropped turns are the likeliest to fit, so they're tried first.
   for turn in @regular_left_out(@admitted).sorted_by(turn => not dropped.has(turn)) {
@@ -281,10 +285,7 @@ fn Search.is_regular_service_full(edit self, dropped: [Size]) -> Bool {
         @openings.add(opening)
         return false
       }
-      :gave_up => {
-        @undecided.add(turn)
-        if dropped.any(other => @spans[other].overlaps(@spans[turn])) { return false }
-      }
+      :gave_up => if @overlaps_any(turn, dropped) { return false }
     }
   }
 
@@ -292,18 +293,21 @@ fn Search.is_regular_service_full(edit self, dropped: [Size]) -> Bool {
 }
 
 // Counting comes first, since it would take far too long to try a crowd at every platform.
-fn Search.fit_with_regular(self, turn: Size) -> Verdict {
+fn Search.fit_with_regular(edit self, turn: Size) -> Verdict {
   near = @overlapping(turn).filter(other => @is_regular(other))
   if crowd.find(@draft.station, @draft.entries, turn, near) is some(found) {
     return :cannot_fit(DeadEnd { turns: found.turns, depths: [] })
   }
 
-  if @undecided.has(turn) { return :gave_up }
+  // Giving up is slow, and it would only happen again for the other turns of the same jam.
+  if @overlaps_any(turn, @undecided) { return :gave_up }
   entries = @draft.entries.map(entry => {
     Entry { ..entry, stops: if entry.turn.has_regular_train() { entry.stops } else { none } }
   })
 
-  clash.make_room(@draft.station, entries, turn)
+  verdict = clash.make_room(@draft.station, entries, turn)
+  if verdict is :gave_up { @undecided.push(turn) }
+  verdict
 }
 
 // Whether the turn is already known not to fit with some regular turns that are all placed.

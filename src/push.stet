@@ -58,10 +58,7 @@ fn Search.force(
 // Tries the lifted turns again, along with all that were left out at any time during them. That's
 // how one long stay makes way for several short ones.
 fn Search.fill_room_of(edit self, lifted: [Size], edit before: Before) {
-  var waiting = @admitted.filter(turn => {
-    @draft.is_left_out(turn) and lifted.any(other => @spans[other].overlaps(@spans[turn]))
-  })
-
+  var waiting = @admitted.filter(turn => @draft.is_left_out(turn) and @overlaps_any(turn, lifted))
   @rng.shuffle(edit waiting)
   for turn in waiting {
     @draft.lift(turn, edit before)
