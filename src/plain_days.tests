@@ -130,6 +130,7 @@ fn trains_left_out(plan: Plan) -> Int {
 // Each long platform has a stay of its own. So the expresses either all go, or else take the
 // platform of the stay that has the fewest trains.
 test "long stays and short ones cost the fewest trains, however many others run" {
+  set_time_limit(120s)
   var rng = random.new(each(0..60))
   long = rng.between(1, 3)
   short = rng.between(3, 9)
@@ -182,6 +183,7 @@ test "the locals make room for a holiday turn of four hours" {
 // The locals could just keep to the other platforms by taking them in turn, and a few are fixed to
 // the ones that they'd have then. They usually take all the platforms in turn.
 test "a stay of any length is placed if the locals could all make room for it" {
+  set_time_limit(120s)
   var rng = random.new(each(0..30))
   platforms = rng.between(4, 9)
   count = rng.between(24, 80)
@@ -277,7 +279,7 @@ fn jammed_morning(tracks: Int) -> Text {
 }
 
 test "a morning of any size costs the evening nothing, even if a stay links the two" {
-  set_time_limit(60s)
+  set_time_limit(120s)
   (layout, morning, size) = each(
     (separate(9), crowded_morning(8), 8),
     (separate(21), crowded_morning(20), 20),

@@ -209,6 +209,14 @@ def count_fixed(fixed, output):
     return len(rows)
 
 
+def aims(rows, placed, output, fixed=()):
+    """The counts that a plan is judged by, in order. Each day's limit is what a search once reached."""
+    lost = [(name, usual) for name, *_, usual in rows if name not in placed]
+    regular = sum(bool(usual) for _, usual in lost)
+    counts = [int(re.search(rf"^{words}.*: (\d+)$", output, re.M)[1]) for words in ("Moved", "Long layovers", "Trips")]
+    return (sum(name in fixed for name, _ in lost), regular, len(lost) - regular, *counts)
+
+
 def main():
     rows = timetable(1, hours=19, tries_per_hour=2000)
     result = run(rows)
@@ -221,6 +229,7 @@ def main():
     assert result.returncode == 1
     for name, *_, usual in rows:
         assert name in placed or (name in listed and not usual), name
+    assert aims(rows, placed, result.stdout) <= (0, 0, 45, 55, 0, 33)
 
     # At this gap, a portion only keeps the margin from the next by the quickest paths.
     rows = timetable(3, hours=19, tries_per_hour=100, gap=105)
@@ -228,6 +237,7 @@ def main():
     placed = check(rows, result.stdout)
     assert sum(name[-1] in "BY" for name in placed) >= 20
     assert placed | left_out(result.stdout) == {row[0] for row in rows}
+    assert aims(rows, placed, result.stdout) <= (0, 5, 0, 13, 1, 15)
 
     rng = random.Random(4)
     rows = timetable(4, hours=19, tries_per_hour=25) + [row for n in range(20) for row in crowded_turn(rng, n)]
@@ -250,6 +260,7 @@ def main():
     output = run(rows, "--offer", "30", fixed=fixed).stdout
     placed = check(rows, output)
     assert all(name in placed for name, *_, usual in rows if usual)
+    assert aims(rows, placed, output, fixed) <= (62, 0, 125, 13, 1, 28)
     assert check_offers(rows, output, 30) >= 1
     assert count_fixed(fixed, output) > len(placed & set(fixed)) >= 100
 
