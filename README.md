@@ -99,7 +99,12 @@ include the next morning's first trains, with hours past 24.
 ## What it aims for
 In this order: to leave out the fewest fixed trains, then the fewest regular ones, then the fewest
 extra ones, to move the fewest from their usual platforms, to leave the fewest long layovers at a
-platform, and to make the fewest trips to a siding. It's a search, so a better plan may exist.
+platform, and to make the fewest trips to a siding. It's a search, so a better plan may exist. That's
+likeliest where sidings are tight, or where every platform is needed for hours and several trains are
+fixed. If the report says that no room was found, try a higher `--effort`.
+
+Wherever the timetable has a moment at which no turn could be holding any track, counting the margin,
+the parts before and after it are planned separately. Each gets the plan that it would get alone.
 
 **Extra trains alone never keep a regular turn out, even if they're fixed.** A regular turn moves to
 make room for a fixed extra one. But if only one of the two can run, it's the regular turn, unless
@@ -190,7 +195,10 @@ The offers are checked on every run too. It's proved that they pass only if:
 - That extra trains alone never keep a regular turn out, and that ties go to the first path listed.
 - That the fewest fixed trains are left out, short of letting extra trains keep a regular turn out.
   This is compared with trying every set of turns, in 180 drawn stations with seven turns each.
-  **It can fail where regular trains overfill the station at any time of the day:** see REVIEWS.md.
+- That parts which are far apart in time lose no more trains together than alone, in drawn stations.
+- That a long stay gives way to several short ones, that locals move to make room for a long stay, and
+  that a crowded morning costs the evening nothing. These use timetables of regular patterns, with up
+  to 21 platforms, whose best plans are known.
 - That a turn is only refused an offer if none exists, that its offer is the best, and the order in
   which turns are taken. These are compared with the same model for moves of a minute or two, and
   with planning the turn at every combination of times for moves of up to five.
@@ -199,4 +207,5 @@ The offers are checked on every run too. It's proved that they pass only if:
   a minute on one row, the chart shows only one of them.
 - A full day at a large terminal, whose printed table a script checks against the margin, the
   lengths and the published times. Another day has its printed offers added, and is checked too.
-  So is one with fixed trains, and an empty `fixed` column is checked to change nothing.
+  So is one with fixed trains, and an empty `fixed` column is checked to change nothing. Three of
+  these days also have to do as well by the aims as they have before.
