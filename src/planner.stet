@@ -299,8 +299,7 @@ fn Search.fit_with_regular(edit self, turn: Size) -> Verdict {
     return :cannot_fit(DeadEnd { turns: found.turns, depths: [] })
   }
 
-  // Giving up is slow, and it would only happen again for the other turns of the same jam.
-  if @overlaps_any(turn, @undecided) { return :gave_up }
+  if @undecided.has(turn) { return :gave_up }
   entries = @draft.entries.map(entry => {
     Entry { ..entry, stops: if entry.turn.has_regular_train() { entry.stops } else { none } }
   })
