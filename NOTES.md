@@ -5,6 +5,8 @@
   three columns of notes that are all dittoed in two rows, the second train vanishes, and the cell
   that holds it is two commas short of the limit. The owner asked that other quoted cells be read as
   before, but rule 16 outranks that, so such a row is refused too. README.md gives the test.
+- **Is it enough that full days do better on the whole?** Rule 17 means that each part has its own
+  random search, so a day can't keep the luck of an earlier version's. A few days do slightly worse.
 
 ## Rules that must always hold
 1. No two turns hold the same section, platform or siding within the margin. A *turn* is the trains
