@@ -76,7 +76,8 @@ A CSV file with a row for each arrival and departure. It needs these columns, an
 
 - `time` is when the train stops at the platform, or starts from it.
 - `from` names the arrivals whose cars a departure takes. Two names make a join, and two departures
-  that name one arrival make a division. Every car has to arrive and leave.
+  that name one arrival make a division. Every car has to arrive and leave within the timetable, and
+  a wrong car count is refused.
 - `usual` is a regular service's platform. Leave it empty for an extra train.
 - An optional column, `fixed`, names the platform that's been announced for a train. It arrives at
   or departs from that platform, or else its turn is left out. Empty means no restriction. It binds
@@ -110,10 +111,11 @@ the parts before and after it are planned separately. Each gets the plan that it
 make room for a fixed extra one. But if only one of the two can run, it's the regular turn, unless
 other regular turns keep that out anyway.
 
-A turn is placed or left out whole. For one that's left out, the report gives the reason, such as
+A turn is placed or left out whole, even where a holiday portion costs a regular train its place.
+For one that's left out, the report gives the reason, such as
 that a fixed platform is too short, that its own trains can't keep the margin, or a group of trains
 that no plan could hold. Every reason takes fixed platforms as given. If others are in its way, it
-says which to withdraw, and those may be fixed too. If the search neither finds room nor shows that
+says which to withdraw, and those may be fixed too, which isn't marked. If the search neither finds room nor shows that
 there's none, it says so.
 
 ## Offers
