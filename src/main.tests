@@ -1,7 +1,30 @@
 // These tests run the real main on a simulated machine.
 import tasks
 import server/scenarios { CommandResult, run_command, start_command, write_file }
-import ./samples { header, small_layout, small_station }
+import ./samples { fixed_header, header, holiday_layout, small_layout }
+
+// Plays the scene on a machine that has these two files, as "station" and "trains".
+pub fn with_files(layout: Str, trains: Str, scene: fn()) {
+  scenarios.run(main, autostart: false, () => {
+    write_file("station", layout)
+    write_file("trains", trains)
+    scene()
+  })
+}
+
+// The chart's pages are narrow by default, to keep the expected reports short.
+pub fn expect_result(
+  layout: Str,
+  trains: Str,
+  expected: CommandResult,
+  options: Str = "--width 30",
+) {
+  with_files(layout, trains, () => { expect run_command("station trains {options}") == expected })
+}
+
+pub fn refusal(message: Str) -> CommandResult {
+  CommandResult { exit_code: 2, stderr: "platform-plan: {message}\n" }
+}
 
 const joining = """
   A,arrive,9:00,Main,4,,2
@@ -12,14 +35,6 @@ const joining = """
   Z,depart,9:16:30,Main,8,C,
 
   """
-
-fn with_timetable(rows: Str, scene: fn()) {
-  scenarios.run(main, autostart: false, () => {
-    write_file("station", small_layout)
-    write_file("trains", "{header}{rows}")
-    scene()
-  })
-}
 
 test "a plan is printed for trains that join and divide" with scenarios {
   expected = """
@@ -54,13 +69,13 @@ test "a plan is printed for trains that join and divide" with scenarios {
     Long layovers at a platform: 0
 
     """
-  with_timetable(joining, () => {
+  with_files(small_layout, header + joining, () => {
     expect run_command("station trains --width 20") == CommandResult { stdout: expected }
   })
 }
 
 test "a long layover's trip to the siding is in the plan" with scenarios {
-  with_timetable("A,arrive,9:00,Main,8,,\nX,depart,10:00,Main,8,A,", () => {
+  with_files(small_layout, "{header}A,arrive,9:00,Main,8,,\nX,depart,10:00,Main,8,A,", () => {
     output = run_command("station trains").stdout
     expect output.contains("09:02  A > X     8  out to S      1         1S    to siding\n")
     expect output.contains("09:58  A > X     8  in from S     1         1S    from siding\n")
@@ -69,17 +84,21 @@ test "a long layover's trip to the siding is in the plan" with scenarios {
 }
 
 test "a train that doesn't fit is listed, and the exit code is 1" with scenarios {
-  with_timetable("{joining}D,arrive,9:08,Main,10,,\nW,depart,9:20,Main,10,D,", () => {
-    result = run_command("station trains")
-    expect result.exit_code == 1
-    expect result.stdout.contains("LEFT OUT\nD > W (09:08-09:20)\n")
-    expect result.stdout.contains("without:\n    C > Y+Z (09:06-09:16:30)\n")
-    expect result.stdout.contains("Placed 6 of 8 trains.")
-  })
+  with_files(
+    small_layout,
+    "{header}{joining}D,arrive,9:08,Main,10,,\nW,depart,9:20,Main,10,D,",
+    () => {
+      result = run_command("station trains")
+      expect result.exit_code == 1
+      expect result.stdout.contains("LEFT OUT\nD > W (09:08-09:20)\n")
+      expect result.stdout.contains("without:\n    C > Y+Z (09:06-09:16:30)\n")
+      expect result.stdout.contains("Placed 6 of 8 trains.")
+    },
+  )
 }
 
 test "an empty timetable has an empty plan" with scenarios {
-  with_timetable("", () => {
+  with_files(small_layout, header, () => {
     result = run_command("station trains")
     expect result.exit_code == 0 and result.stdout.contains("Placed 0 of 0 trains.")
   })
@@ -104,14 +123,6 @@ const head_on = """
   102M,depart,9:20,Main,8,101M+302M,1
   """
 
-fn expect_result(layout: Str, rows: Str, expected: CommandResult) {
-  scenarios.run(main, autostart: false, () => {
-    write_file("station", layout)
-    write_file("trains", "{header}{rows}")
-    expect run_command("station trains --width 30") == expected
-  })
-}
-
 test "two trains of a turn that share no car aren't sent head-on" with scenarios {
   stdout = """
     OCCUPATION
@@ -130,7 +141,7 @@ test "two trains of a turn that share no car aren't sent head-on" with scenarios
     Long layovers at a platform: 0
 
     """
-  expect_result(single_track, head_on, CommandResult { exit_code: 1, stdout })
+  expect_result(single_track, header + head_on, CommandResult { exit_code: 1, stdout })
 }
 
 test "a gap of exactly the margin is enough within a turn" with scenarios {
@@ -155,7 +166,7 @@ test "a gap of exactly the margin is enough within a turn" with scenarios {
     Long layovers at a platform: 0
 
     """
-  expect_result(single_track, head_on.replace("9:12", "9:13"), CommandResult { stdout })
+  expect_result(single_track, header + head_on.replace("9:12", "9:13"), CommandResult { stdout })
 }
 
 test "a train takes another path to keep the margin within its turn" with scenarios {
@@ -181,7 +192,7 @@ test "a train takes another path to keep the margin within its turn" with scenar
     Long layovers at a platform: 0
 
     """
-  expect_result(layout, head_on, CommandResult { stdout })
+  expect_result(layout, header + head_on, CommandResult { stdout })
 }
 
 test "trains that join take another platform to keep the margin" with scenarios {
@@ -224,7 +235,7 @@ test "trains that join take another platform to keep the margin" with scenarios 
     Long layovers at a platform: 0
 
     """
-  expect_result(layout, rows, CommandResult { stdout })
+  expect_result(layout, header + rows, CommandResult { stdout })
 }
 
 test "trains that have a car in common need no margin" with scenarios {
@@ -252,7 +263,7 @@ test "trains that have a car in common need no margin" with scenarios {
     Long layovers at a platform: 0
 
     """
-  expect_result(layout, rows, CommandResult { stdout })
+  expect_result(layout, header + rows, CommandResult { stdout })
 }
 
 test "two portions keep the margin even with another between them" with scenarios {
@@ -280,7 +291,7 @@ test "two portions keep the margin even with another between them" with scenario
     Long layovers at a platform: 0
 
     """
-  expect_result(layout, rows, CommandResult { exit_code: 1, stdout })
+  expect_result(layout, header + rows, CommandResult { exit_code: 1, stdout })
 }
 
 test "a trip to a siding keeps the margin from the trains that it shares no car with"
@@ -330,7 +341,7 @@ test "a trip to a siding keeps the margin from the trains that it shares no car 
     Long layovers at a platform: 0
 
     """
-  expect_result(layout, rows, CommandResult { stdout })
+  expect_result(layout, header + rows, CommandResult { stdout })
 }
 
 test "the margin isn't blamed for a turn that wouldn't fit without it" with scenarios {
@@ -356,15 +367,11 @@ test "the margin isn't blamed for a turn that wouldn't fit without it" with scen
     Long layovers at a platform: 0
 
     """
-  expect_result(single_track, rows, CommandResult { exit_code: 1, stdout })
-}
-
-fn refusal(message: Str) -> CommandResult {
-  CommandResult { exit_code: 2, stderr: "platform-plan: {message}\n" }
+  expect_result(single_track, header + rows, CommandResult { exit_code: 1, stdout })
 }
 
 test "bad input is refused with its file and line, and no plan" with scenarios {
-  with_timetable("A,arrive,9:00,Main,4,,\nX,depart,9:10,Main,6,A,", () => {
+  with_files(small_layout, "{header}A,arrive,9:00,Main,4,,\nX,depart,9:10,Main,6,A,", () => {
     expect run_command("station trains")
       == refusal("trains:3: the cars don't match: A (4) in, but X (6) out")
     expect run_command("station missing") == refusal("missing: no such file or folder")
@@ -403,34 +410,16 @@ test "damaged input doesn't crash or hang the program" (position: u16, new_byte:
 }
 
 test "a reader that goes away ends the tool with 141" with scenarios {
-  with_timetable(joining, () => {
+  with_files(small_layout, header + joining, () => {
     process = start_command("station trains")
     process.close_output()
     expect process.wait_for_exit(1m) == 141
   })
 }
 
-const holiday_layout = """
-  margin 1m
-  lines Main Branch
-  sections In Out Single Yard
-  platform 1 12 cars
-  platform 2 8 cars
-  siding S 12 cars
-  path In1 from Main to 1 takes 60s via In
-  path In2 from Main to 2 takes 60s via In
-  path Out1 from 1 to Main takes 60s via Out
-  path Out2 from 2 to Main takes 60s via Out
-  path B2 between Branch and 2 takes 60s via Single
-  path Y1 between 1 and S takes 2m via Yard
-
-  """
-
 // The report has just `offers` and `count` more than it has without the option.
 fn expect_offers(layout: Str, trains: Str, minutes: Int, offers: Str, count: Str) {
-  scenarios.run(main, autostart: false, () => {
-    write_file("station", layout)
-    write_file("trains", trains)
+  with_files(layout, trains, () => {
     plain = run_command("station trains --width 30")
     expect plain.exit_code == 1
     stdout = plain.stdout.replace("\nPlaced ", "\nOFFERS\n{offers}\n\nPlaced ")
@@ -454,7 +443,7 @@ test "a left-out train is offered the nearest time, and the later of two" with s
       09:07  9001M    12  in from Main  1         In1   2 min later than 09:05
       09:25  9002M    12  out to Main   1         Out1  formed from 9001M
     """
-  expect_offers(holiday_layout, trains, 5, offers, "1 of 1")
+  expect_offers(holiday_layout(2), trains, 5, offers, "1 of 1")
 }
 
 test "a departure moves with its arrival if the gap is already below the turnround" with scenarios {
@@ -471,7 +460,7 @@ test "a departure moves with its arrival if the gap is already below the turnrou
       09:07  9001M    12  in from Main  1         In1   1 min later than 09:06
       09:15  9002M    12  out to Main   1         Out1  formed from 9001M, 1 min later than 09:14
     """
-  expect_offers(holiday_layout, trains, 5, offers, "1 of 1")
+  expect_offers(holiday_layout(2), trains, 5, offers, "1 of 1")
 }
 
 test "a shorter turnround lets the departure keep its time" with scenarios {
@@ -488,7 +477,7 @@ test "a shorter turnround lets the departure keep its time" with scenarios {
       09:07  9001M    12  in from Main  1         In1   1 min later than 09:06
       09:14  9002M    12  out to Main   1         Out1  formed from 9001M
     """
-  expect_offers("{holiday_layout}turnround 7m", trains, 5, offers, "1 of 1")
+  expect_offers("{holiday_layout(2)}turnround 7m", trains, 5, offers, "1 of 1")
 }
 
 test "an offer doesn't give way to the next one" with scenarios {
@@ -517,7 +506,7 @@ test "an offer doesn't give way to the next one" with scenarios {
     9005M > 9006M (09:14-09:19)
       No times within the limits fit this plan and the offers above.
     """
-  expect_offers(holiday_layout, trains, 10, offers, "2 of 3")
+  expect_offers(holiday_layout(2), trains, 10, offers, "2 of 3")
 }
 
 test "a turn with a regular train has its offer first, and only its extra train moves"
@@ -544,7 +533,7 @@ test "a turn with a regular train has its offer first, and only its extra train 
     9301M > 9302M (09:07-09:10)
       No times within the limits fit this plan and the offers above.
     """
-  expect_offers(holiday_layout, trains, 3, offers, "1 of 2")
+  expect_offers(holiday_layout(2), trains, 3, offers, "1 of 2")
 }
 
 test "regular trains and those capped at 0 keep their times" with scenarios {
@@ -566,7 +555,7 @@ test "regular trains and those capped at 0 keep their times" with scenarios {
       09:03  9001M    12  in from Main  1         In1   3 min earlier than 09:06
       09:12  9002M    12  out to Main   1         Out1  formed from 9001M
     """
-  expect_offers(holiday_layout, trains, 4, offers, "1 of 2")
+  expect_offers(holiday_layout(2), trains, 4, offers, "1 of 2")
 }
 
 test "an offer may have a trip to a siding" with scenarios {
@@ -585,7 +574,7 @@ test "an offer may have a trip to a siding" with scenarios {
       09:24  9001M > 9002M    12  in from S     1         Y1    from siding
       09:27  9002M            12  out to Main   1         Out1  formed from 9001M, 1 min later than 09:26
     """
-  expect_offers(holiday_layout, trains, 3, offers, "1 of 1")
+  expect_offers(holiday_layout(2), trains, 3, offers, "1 of 1")
 }
 
 test "a turn whose extra trains are all capped at 0 may not be moved" with scenarios {
@@ -603,7 +592,7 @@ test "a turn whose extra trains are all capped at 0 may not be moved" with scena
     9003M > 9004M (09:25-09:35)
       No times within the limits fit this plan and the offers above.
     """
-  expect_offers(holiday_layout, trains, 30, offers, "0 of 2")
+  expect_offers(holiday_layout(2), trains, 30, offers, "0 of 2")
 }
 
 test "an arrival and a departure with one name each have their own note" with scenarios {
@@ -620,11 +609,11 @@ test "an arrival and a departure with one name each have their own note" with sc
       09:07:30  9001M    12  in from Main  1         In1   2 min later than 09:05:30
       09:18     9001M    12  out to Main   1         Out1  formed from 9001M, 2 min later than 09:16
     """
-  expect_offers(holiday_layout, trains, 2, offers, "1 of 1")
+  expect_offers(holiday_layout(2), trains, 2, offers, "1 of 1")
 }
 
 test "--offer takes 1 to 30 minutes, and adds nothing if no train is left out" with scenarios {
-  with_timetable(joining, () => {
+  with_files(small_layout, header + joining, () => {
     for minutes in ["1", "30"] {
       expect run_command("station trains --offer {minutes}") == run_command("station trains")
     }
@@ -642,39 +631,10 @@ test "a bad leeway is refused with --offer, and ignored without it" with scenari
     9001M,arrive,9:05,Main,12,,,soon
     9002M,depart,9:15,Main,12,9001M,,0
     """
-  scenarios.run(main, autostart: false, () => {
-    write_file("station", holiday_layout)
-    write_file("trains", trains)
+  with_files(holiday_layout(2), trains, () => {
     expect run_command("station trains --width 30 --offer 5")
       == refusal("trains:2: \"soon\" isn't a leeway in whole minutes, such as 0 or 5")
     expect run_command("station trains").exit_code == 0
-  })
-}
-
-const announced_layout = """
-  margin 1m
-  lines Main Branch
-  sections In Out Single Yard
-  platform 1 12 cars
-  platform 2 8 cars
-  platform 3 8 cars
-  siding S 12 cars
-  path In1 from Main to 1 takes 60s via In
-  path In2 from Main to 2 takes 60s via In
-  path In3 from Main to 3 takes 60s via In
-  path Out1 from 1 to Main takes 60s via Out
-  path Out2 from 2 to Main takes 60s via Out
-  path Out3 from 3 to Main takes 60s via Out
-  path B2 between Branch and 2 takes 60s via Single
-  path Y1 between 1 and S takes 2m via Yard
-  path Y3 between 3 and S takes 2m via Yard
-  """
-
-fn expect_announced(rows: Str, expected: CommandResult, options: Str = "") {
-  scenarios.run(main, autostart: false, () => {
-    write_file("station", announced_layout)
-    write_file("trains", "{header.trim()},fixed\n{rows}")
-    expect run_command("station trains --width 30 {options}") == expected
   })
 }
 
@@ -710,7 +670,7 @@ test "a fixed train takes its platform, though another is listed first" with sce
     Long layovers at a platform: 0
 
     """
-  expect_announced(rows, CommandResult { stdout })
+  expect_result(holiday_layout(3), fixed_header + rows, CommandResult { stdout })
 }
 
 test "a regular turn moves to make room for a fixed train" with scenarios {
@@ -745,7 +705,7 @@ test "a regular turn moves to make room for a fixed train" with scenarios {
     Long layovers at a platform: 0
 
     """
-  expect_announced(rows, CommandResult { stdout })
+  expect_result(holiday_layout(3), fixed_header + rows, CommandResult { stdout })
 }
 
 test "a turn goes by a siding between its fixed platforms, and is noted as moved" with scenarios {
@@ -779,13 +739,13 @@ test "a turn goes by a siding between its fixed platforms, and is noted as moved
     Long layovers at a platform: 0
 
     """
-  expect_announced(rows, CommandResult { stdout })
+  expect_result(holiday_layout(3), fixed_header + rows, CommandResult { stdout })
 }
 
 test "a train that's fixed to a siding is refused" with scenarios {
   rows = "9001M,arrive,9:05,Main,8,,,S\n9002M,depart,9:15,Main,8,9001M,,"
   message = "trains:2: \"S\" isn't one of the station's platforms, as \"fixed\" has to be"
-  expect_announced(rows, refusal(message))
+  expect_result(holiday_layout(3), fixed_header + rows, refusal(message))
 }
 
 test "a turn that can't have its fixed platforms is told why" with scenarios {
@@ -832,7 +792,7 @@ test "a turn that can't have its fixed platforms is told why" with scenarios {
     Long layovers at a platform: 0
 
     """
-  expect_announced(rows, CommandResult { exit_code: 1, stdout })
+  expect_result(holiday_layout(3), fixed_header + rows, CommandResult { exit_code: 1, stdout })
 }
 
 test "a fixed extra turn is kept before a larger one that isn't fixed" with scenarios {
@@ -873,7 +833,7 @@ test "a fixed extra turn is kept before a larger one that isn't fixed" with scen
     Long layovers at a platform: 0
 
     """
-  expect_announced(rows, CommandResult { exit_code: 1, stdout })
+  expect_result(holiday_layout(3), fixed_header + rows, CommandResult { exit_code: 1, stdout })
 }
 
 test "a fixed regular turn is kept before a larger one that isn't fixed" with scenarios {
@@ -914,7 +874,7 @@ test "a fixed regular turn is kept before a larger one that isn't fixed" with sc
     Long layovers at a platform: 0
 
     """
-  expect_announced(rows, CommandResult { exit_code: 1, stdout })
+  expect_result(holiday_layout(3), fixed_header + rows, CommandResult { exit_code: 1, stdout })
 }
 
 test "the turn with fewer fixed trains is left out, and its offer keeps its platform"
@@ -962,7 +922,12 @@ test "the turn with fewer fixed trains is left out, and its offer keeps its plat
     Left-out turns with an offer: 1 of 1
 
     """
-  expect_announced(rows, CommandResult { exit_code: 1, stdout }, "--offer 5")
+  expect_result(
+    holiday_layout(3),
+    fixed_header + rows,
+    CommandResult { exit_code: 1, stdout },
+    "--width 30 --offer 5",
+  )
 }
 
 const two_platforms = """
@@ -975,14 +940,6 @@ const two_platforms = """
   path P2 between Main and 2 takes 1m via T2
   """
 
-fn expect_from_file(trains: Str, expected: CommandResult) {
-  scenarios.run(main, autostart: false, () => {
-    write_file("station", two_platforms)
-    write_file("trains", trains)
-    expect run_command("station trains --width 30") == expected
-  })
-}
-
 const stray_quote = "a cell runs on over what looks like another row: look for a stray quote (\")"
 
 test "ditto marks that would swallow trains are refused" with scenarios {
@@ -994,7 +951,7 @@ test "ditto marks that would swallow trains are refused" with scenarios {
     4M,depart,9:25,Main,8,3M,1,"
 
     """
-  expect_from_file(trains, refusal("trains:3: {stray_quote}"))
+  expect_result(two_platforms, trains, refusal("trains:3: {stray_quote}"))
 }
 
 test "ditto marks that would give one train another's time are refused" with scenarios {
@@ -1005,7 +962,7 @@ test "ditto marks that would give one train another's time are refused" with sce
     4M,",depart,9:25,Main,8,1M,1
 
     """
-  expect_from_file(trains, refusal("trains:3: {stray_quote}"))
+  expect_result(two_platforms, trains, refusal("trains:3: {stray_quote}"))
 }
 
 test "a quoted note may have many commas, several lines or a ditto mark" with scenarios {
@@ -1040,5 +997,5 @@ test "a quoted note may have many commas, several lines or a ditto mark" with sc
     Long layovers at a platform: 0
 
     """
-  expect_from_file(trains, CommandResult { stdout })
+  expect_result(two_platforms, trains, CommandResult { stdout })
 }

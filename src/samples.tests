@@ -1,4 +1,4 @@
-// A small station that several modules' tests share.
+// Small stations and helpers that several modules' tests share.
 import ./clock
 import ./itinerary { Itinerary, moves }
 import ./station { Station }
@@ -24,7 +24,26 @@ pub const small_layout = """
   path 2S between 2 and S takes 1m via Z
   """
 
+// Only platform 1 takes 12 cars. The branch comes to platform 2, and the others reach the siding.
+pub fn holiday_layout(platforms: Int) -> Text {
+  var text = "margin 1m\nlines Main Branch\nsections In Out Single Yard\n"
+  for p in 1..=platforms {
+    text.add("platform {p} {if p == 1 { 12 } else { 8 }} cars\n")
+  }
+
+  text.add("siding S 12 cars\n")
+  for p in 1..=platforms { text.add("path In{p} from Main to {p} takes 60s via In\n") }
+  for p in 1..=platforms { text.add("path Out{p} from {p} to Main takes 60s via Out\n") }
+  text.add("path B2 between Branch and 2 takes 60s via Single\n")
+  for p in 1..=platforms {
+    if p != 2 { text.add("path Y{p} between {p} and S takes 2m via Yard\n") }
+  }
+
+  text
+}
+
 pub const header = "train,event,time,line,cars,from,usual\n"
+pub const fixed_header = "train,event,time,line,cars,from,usual,fixed\n"
 
 pub fn small_station() -> Station { station_file.parse(small_layout) }
 
@@ -36,7 +55,7 @@ pub fn turns_of(station: Station, rows: Str) -> List<Turn> {
 
 // These rows have one more cell, which is `fixed`.
 pub fn fixed_turns_of(station: Station, rows: Str) -> List<Turn> {
-  turn.group(timetable.parse("{header.trim()},fixed\n{rows}", station))
+  turn.group(timetable.parse("{fixed_header}{rows}", station))
 }
 
 // Each move's path and start, such as "M1 08:59, M1 10:00".
