@@ -1,7 +1,7 @@
 // These tests run the real main on a simulated machine. So do those in main_*.tests, which each
 // take one topic and share the helpers here.
 import server/scenarios { CommandResult, run_command, start_command, write_file }
-import ./samples { header, small_layout }
+import ./samples { header, small_layout, through_layout }
 
 // Plays the scene on a machine that has these two files, as "station" and "trains".
 pub fn with_files(layout: Str, trains: Str, scene: fn()) {
@@ -95,6 +95,169 @@ test "a train that doesn't fit is listed, and the exit code is 1" with scenarios
       expect result.stdout.contains("Placed 6 of 8 trains.")
     },
   )
+}
+
+test "the chart shows the sections, and a platform that a trip runs through" with scenarios {
+  trains = """
+    train,event,time,line,cars,from,usual
+    101M,arrive,9:02,Main,8,,1
+    102M,depart,9:40,Main,8,101M,1
+    301D,arrive,9:04,Branch,4,,2
+    302D,depart,9:10,Branch,4,301D,2
+    """
+  stdout = """
+    OCCUPATION
+    > arriving   = standing   < departing   ~ moving to or from a siding
+
+            09:00     09:10     09:20     09:30     09:40     09:50
+             101M > 102M                       101M > 102M
+    1 (12)  :>==========~~~.....:.........:....~~===<.........:.........
+              301D > 302D
+    2 (8)   :.>>======<<~~~.....:.........:....~~...:.........:.........
+                        101M > 102M
+    S (8)   :.........:.~~~====================~~...:.........:.........
+    In      :>........:.........:.........:.........:.........:.........
+    Out     :.........:.........:.........:.........<.........:.........
+    Single  :.>>......<<........:.........:.........:.........:.........
+    Yard    :.........:.~~~.....:.........:....~~...:.........:.........
+
+    PLAN
+    Time      Train        Cars  Move            Platform  Path  Notes
+    09:02     101M            8  in from Main    1         In1
+    09:04     301D            4  in from Branch  2         B2
+    09:10     302D            4  out to Branch   2         B2    formed from 301D
+    09:12:30  101M > 102M     8  out to S        1         Y1    to siding
+    09:37     101M > 102M     8  in from S       1         Y1    from siding
+    09:40     102M            8  out to Main     1         Out1  formed from 101M
+
+    Placed 4 of 4 trains.
+    Moved from their usual platforms: 0
+    Trips to a siding: 1
+    Long layovers at a platform: 0
+
+    """
+  expect_result(through_layout, trains, CommandResult { stdout }, "--sections")
+}
+
+test "a first fit says that there may be room" with scenarios {
+  trains = """
+    train,event,time,line,cars,from,usual
+    101M,arrive,9:05,Main,8,,1
+    102M,depart,9:15,Main,8,101M,1
+    9001M,arrive,9:10,Main,12,,
+    9002M,depart,9:20,Main,12,9001M,
+    """
+  stdout = """
+    OCCUPATION
+    > arriving   = standing   < departing   ~ moving to or from a siding
+
+            09:00     09:10     09:20
+                101M > 102M
+    1 (12)  :...>==========<....:.........
+    2 (8)   :.........:.........:.........
+    S (8)   :.........:.........:.........
+
+    PLAN
+    Time   Train  Cars  Move          Platform  Path  Notes
+    09:05  101M      8  in from Main  1         In1
+    09:15  102M      8  out to Main   1         Out1  formed from 101M
+
+    LEFT OUT
+    9001M > 9002M (09:10-09:20)
+      No room was found, though there may be some. A higher --effort searches longer.
+      It would fit into this plan without:
+        101M > 102M (09:05-09:15, regular)
+
+    Placed 2 of 4 trains.
+    Moved from their usual platforms: 0
+    Trips to a siding: 0
+    Long layovers at a platform: 0
+
+    """
+  expect_result(
+    through_layout,
+    trains,
+    CommandResult { exit_code: 1, stdout },
+    "--effort 0 --width 30",
+  )
+}
+
+test "0:05 and 24:05 are a day apart, and the chart skips the time between" with scenarios {
+  trains = """
+    train,event,time,line,cars,from,usual
+    1M,arrive,0:05,Main,12,,1
+    2M,depart,0:15,Main,12,1M,1
+    3M,arrive,23:55,Main,12,,1
+    4M,depart,24:15,Main,12,3M,1
+    """
+  stdout = """
+    OCCUPATION
+    > arriving   = standing   < departing   ~ moving to or from a siding
+
+            00:00     00:10
+                1M > 2M
+    1 (12)  :...>==========<....
+    2 (8)   :.........:.........
+    S (8)   :.........:.........
+
+            23:40     23:50
+                          3M > 4M
+    1 (12)  :.........:...>=====
+    2 (8)   :.........:.........
+    S (8)   :.........:.........
+
+            24:00     24:10
+            3M > 4M
+    1 (12)  ===============<....
+    2 (8)   :.........:.........
+    S (8)   :.........:.........
+
+    PLAN
+    Time   Train  Cars  Move          Platform  Path  Notes
+    00:05  1M       12  in from Main  1         In1
+    00:15  2M       12  out to Main   1         Out1  formed from 1M
+    23:55  3M       12  in from Main  1         In1
+    24:15  4M       12  out to Main   1         Out1  formed from 3M
+
+    Placed 4 of 4 trains.
+    Moved from their usual platforms: 0
+    Trips to a siding: 0
+    Long layovers at a platform: 0
+
+    """
+  expect_result(through_layout, trains, CommandResult { stdout }, "--width 20")
+}
+
+test "turns that couldn't run in an empty station are told why" with scenarios {
+  trains = """
+    train,event,time,line,cars,from,usual
+    9001M,arrive,9:05,Main,8,,
+    9003M,arrive,9:10,Main,6,,
+    9002M,depart,9:20,Main,14,9001M+9003M,
+    9005M,arrive,9:30,Main,10,,
+    9302M,depart,9:40,Branch,10,9005M,
+    """
+  stdout = """
+    OCCUPATION
+    > arriving   = standing   < departing   ~ moving to or from a siding
+
+    PLAN
+    Time  Train  Cars  Move  Platform  Path  Notes
+
+    LEFT OUT
+    9001M+9003M > 9002M (09:05-09:20)
+      No platform is long enough for 14 cars.
+
+    9005M > 9302M (09:30-09:40)
+      9302M has no path to Branch from a platform for 10 cars.
+
+    Placed 0 of 5 trains.
+    Moved from their usual platforms: 0
+    Trips to a siding: 0
+    Long layovers at a platform: 0
+
+    """
+  expect_result(through_layout, trains, CommandResult { exit_code: 1, stdout }, "")
 }
 
 test "an empty timetable has an empty plan" with scenarios {

@@ -6,7 +6,7 @@ import ./main { expect_result, joining, refusal, with_files }
 import ./offer
 import ./planner
 import ./report
-import ./samples { header, small_layout }
+import ./samples { header, small_layout, through_layout }
 import ./station_file
 import ./timetable
 import ./turn
@@ -23,6 +23,56 @@ test "bad input is refused with its file and line, and no plan" with scenarios {
     expect run_command("station").exit_code == 2
     expect run_command("--help").stdout.contains("usage")
   })
+}
+
+test "a file from a Japanese spreadsheet is read, and its names line up" with scenarios {
+  trains = "\u{feff}備考,Train,Time,Event,Line,Cars,Usual,From\r\n"
+    + "臨時,あおば１号,９：０５,Arrive,Main,１２,,\r\n"
+    + ",,,,,,,\r\n"
+    + ",あおば２号,9:15:30,depart,Main,12,,あおば1号\r\n"
+  stdout = """
+    OCCUPATION
+    > arriving   = standing   < departing   ~ moving to or from a siding
+
+            09:00     09:10     09:20
+                あおば1号 > あおば2号
+    1 (12)  :...>==========<<...:.........
+    2 (8)   :.........:.........:.........
+    S (8)   :.........:.........:.........
+
+    PLAN
+    Time      Train      Cars  Move          Platform  Path  Notes
+    09:05     あおば1号    12  in from Main  1         In1
+    09:15:30  あおば2号    12  out to Main   1         Out1  formed from あおば1号
+
+    Placed 2 of 2 trains.
+    Moved from their usual platforms: 0
+    Trips to a siding: 0
+    Long layovers at a platform: 0
+
+    """
+  expect_result(through_layout, trains, CommandResult { stdout })
+}
+
+test "a join whose cars don't add up is refused" with scenarios {
+  trains = """
+    train,event,time,line,cars,from,usual
+    101M,arrive,9:05,Main,4,,1
+    103M,arrive,9:10,Main,4,,1
+    102M,depart,9:20,Main,9,101M+103M,1
+    """
+  message = "trains:4: the cars don't match: 101M (4) + 103M (4) in, but 102M (9) out"
+  expect_result(through_layout, trains, refusal(message))
+}
+
+test "a misspelled section is refused" with scenarios {
+  layout = through_layout.replace("via Single", "via Singel")
+  trains = """
+    train,event,time,line,cars,from,usual
+    101M,arrive,9:05,Main,8,,1
+    102M,depart,9:15,Main,8,101M,1
+    """
+  expect_result(layout, trains, refusal("station:11: Singel isn't declared above this line"))
 }
 
 fn damaged(text: Str, position: Int, new_byte: u8?) -> Text {
@@ -83,6 +133,17 @@ test "ditto marks that would give one train another's time are refused" with sce
 
     """
   expect_result(two_platforms, trains, refusal("trains:3: {stray_quote}"))
+}
+
+test "ditto marks side by side are refused" with scenarios {
+  trains = """
+    train,event,time,line,cars,from,usual,crew,stock,notes
+    1M,arrive,9:05,Main,8,,1,Minato,E5,holiday
+    2M,depart,9:10,Main,8,1M,1,Minato,E5,holiday
+    3M,arrive,9:20,Main,8,,1,",","
+    4M,depart,9:25,Main,8,3M,1,",","
+    """
+  expect_result(through_layout, trains, refusal("trains:4: {stray_quote}"))
 }
 
 test "a quoted note may have many commas, several lines or a ditto mark" with scenarios {

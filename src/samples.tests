@@ -24,6 +24,22 @@ pub const small_layout = """
   path 2S between 2 and S takes 1m via Z
   """
 
+// The way from platform 1 to the siding runs through platform 2.
+pub const through_layout = """
+  margin 1m
+  lines Main Branch
+  sections In Out Single Yard
+  platform 1 12 cars
+  platform 2 8 cars
+  siding S 8 cars
+  path In1 from Main to 1 takes 60s via In
+  path In2 from Main to 2 takes 60s via In
+  path Out1 from 1 to Main takes 60s via Out
+  path Out2 from 2 to Main takes 60s via Out
+  path B2 between Branch and 2 takes 90s via Single
+  path Y1 between 1 and S takes 2m via Yard 2
+  """
+
 // Only platform 1 takes 12 cars. The branch comes to platform 2, and the others reach the siding.
 pub fn holiday_layout(platforms: Int) -> Text {
   var text = "margin 1m\nlines Main Branch\nsections In Out Single Yard\n"
