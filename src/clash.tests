@@ -1,8 +1,9 @@
 import ./model
 import ./planner
+import ./worlds
 
 test "the search decides whether turns can all fit, as the model does" (seed: u32) {
-  world = model.world(seed, 6, each(model.Style.all))
+  world = worlds.draw(seed, 6, each(worlds.Style.all))
   plan = planner.make_plan(world.station, world.turns, 0)
   choices = world.turns.map(turn => model.options(world.station, turn))
   var group = List<Size>()

@@ -1,5 +1,6 @@
 import ./model
 import ./planner
+import ./worlds
 
 // Whether the model can fit the turn into the plan once the withdrawn turns are gone.
 fn fits_without(plan: Plan, left_out: Size, withdrawn: [Size]) -> Bool {
@@ -14,7 +15,7 @@ fn fits_without(plan: Plan, left_out: Size, withdrawn: [Size]) -> Bool {
 }
 
 test "the model agrees with each diagnosis, and needs every blocker withdrawn" (seed: u32) {
-  world = model.world(seed, 6, each(model.Style.all))
+  world = worlds.draw(seed, 6, each(worlds.Style.all))
   plan = planner.make_plan(world.station, world.turns, 1)
   for index, entry in plan.entries {
     if entry.stops is not none { continue }
@@ -31,7 +32,7 @@ test "the model agrees with each diagnosis, and needs every blocker withdrawn" (
 }
 
 test "the margin is blamed just if the turn would fit an empty station without it" (seed: u32) {
-  world = model.world(seed, 6, each(model.Style.all))
+  world = worlds.draw(seed, 6, each(worlds.Style.all))
   plan = planner.make_plan(world.station, world.turns, 0)
   for index, entry in plan.entries {
     if entry.stops is not none { continue }
@@ -45,7 +46,7 @@ test "the margin is blamed just if the turn would fit an empty station without i
 }
 
 test "the model can't fit the turns of a conflict either" (seed: u32) {
-  world = model.world(seed, 7, each(model.Style.all))
+  world = worlds.draw(seed, 7, each(worlds.Style.all))
   plan = planner.make_plan(world.station, world.turns, 0)  // A poor plan invites a false conflict.
   for index, entry in plan.entries {
     if entry.stops is not none { continue }
@@ -62,7 +63,7 @@ test "the model can't fit the turns of a conflict either" (seed: u32) {
 }
 
 test "each turn of a crowd needs one of the tracks that it names, at its moment" (seed: u32) {
-  world = model.world(seed, 7, each(model.Style.all))
+  world = worlds.draw(seed, 7, each(worlds.Style.all))
   plan = planner.make_plan(world.station, world.turns, 0)
   for index, entry in plan.entries {
     if entry.stops is not none { continue }

@@ -4,6 +4,7 @@ import ./model
 import ./planner
 import ./samples { at, describe, header, small_station, turns_of }
 import ./timetable
+import ./worlds
 
 // Only platform 1 is long enough for any of these, and the regular turn has it until 9:10.
 const queueing = """
@@ -68,8 +69,8 @@ fn shrunk_move(move: Move, stretch: Int) -> Move {
   expect move.start % stretch == 0
   Move {
     ..move,
-    start: move.start / stretch + model.midnight,
-    end: move.end / stretch + model.midnight,
+    start: move.start / stretch + worlds.midnight,
+    end: move.end / stretch + worlds.midnight,
   }
 }
 
@@ -87,10 +88,10 @@ fn option_for(options: [model.Option], stops: Itinerary, stretch: Int) -> model.
 }
 
 // Returns how many turns had an offer, and how many that may be moved had none.
-fn compare_with_model(seed: Int, style: model.Style) -> (Int, Int) {
-  small = model.holiday_world(seed, 5, style)
+fn compare_with_model(seed: Int, style: worlds.Style) -> (Int, Int) {
+  small = worlds.draw_holiday(seed, 5, style)
   max_shift: Minutes = if style is :plain { 2 } else { 1 }
-  model.World { station, turns } = model.stretched(small, 60)
+  worlds.World { station, turns } = worlds.stretched(small, 60)
   plan = planner.make_plan(station, turns, 0)
   amended = add_to(plan, max_shift)
   var taken = List<model.Option>(), regular = List<Size>(), extra = List<Size>()
@@ -108,7 +109,7 @@ fn compare_with_model(seed: Int, style: model.Style) -> (Int, Int) {
   var offers = 0, refusals = 0
   for index in regular + extra {
     original = small.turns[index]
-    candidates = model.all_shifts(small.station, original, max_shift, 1, model.midnight)
+    candidates = model.all_shifts(small.station, original, max_shift, 1, worlds.midnight)
     best = model.best_shifts(candidates, shifts => {
       moved = turn.group(model.shifted(original, shifts, 1))[0]
       model.best_cost(model.options(small.station, moved), taken)
@@ -139,12 +140,12 @@ fn compare_with_model(seed: Int, style: model.Style) -> (Int, Int) {
 }
 
 test "each turn gets the model's best offer, and none only if the model has none" (seed: u32) {
-  _ = compare_with_model(seed, each(model.Style.all))
+  _ = compare_with_model(seed, each(worlds.Style.all))
 }
 
 // Otherwise the test above could pass without meeting both.
 test "drawn worlds have turns with an offer, and turns without" {
-  style = each(model.Style.all)
+  style = each(worlds.Style.all)
   counts = List.filled_by(100, seed => compare_with_model(seed, style))
   expect counts.sum(count => count.0) >= 10 and counts.sum(count => count.1) >= 10
 }

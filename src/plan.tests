@@ -3,6 +3,7 @@ import ./model
 import ./samples { at, fixed_turns_of, small_layout, small_station, turns_of }
 import ./station { PathId }
 import ./station_file
+import ./worlds
 
 fn place(name: Str) -> PlaceId {
   small_station().find(name) else panic("the test names a place")
@@ -100,7 +101,7 @@ test "a platform is held all the time that a train stands there" {
 }
 
 test "the check accepts just the pairs of itineraries that the model does" (seed: u32) {
-  world = model.world(seed, 2, each(model.Style.all))
+  world = worlds.draw(seed, 2, each(worlds.Style.all))
   var rng = random.new(seed)
   firsts = model.options(world.station, world.turns[0])
   seconds = model.options(world.station, world.turns[1])
@@ -116,7 +117,7 @@ test "the check accepts just the pairs of itineraries that the model does" (seed
 }
 
 test "the check accepts just the itineraries that keep the margin in the model" (seed: u32) {
-  model.World { station, turns } = model.world(seed, 4, each(model.Style.all))
+  worlds.World { station, turns } = worlds.draw(seed, 4, each(worlds.Style.all))
   var rng = random.new(seed)
   for turn in turns {
     for option in rng.sample(model.drivable_options(station, turn), 20) {

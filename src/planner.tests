@@ -1,8 +1,9 @@
-import ./model { World }
+import ./model
 import ./samples { describe, fixed_turns_of, small_station, turns_of }
 import ./station { PlaceId }
 import ./station_file
 import ./timetable { Train }
+import ./worlds
 
 fn planned(rows: Str, effort: Effort = default_effort) -> List<Text> {
   station = small_station()
@@ -123,7 +124,7 @@ fn chosen_options(plan: Plan, choices: [List<model.Option>]) -> List<model.Optio
 }
 
 test "the plan is safe by the model, and no turn could do better beside the rest" (seed: u32) {
-  world = model.world(seed, 6, each(model.Style.all))
+  world = worlds.draw(seed, 6, each(worlds.Style.all))
   plan = make_plan(world.station, world.turns, 2)
   expect plan.entries.map(entry => entry.turn) == world.turns
 
@@ -141,10 +142,10 @@ test "the plan is safe by the model, and no turn could do better beside the rest
 test "in small stations, every train is placed whenever the model can place them all" {
   set_time_limit(120s)
   effort: Effort = each(1, default_effort)
-  style = each(model.Style.all)
+  style = each(worlds.Style.all)
   var possible = 0
   for seed in 0..500 {
-    world = model.world(seed, if style is :tight { 3 } else { 4 }, style)
+    world = worlds.draw(seed, if style is :tight { 3 } else { 4 }, style)
     if not model.can_all_fit(world.turns.map(turn => model.options(world.station, turn))) {
       continue
     }
@@ -168,15 +169,15 @@ fn placed_set(plan: Plan) -> u64 {
 // Returns whether fewer trains could be left out, by the aims, if extra turns could keep a regular
 // one out.
 fn compare_left_out(seed: Int) -> Bool {
-  world = model.world(seed, 7, :announced)
-  sets = model.fitting_sets(world)
-  allowed = sets.filter(set => not model.keeps_regular_out(world, sets, set))
+  world = worlds.draw(seed, 7, :announced)
+  sets = model.fitting_sets(world.station, world.turns)
+  allowed = sets.filter(set => not model.keeps_regular_out(world.turns, sets, set))
   set = placed_set(make_plan(world.station, world.turns))
   expect (seed, allowed.has(set)) == (seed, true)
 
-  missing = model.missing(world, set)
-  expect (seed, allowed.any(other => model.missing(world, other) < missing)) == (seed, false)
-  sets.any(other => model.missing(world, other) < missing)
+  missing = model.missing(world.turns, set)
+  expect (seed, allowed.any(other => model.missing(world.turns, other) < missing)) == (seed, false)
+  sets.any(other => model.missing(world.turns, other) < missing)
 }
 
 // It's a search, so these seeds are fixed. Of the first 3,000, it leaves out a train too many in
@@ -194,7 +195,7 @@ test "a regular turn that has given way isn't then kept out by extra turns alone
 
 // With fixed trains they may, where other regular turns are in the way too.
 test "extra trains never cost the regular service a train" (seed: u32) {
-  world = model.world(seed, 6, each(model.Style.all.filter(style => style is not :announced)))
+  world = worlds.draw(seed, 6, each(worlds.Style.all.filter(style => style is not :announced)))
   alone = make_plan(world.station, world.turns.filter(turn => turn.has_regular_train()), 1)
   expect regular_left_out(make_plan(world.station, world.turns, 1)) <= regular_left_out(alone)
 }
@@ -205,7 +206,7 @@ fn regular_left_out(plan: Plan) -> Int {
 }
 
 test "the regular service gets the same search with extra trains as without" {
-  world = model.world(974841543, 6, :plain)
+  world = worlds.draw(974841543, 6, :plain)
   expect regular_left_out(make_plan(world.station, world.turns, 1)) <= regular_left_out(
     make_plan(world.station, world.turns.filter(turn => turn.has_regular_train()), 1)
   )
@@ -296,7 +297,7 @@ test "a path that the search tried and gave up doesn't keep a train off its firs
 }
 
 // The search seldom ends on a bad plan, so this hands its last step an arbitrary one.
-fn settled_from_anywhere(world: model.World, seed: Int) -> Plan {
+fn settled_from_anywhere(world: worlds.World, seed: Int) -> Plan {
   var search = Search(world.station, world.turns), rng = random.new(seed)
   search.admitted = List.filled_by(world.turns.size, turn => Size(turn))
   for turn in rng.sample(search.admitted, world.turns.size) {
@@ -308,7 +309,7 @@ fn settled_from_anywhere(world: model.World, seed: Int) -> Plan {
 }
 
 test "a regular turn is never left out with only extra trains in its way" (seed: u32) {
-  world = model.world(seed, 7, each(model.Style.all))
+  world = worlds.draw(seed, 7, each(worlds.Style.all))
   choices = world.turns.map(turn => model.options(world.station, turn))
   for plan in [make_plan(world.station, world.turns, 1), settled_from_anywhere(world, seed)] {
     var kept = List<model.Option>()
@@ -338,7 +339,7 @@ fn is_as_prompt(one: Itinerary, other: Itinerary) -> Bool {
 }
 
 test "no turn could take an earlier path, or a longer trip, at the same cost" (seed: u32) {
-  world = model.world(seed, 6, each(model.Style.all))
+  world = worlds.draw(seed, 6, each(worlds.Style.all))
   choices = world.turns.map(turn => model.options(world.station, turn))
   for plan in [make_plan(world.station, world.turns, 1), settled_from_anywhere(world, seed)] {
     chosen = chosen_options(plan, choices)
@@ -357,7 +358,7 @@ test "no turn could take an earlier path, or a longer trip, at the same cost" (s
 test "plans in intricate worlds have trains that divide and then join, and use both sidings" {
   var divide_then_join = 0, two_trips = 0, both_sidings = 0, two_sidings_in_a_turn = 0
   for seed in 0..200 {
-    world = model.world(seed, 6, :intricate)
+    world = worlds.draw(seed, 6, :intricate)
     var used = Set<PlaceId>()
     for entry in make_plan(world.station, world.turns, 1).entries {
       stops = entry.stops else continue
@@ -395,7 +396,7 @@ fn delayed(turns: [Turn], seconds: Int) -> List<Turn> {
 
 // A drawn turn is over within a minute. The low effort leaves much to chance.
 test "hours that can't affect each other lose no more trains together than alone" (seed: u32) {
-  World { station, turns } = model.world(seed, 60, each(model.Style.all))
+  worlds.World { station, turns } = worlds.draw(seed, 60, each(worlds.Style.all))
   var rng = random.new(seed), hours = List.filled(3, List<Turn>())
   for turn in turns { hours[rng.below(3)].push(turn) }
 

@@ -1,40 +1,28 @@
 // These tests read the printed report on drawn timetables, as staff would. They never see the Plan.
 import random
 import ./clock
-import ./model
 import ./planner
 import ./station { PlaceId, Station, TrackPath }
 import ./timetable { Train }
-import ./turn
+import ./worlds
 
 data Case { station: Station, trains: List<Train>, options: chart.Options, report: Text }
 
-// One of the model's worlds, with each of its seconds stretched to as much as several minutes.
-fn drawn_case(seed: Int, style: model.Style) -> Case {
-  model.World { station: small, turns } = model.world(seed, 7, style)
+// A drawn world, with each of its seconds stretched to as much as several minutes.
+fn drawn_case(seed: Int, style: worlds.Style) -> Case {
+  small = worlds.draw(seed, 7, style)
   var rng = random.stream(seed, 1)
   stretch = rng.choice([20, 45, 60, 61, 150, 420]) else panic("there are choices")
   start =
     rng.choice([0, 9 * 3600 + rng.below(3600), 23 * 3600 + 3000]) else panic("there are choices")
-  station = Station {
-    places: small.places,
-    paths: small.paths.map(path => TrackPath { ..path, takes: path.takes * stretch }),
-    margin: small.margin * stretch,
-    dwell: small.dwell * stretch,
-    layover: small.layover * stretch,
-    turnround: small.turnround * stretch,
-  }
-
-  trains = turns.flat_map(turn => turn.trains).map(train => {
-    Train { ..train, time: start + (train.time - turns[0].first_time()) * stretch }
-  })
-
+  worlds.World { station, turns } =
+    worlds.stretched(small, stretch, origin: small.turns[0].first_time(), start: start)
   options = chart.Options { width: rng.between(10, 70), shows_sections: rng.chance(0.5) }
-  report = format(planner.make_plan(station, turn.group(trains), 1), options)
-  Case { station, trains, options, report }
+  report = format(planner.make_plan(station, turns, 1), options)
+  Case { station, trains: turns.flat_map(turn => turn.trains), options, report }
 }
 
-// The model ends each train's name, and so each turn's title, with the number of its turn.
+// Each drawn train's name, and so each turn's title, ends with the number of its turn.
 fn turn_of(name: Str) -> Text { name.last_bytes(1) }
 
 // A line's cells and their columns. Two or more spaces come between cells.
@@ -112,7 +100,7 @@ fn Case.left_out(self) -> List<Text> {
 }
 
 test "each train is in the table as published, or else is listed as left out" (seed: u32) {
-  case = drawn_case(seed, each(model.Style.all))
+  case = drawn_case(seed, each(worlds.Style.all))
   (table, left_out) = (case.table(), case.left_out())
   placed = table.filter(row => case.is_line(row.far_end))
   expect table.map(row => row.time).is_sorted()
@@ -141,7 +129,7 @@ test "each train is in the table as published, or else is listed as left out" (s
 }
 
 test "the table's lengths and notes agree with the cars that it has brought in" (seed: u32) {
-  case = drawn_case(seed, each(model.Style.all))
+  case = drawn_case(seed, each(worlds.Style.all))
   for _, rows in case.table().group_by(row => turn_of(row.train)) {
     var standing = 0
     for row in rows {
@@ -247,7 +235,7 @@ fn Case.symbols(self, table: [Listed], visits: [Visit], place: PlaceId, minute: 
 }
 
 test "each minute of the chart, and each label, shows what the table of moves says" (seed: u32) {
-  case = drawn_case(seed, each(model.Style.all))
+  case = drawn_case(seed, each(worlds.Style.all))
   table = case.table()
   visits = case.visits(table)
   for page in case.chart() {
@@ -271,7 +259,7 @@ test "each minute of the chart, and each label, shows what the table of moves sa
 }
 
 test "the chart has every track, on just the pages where a move starts or ends" (seed: u32) {
-  case = drawn_case(seed, each(model.Style.all))
+  case = drawn_case(seed, each(worlds.Style.all))
   width = case.options.width
   seconds = case.table().flat_map(row => [row.start(), row.end() - 1])
   pages = case.chart()

@@ -3,6 +3,7 @@ import ./model
 import ./samples { at, describe, small_layout, small_station, turns_of }
 import ./station_file
 import ./turn
+import ./worlds
 
 // The small station, while others hold each (place, from, to).
 fn holding(held: [(Text, Text, Text)]) -> Occupancy {
@@ -147,7 +148,7 @@ test "a trip needs no margin from a train that it has a car in common with" {
 }
 
 test "the router finds the best itinerary whenever the model has one" (seed: u32) {
-  world = model.world(seed, 5, each(model.Style.all))
+  world = worlds.draw(seed, 5, each(worlds.Style.all))
   var occupancy = Occupancy(world.station), placed = List<model.Option>()
   for index, turn in world.turns {
     options = model.options(world.station, turn)
@@ -223,8 +224,8 @@ test "later times win in a turn of many trains" {
 
 // Another test checks `route` against the model, and it's quick enough to try at every time.
 test "the best times are those that routing the turn at each of them finds" (seed: u32) {
-  small = model.holiday_world(seed, 8, each(model.Style.all))
-  model.World { station, turns } = model.stretched(small, [20, 45, 60, 90][seed % 4])
+  small = worlds.draw_holiday(seed, 8, each(worlds.Style.all))
+  worlds.World { station, turns } = worlds.stretched(small, [20, 45, 60, 90][seed % 4])
   var occupancy = Occupancy(station)
   for original in turns {
     max_shift = if original.trains.size > 3 { 2 } else { 5 }

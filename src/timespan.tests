@@ -1,8 +1,9 @@
 import ./itinerary
 import ./model
+import ./worlds
 
 test "every way that a turn could run is within its span" (seed: u32) {
-  world = model.world(seed, 3, each(model.Style.all))
+  world = worlds.draw(seed, 3, each(worlds.Style.all))
   for turn in world.turns {
     span = of_turn(world.station, turn)
     for option in model.options(world.station, turn) {
