@@ -14,12 +14,12 @@ const queueing = """
   I,depart,9:12,Main,12,H,
   """
 
-fn planned(rows: Str) -> Plan {
+fn small_plan(rows: Str) -> Plan {
   planner.make_plan(small_station(), turns_of(small_station(), rows))
 }
 
 fn offered(rows: Str, max_shift: Minutes) -> List<Text> {
-  add_to(planned(rows), max_shift).entries.map(entry => describe(small_station(), entry.stops))
+  add_to(small_plan(rows), max_shift).entries.map(entry => describe(small_station(), entry.stops))
 }
 
 test "each offer keeps clear of the plan, and of the offers before it" {
@@ -30,7 +30,7 @@ test "each offer keeps clear of the plan, and of the offers before it" {
 
 test "a turn with a regular train is taken first, and that train keeps its time" {
   rows = "{queueing}\nJ,arrive,9:08,Main,12,,\nK,depart,9:23,Main,12,J,1"
-  expect queue(planned(rows)) == [2, 1]
+  expect queue(small_plan(rows)) == [2, 1]
   expect offered(rows, 10) == ["M1 08:59, M1 09:08", "left out", "M1 09:10, M1 09:23"]
 }
 
@@ -61,7 +61,7 @@ test "the check refuses an offer that clashes with the plan, or goes beyond its 
 }
 
 test "the check refuses to change a turn that's placed" {
-  plan = planned(queueing)
+  plan = small_plan(queueing)
   expect checked(plan, [Entry { ..plan.entries[0], stops: none }, plan.entries[1]], 5) is none
 }
 

@@ -64,12 +64,12 @@ fn expresses(hours: [Int], cells: Str) -> Text {
   rows
 }
 
-fn planned(layout: Str, rows: Str) -> Plan {
+fn plan_at(layout: Str, rows: Str) -> Plan {
   station = station_file.parse(layout)
   planner.make_plan(station, fixed_turns_of(station, rows))
 }
 
-fn left_out(plan: Plan) -> List<Text> {
+fn left_out_titles(plan: Plan) -> List<Text> {
   plan.entries.filter(entry => entry.stops is none).map(entry => entry.turn.title())
 }
 
@@ -92,7 +92,7 @@ fn parked(local_turns: Int, hour: Int, express_hours: [Int], is_fixed: Bool) -> 
   rows = locals(local_turns, 10, n => usually(2 + n % 5, is_fixed))
     + long_stay("L", 372, hour * 60 + 2, 2, usually(1, is_fixed))
     + expresses(express_hours, usually(1, is_fixed))
-  planned(terminal(6), rows)
+  plan_at(terminal(6), rows)
 }
 
 test "a stay of eight hours gives way to three expresses" {
@@ -113,13 +113,13 @@ test "a stay of eight hours gives way to three expresses" {
 
 test "a fixed long stay gives way to two fixed expresses" {
   plan = parked(60, 11, [7, 10], true)
-  expect left_out(plan) == ["L1 > L2+L3"]
+  expect left_out_titles(plan) == ["L1 > L2+L3"]
   expect printed(plan).ends_with(summary(124, 127, 0, 0))
 }
 
 test "a stay of a whole day gives way to five expresses" {
   plan = parked(192, 21, [7, 10, 13, 16, 19], each(false, true))
-  expect left_out(plan) == ["L1 > L2+L3"]
+  expect left_out_titles(plan) == ["L1 > L2+L3"]
   expect printed(plan).ends_with(summary(394, 397, 0, 0))
 }
 
@@ -149,7 +149,7 @@ test "long stays and short ones cost the fewest trains, however many others run"
     if kind != 2 or platform == 1 { fewest = min(fewest, 1 + portions) }
   }
 
-  expect trains_left_out(planned(terminal(long + short, long), rows)) == fewest
+  expect trains_left_out(plan_at(terminal(long + short, long), rows)) == fewest
 }
 
 fn holiday(from: Int, to: Int, cells: Str) -> Text {
@@ -164,7 +164,7 @@ fn first_platforms(plan: Plan) -> Text {
 // Three of the first locals are fixed, so there's only one way for them all to take turns.
 test "every local moves to make room for an announced train" {
   rows = locals(36, 15, n => usually(1 + n % 5, 1 <= n <= 3)) + holiday(362, 552, ",1")
-  plan = planned(terminal(5), rows)
+  plan = plan_at(terminal(5), rows)
   expect first_platforms(plan) == "51{"2345".repeat(8)}234"
   expect printed(plan).ends_with(summary(74, 74, 56, 1))
 }
@@ -172,12 +172,12 @@ test "every local moves to make room for an announced train" {
 // No plan for all 50 moves fewer than 30.
 test "the locals make room for a holiday turn of 90 minutes, whether it's announced or not" {
   rows = locals(24, 20, n => usually(1 + n % 6)) + holiday(362, 452, each(",1", ","))
-  expect printed(planned(terminal(6), rows)).ends_with(summary(50, 50, 30, 1))
+  expect printed(plan_at(terminal(6), rows)).ends_with(summary(50, 50, 30, 1))
 }
 
 test "the locals make room for a holiday turn of four hours" {
   rows = locals(60, 10, n => usually(1 + n % 4)) + holiday(362, 602, ",1")
-  expect left_out(planned(terminal(4), rows)).is_empty()
+  expect left_out_titles(plan_at(terminal(4), rows)).is_empty()
 }
 
 // The locals could just keep to the other platforms by taking them in turn, and a few are fixed to
@@ -194,7 +194,7 @@ test "a stay of any length is placed if the locals could all make room for it" {
 
   from = 362 + 5 * rng.below(count / 2)
   rows.add(holiday(from, from + 5 * rng.between(2, count), [",", ",1", "1,", "1,1"][rng.below(4)]))
-  expect left_out(planned(terminal(platforms), rows)) == []
+  expect left_out_titles(plan_at(terminal(platforms), rows)) == []
 }
 
 // Each platform takes 12 cars, and has a track of its own.
@@ -239,15 +239,15 @@ fn evenings(hours: [Int]) -> Text {
 fn lost_in_evenings(hours: [Int]) -> List<Text> { hours.map(hour => "1M-{hour} > 2M-{hour}") }
 
 test "a crowded morning costs no fixed train in the evening" {
-  plan = planned(separate(7), crowded_morning(7) + evenings([20]))
-  expect left_out(plan) == ["M7 > N7", "1M-20 > 2M-20"]
+  plan = plan_at(separate(7), crowded_morning(7) + evenings([20]))
+  expect left_out_titles(plan) == ["M7 > N7", "1M-20 > 2M-20"]
   expect printed(plan).ends_with(summary(18, 22, 0, 7))
 }
 
 test "a crowded morning and ten such evening hours don't take long" {
   hours = List.filled_by(10, n => 11 + n)
-  plan = planned(separate(7), crowded_morning(7) + evenings(hours))
-  expect left_out(plan) == ["M7 > N7"] + lost_in_evenings(hours)
+  plan = plan_at(separate(7), crowded_morning(7) + evenings(hours))
+  expect left_out_titles(plan) == ["M7 > N7"] + lost_in_evenings(hours)
   expect printed(plan).ends_with(summary(54, 76, 0, 7))
 }
 
@@ -287,5 +287,5 @@ test "a morning of any size costs the evening nothing, even if a stay links the 
   )
   spare = usually(size + 1, true)
   rows = morning + evenings([19, 20]) + long_stay("L", 300, 1380, 1, spare)
-  expect left_out(planned(layout, rows))[1..] == lost_in_evenings([19, 20])
+  expect left_out_titles(plan_at(layout, rows))[1..] == lost_in_evenings([19, 20])
 }

@@ -5,7 +5,8 @@ import ./station_file
 import ./timetable { Train }
 import ./worlds
 
-fn planned(rows: Str, effort: Effort = default_effort) -> List<Text> {
+// Each turn's title and moves, in the small station.
+fn itineraries(rows: Str, effort: Effort = default_effort) -> List<Text> {
   station = small_station()
   plan = make_plan(station, turns_of(station, rows), effort)
   plan.entries.map(entry => "{entry.turn.title()}: {describe(station, entry.stops)}")
@@ -14,14 +15,14 @@ fn planned(rows: Str, effort: Effort = default_effort) -> List<Text> {
 const regular = "A,arrive,9:00,Main,8,,1\nX,depart,9:08,Main,8,A,1\n"
 
 test "a regular train keeps its platform when a holiday train can go elsewhere" {
-  expect planned("H,arrive,8:55,Main,8,,\nI,depart,9:04,Main,8,H,\n{regular}")
+  expect itineraries("H,arrive,8:55,Main,8,,\nI,depart,9:04,Main,8,H,\n{regular}")
     == ["H > I: M2 08:54, M2 09:04", "A > X: M1 08:59, M1 09:08"]
 }
 
 test "a regular train gives up its platform to a holiday train that fits nowhere else" {
   rows = "H,arrive,8:55,Main,12,,\nI,depart,9:04,Main,12,H,\n{regular}"
-  expect planned(rows) == ["H > I: M1 08:54, M1 09:04", "A > X: M2 08:59, M2 09:08"]
-  expect planned(rows, effort: 0) == ["H > I: left out", "A > X: M1 08:59, M1 09:08"]
+  expect itineraries(rows) == ["H > I: M1 08:54, M1 09:04", "A > X: M2 08:59, M2 09:08"]
+  expect itineraries(rows, effort: 0) == ["H > I: left out", "A > X: M1 08:59, M1 09:08"]
 }
 
 test "a regular train isn't left out, even to fit two holiday trains" {
@@ -33,7 +34,7 @@ test "a regular train isn't left out, even to fit two holiday trains" {
     J,arrive,9:10,Main,12,,
     K,depart,9:15,Main,12,J,
     """
-  expect planned(rows) == ["H > I: left out", "A > X: M1 08:59, M1 09:20", "J > K: left out"]
+  expect itineraries(rows) == ["H > I: left out", "A > X: M1 08:59, M1 09:20", "J > K: left out"]
 }
 
 test "two layovers share the one siding, though each would take it at the other's time" {
@@ -47,11 +48,11 @@ test "two layovers share the one siding, though each would take it at the other'
     D,arrive,10:30,Branch,8,,2
     W,depart,10:35,Branch,8,D,2
     """
-  expect not planned(rows).any(line => line.ends_with("left out"))
+  expect not itineraries(rows).any(line => line.ends_with("left out"))
 }
 
 // The titles of the turns that are placed. These rows have a cell for `fixed`.
-fn placed(rows: Str, effort: Effort = default_effort) -> List<Text> {
+fn placed_titles(rows: Str, effort: Effort = default_effort) -> List<Text> {
   plan = make_plan(small_station(), fixed_turns_of(small_station(), rows), effort)
   plan.entries.filter(entry => entry.stops is not none).map(entry => entry.turn.title())
 }
@@ -71,19 +72,19 @@ fn three_in_a_row(first: Str, second: Str, third: Str) -> Text {
 test "a fixed turn is kept before two of its kind that aren't fixed, even in a first fit" {
   usual = each("", "1")
   effort: Effort = each(0, default_effort)
-  expect placed(three_in_a_row("{usual},", "{usual},1", "{usual},"), effort) == ["A > X"]
+  expect placed_titles(three_in_a_row("{usual},", "{usual},1", "{usual},"), effort) == ["A > X"]
 }
 
 test "the fewest fixed trains are left out, and then the other aims decide" {
   usual = each("", "1")
   fixed = "{usual},1"
-  expect placed(three_in_a_row("{usual},", fixed, fixed)) == ["H > I", "J > K"]
-  expect placed(three_in_a_row(fixed, fixed, fixed)) == ["H > I", "J > K"]
+  expect placed_titles(three_in_a_row("{usual},", fixed, fixed)) == ["H > I", "J > K"]
+  expect placed_titles(three_in_a_row(fixed, fixed, fixed)) == ["H > I", "J > K"]
 }
 
 test "fixed extra turns don't keep a regular one out, whether it's fixed or not" {
   effort: Effort = each(0, 1, default_effort)
-  expect placed(three_in_a_row(",1", each("1,", "1,1"), ",1"), effort) == ["A > X"]
+  expect placed_titles(three_in_a_row(",1", each("1,", "1,1"), ",1"), effort) == ["A > X"]
 }
 
 // With A moved to platform 1 for H, only regular trains would be in B's way.
@@ -96,8 +97,9 @@ test "a fixed extra turn doesn't keep a regular one out by moving another" {
     H,arrive,9:04,Branch,8,,,2
     I,depart,9:10,Branch,8,H,,2
     """
-  expect placed(rows) == ["A > X", "B > Y"]
-  expect placed(rows.replace("12,,1,", "12,,,").replace("12,B,1,", "12,B,,")) == ["A > X", "H > I"]
+  expect placed_titles(rows) == ["A > X", "B > Y"]
+  expect placed_titles(rows.replace("12,,1,", "12,,,").replace("12,B,1,", "12,B,,"))
+    == ["A > X", "H > I"]
 }
 
 // A and H can't both run, so one is kept out by a regular turn whichever is placed.
@@ -105,15 +107,15 @@ test "of two regular turns that clash, the smaller is kept if that fits a fixed 
   (fixed, expected) = each(("1", "H > I, J > K"), ("", "A > X+Y"))
   rows = three_in_a_row("1,", "1,", ",{fixed}")
     .replace("X,depart,9:20,Main,12,A,1,", "X,depart,9:18,Main,2,A,1,\nY,depart,9:20,Main,10,A,1,")
-  expect placed(rows).join(", ") == expected
+  expect placed_titles(rows).join(", ") == expected
 }
 
 test "a fixed extra train in a regular turn counts against another regular turn" {
   rows = three_in_a_row("1,", "1,", "1,").replace("12,A,1,", "12,A,,1")
-  expect placed(rows) == ["A > X"]
+  expect placed_titles(rows) == ["A > X"]
 }
 
-fn left_out(plan: Plan) -> Int { plan.entries.count(entry => entry.stops is none) }
+fn count_left_out(plan: Plan) -> Int { plan.entries.count(entry => entry.stops is none) }
 
 // The model's option for each turn. One that's left out holds nothing.
 fn chosen_options(plan: Plan, choices: [List<model.Option>]) -> List<model.Option> {
@@ -151,7 +153,7 @@ test "in small stations, every train is placed whenever the model can place them
     }
 
     possible += 1
-    expect (seed, left_out(make_plan(world.station, world.turns, effort))) == (seed, 0)
+    expect (seed, count_left_out(make_plan(world.station, world.turns, effort))) == (seed, 0)
   }
 
   expect possible >= 30

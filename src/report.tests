@@ -91,7 +91,7 @@ fn Case.table(self) -> List<Listed> {
 }
 
 // The trains in the headings of the turns that are left out.
-fn Case.left_out(self) -> List<Text> {
+fn Case.left_out_names(self) -> List<Text> {
   headings =
     @text_after("LEFT OUT").lines().filter(line => line.has('(') and not line.starts_with(" "))
   headings.flat_map(
@@ -101,7 +101,7 @@ fn Case.left_out(self) -> List<Text> {
 
 test "each train is in the table as published, or else is listed as left out" (seed: u32) {
   case = drawn_case(seed, each(worlds.Style.all))
-  (table, left_out) = (case.table(), case.left_out())
+  (table, left_out) = (case.table(), case.left_out_names())
   placed = table.filter(row => case.is_line(row.far_end))
   expect table.map(row => row.time).is_sorted()
   expect (placed.map(row => row.train) + left_out).sorted()
