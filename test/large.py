@@ -1,7 +1,7 @@
 #!/usr/bin/env python3
-"""Plans a full day at a busy terminal with the built program, and checks the printed plan.
+"""Plans full days at a busy terminal with the built program, and checks the printed plans.
 
-The timetable is made by packing random trains into the station, so a plan for all of it exists.
+Each timetable starts by packing random trains into the station, so a plan for all of those exists.
 """
 import os
 import random
@@ -10,6 +10,7 @@ import subprocess
 import time
 from collections import defaultdict
 from itertools import combinations
+from typing import NamedTuple
 
 MARGIN, DWELL, TURNROUND = 60, 180, 600
 PLATFORMS = {f"{n}": cars for n, cars in enumerate([16, 16, 12, 12, 12, 10, 10, 8, 8, 8], 1)}
@@ -175,7 +176,7 @@ def check(rows, output):
     return placed
 
 
-def left_out(output):
+def left_out_names(output):
     headings = re.findall(r"^\S.*(?= \()", output.partition("LEFT OUT\n")[2], re.M)
     return set(re.findall(r"\w+", " ".join(headings)))
 
@@ -209,36 +210,64 @@ def count_fixed(fixed, output):
     return len(rows)
 
 
-def aims(rows, placed, output, fixed=()):
+class Aims(NamedTuple):
     """The counts that a plan is judged by, in order. Each day's limit is what a search once reached."""
+    fixed_lost: int
+    regular_lost: int
+    extra_lost: int
+    moved: int
+    long_layovers: int
+    trips: int
+
+
+def aims(rows, placed, output, fixed=()):
+    def summary_count(words):
+        return int(re.search(rf"^{words}.*: (\d+)$", output, re.M)[1])
+
     lost = [(name, usual) for name, *_, usual in rows if name not in placed]
-    regular = sum(bool(usual) for _, usual in lost)
-    counts = [int(re.search(rf"^{words}.*: (\d+)$", output, re.M)[1]) for words in ("Moved", "Long layovers", "Trips")]
-    return (sum(name in fixed for name, _ in lost), regular, len(lost) - regular, *counts)
+    return Aims(
+        fixed_lost=sum(name in fixed for name, _ in lost),
+        regular_lost=sum(bool(usual) for _, usual in lost),
+        extra_lost=sum(not usual for _, usual in lost),
+        moved=summary_count("Moved"),
+        long_layovers=summary_count("Long layovers"),
+        trips=summary_count("Trips"),
+    )
 
 
-def main():
+def packed_day():
+    """The station is as full as it can be packed, and every train is placed."""
     rows = timetable(1, hours=19, tries_per_hour=2000)
     result = run(rows)
     assert len(rows) > 900 and len(check(rows, result.stdout)) == len(rows) and result.returncode == 0
 
+
+def overbooked_day():
+    """Only extra trains are left out, and each of them is listed."""
     rows = timetable(2, hours=19, tries_per_hour=100, overbooked=100)
     result = run(rows)
     placed = check(rows, result.stdout)
-    listed = left_out(result.stdout)
+    listed = left_out_names(result.stdout)
     assert result.returncode == 1
     for name, *_, usual in rows:
         assert name in placed or (name in listed and not usual), name
-    assert aims(rows, placed, result.stdout) <= (0, 0, 45, 55, 0, 33)
+    limit = Aims(fixed_lost=0, regular_lost=0, extra_lost=45, moved=55, long_layovers=0, trips=33)
+    assert aims(rows, placed, result.stdout) <= limit
 
-    # At this gap, a portion only keeps the margin from the next by the quickest paths.
+
+def day_of_close_portions():
+    """At this gap, a portion only keeps the margin from the next by the quickest paths."""
     rows = timetable(3, hours=19, tries_per_hour=100, gap=105)
     result = run(rows)
     placed = check(rows, result.stdout)
     assert sum(name[-1] in "BY" for name in placed) >= 20
-    assert placed | left_out(result.stdout) == {row[0] for row in rows}
-    assert aims(rows, placed, result.stdout) <= (0, 5, 0, 13, 1, 15)
+    assert placed | left_out_names(result.stdout) == {row[0] for row in rows}
+    limit = Aims(fixed_lost=0, regular_lost=5, extra_lost=0, moved=13, long_layovers=1, trips=15)
+    assert aims(rows, placed, result.stdout) <= limit
 
+
+def day_with_offers():
+    """Twenty long turns need new times. Neither --offer nor an empty `fixed` column changes the plan."""
     rng = random.Random(4)
     rows = timetable(4, hours=19, tries_per_hour=25) + [row for n in range(20) for row in crowded_turn(rng, n)]
     plain = run(rows).stdout
@@ -254,15 +283,24 @@ def main():
 
     assert run(rows, fixed={}).stdout == plain
 
-    # All the regular turns fit at their usual platforms, so no fixed extra train may keep one out.
+
+def day_with_fixed_trains():
+    """All the regular turns fit at their usual platforms, so no fixed extra train may keep one out."""
     rows = timetable(5, hours=19, tries_per_hour=100, overbooked=50)
     fixed = announce(random.Random(5), rows)
     output = run(rows, "--offer", "30", fixed=fixed).stdout
     placed = check(rows, output)
     assert all(name in placed for name, *_, usual in rows if usual)
-    assert aims(rows, placed, output, fixed) <= (62, 0, 125, 13, 1, 28)
+    limit = Aims(fixed_lost=62, regular_lost=0, extra_lost=125, moved=13, long_layovers=1, trips=28)
+    assert aims(rows, placed, output, fixed) <= limit
     assert check_offers(rows, output, 30) >= 1
     assert count_fixed(fixed, output) > len(placed & set(fixed)) >= 100
+
+
+def main():
+    for day in (packed_day, overbooked_day, day_of_close_portions, day_with_offers, day_with_fixed_trains):
+        print(day.__name__)
+        day()
 
 
 if __name__ == "__main__":
