@@ -75,19 +75,7 @@ fn diagnose_alone(station: Station, turn: Turn) -> Diagnosis {
     }
 
     if not station.places.any(place => place.is_platform_for(cars)) { return :too_long(cars) }
-    has_path = station.paths.any(path => {
-      (line, platform) = if train.event is :arrive {
-        (path.from, path.to)
-      } else {
-        (path.to, path.from)
-      }
-
-      line == train.line
-        and train.may_use(platform)
-        and station.places[platform].is_platform_for(cars)
-    })
-
-    if has_path { continue }
+    if station.paths.any(path => train.can_take(station, path, cars)) { continue }
     return if train.fixed is some(fixed) {
       :fixed_no_path(train, fixed)
     } else {

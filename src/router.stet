@@ -122,22 +122,17 @@ fn Router.search(self) -> Itinerary? {
   stops
 }
 
-// Every clear path for this train, to or from a platform that it may use and that's long enough, at
-// each time that it may take. They're in order of path, and then of time.
+// Every path that this train can take, at each of its times for which the path is clear. They're in
+// order of path, and then of time.
 fn Router.find_choices(self, index: Size) -> List<Choice> {
   train = @turn.trains[index]
   cars = @turn.cars_at(index)
   reach = train.reach(@max_shift)
   var choices = List<Choice>()
   for id: PathId, path in @station.paths {
-    (line, platform, lead) = match train.event {
-      :arrive => (path.from, path.to, Int(path.takes))
-      :depart => (path.to, path.from, 0)
-    }
-
-    if line != train.line or not @station.places[platform].is_platform_for(cars) { continue }
-    if not train.may_use(platform) { continue }
-
+    if not train.can_take(@station, path, cars) { continue }
+    platform = train.platform_of(path)
+    lead = if train.event is :arrive { Int(path.takes) } else { 0 }
     for shift in -reach..=reach {
       time = Time.of(train.time + shift * 60) else continue
       move = Move { path: id, start: time - lead, end: time - lead + path.takes }

@@ -16,17 +16,7 @@ fn longest_move(station: Station, turn: Turn, index: Size) -> Int {
   cars = turn.cars_at(index)
   var longest = 0
   for path in station.paths {
-    (line, platform) = if train.event is :arrive {
-      (path.from, path.to)
-    } else {
-      (path.to, path.from)
-    }
-
-    if line == train.line
-        and train.may_use(platform)
-        and station.places[platform].is_platform_for(cars) {
-      longest = max(longest, path.takes)
-    }
+    if train.can_take(station, path, cars) { longest = max(longest, path.takes) }
   }
 
   longest

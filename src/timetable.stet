@@ -2,7 +2,7 @@
 import csv
 import ./clock { Time }
 import ./input { Cars, Mistake }
-import ./station { PlaceId, Station }
+import ./station { PlaceId, Station, TrackPath }
 
 pub type Event = arrive | depart
 
@@ -25,6 +25,20 @@ pub fn Train.is_regular(self) -> Bool { @usual is not none }
 pub fn Train.is_fixed(self) -> Bool { @fixed is not none }
 
 pub fn Train.may_use(self, platform: PlaceId) -> Bool { @fixed is none or @fixed == platform }
+
+// The end of the path at which the train would stand.
+pub fn Train.platform_of(self, path: TrackPath) -> PlaceId {
+  if @event is :arrive { path.to } else { path.from }
+}
+
+// Whether the path runs the right way between the train's line and a platform that it may use, and
+// that takes this many cars. The router chooses among these paths, and a turn's timespan has to
+// allow for the slowest of them, or parts that are planned separately could clash.
+pub fn Train.can_take(self, station: Station, path: TrackPath, cars: Int) -> Bool {
+  line = if @event is :arrive { path.from } else { path.to }
+  platform = @platform_of(path)
+  line == @line and @may_use(platform) and station.places[platform].is_platform_for(cars)
+}
 
 pub fn Train.may_move(self) -> Bool { @reach(1) > 0 }
 
