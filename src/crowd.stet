@@ -14,17 +14,17 @@ pub type Crowd {
 }
   claim @turns.size > @tracks.size
 
-// Looks for the smallest crowd that keeps this turn out, among its placed neighbors.
-pub fn find(station: Station, entries: [Entry], left_out: Size, neighbors: [Size]) -> Crowd? {
+// Looks for the smallest crowd that keeps this turn out, among the placed turns that overlap it.
+pub fn find(station: Station, entries: [Entry], left_out: Size, overlapping: [Size]) -> Crowd? {
   var held = List<(Size, Hold)>(), moments = Set<Int>()
-  for turn in neighbors {
+  for turn in overlapping {
     for hold in itinerary.holds(station, entries[turn].stops else continue) {
       if station.places[hold.place].is_track() { held.push((turn, hold)) }
     }
   }
 
   // A crowd is at its largest just as a train comes. Published times read best, so they're first.
-  trains = ([left_out] + neighbors).flat_map(turn => entries[turn].turn.trains)
+  trains = ([left_out] + overlapping).flat_map(turn => entries[turn].turn.trains)
   for time in trains.map(train => train.time).sorted() { moments.add(time) }
   for (_, hold) in held { moments.add(hold.from) }
 

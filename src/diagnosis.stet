@@ -4,11 +4,12 @@ import ./clash
 import ./cost
 import ./crowd { Crowd }
 import ./itinerary { Stop }
-import ./occupancy { Occupancy }
+import ./occupancy { Occupancy, Span }
 import ./plan { Plan }
 import ./router
 import ./rules { can_be_driven, has_room_for_cars, keeps_fixed_platforms }
 import ./station { PlaceId, Station }
+import ./timespan
 import ./timetable { Train }
 import ./turn { Turn }
 
@@ -27,7 +28,12 @@ pub data NoRoom { blockers: List<Size>, conflict: Conflict }
 // Turns that no plan at all could hold together, including the one that's left out.
 pub type Conflict = crowd(Crowd) | clash(List<Size>) | not_found
 
-pub fn diagnose(plan: Plan, left_out: Size) -> Diagnosis {
+// Each entry's timespan. Every diagnosis needs them all, so they're worked out once for the plan.
+pub fn spans_of(plan: Plan) -> List<Span> {
+  plan.entries.map(entry => timespan.of_turn(plan.station, entry.turn))
+}
+
+pub fn diagnose(plan: Plan, spans: [Span], left_out: Size) -> Diagnosis {
   // A length or a missing path is only blamed if it rules out every plan for the turn.
   claim if result is :too_long(_) | :no_path(_, _) {
     every stops: [Stop] {
@@ -51,15 +57,15 @@ pub fn diagnose(plan: Plan, left_out: Size) -> Diagnosis {
     return diagnose_alone(station, turn)
   }
 
-  nearby = neighbors(plan, left_out)
+  overlapping = placed_overlapping(plan, spans, left_out)
   :no_room(NoRoom {
-    blockers: find_blockers(plan, left_out, nearby),
-    conflict: find_conflict(plan, left_out, nearby),
+    blockers: find_blockers(plan, left_out, overlapping),
+    conflict: find_conflict(plan, left_out, overlapping),
   })
 }
 
-fn find_conflict(plan: Plan, left_out: Size, neighbors: [Size]) -> Conflict {
-  if crowd.find(plan.station, plan.entries, left_out, neighbors) is some(found) {
+fn find_conflict(plan: Plan, left_out: Size, overlapping: [Size]) -> Conflict {
+  if crowd.find(plan.station, plan.entries, left_out, overlapping) is some(found) {
     return :crowd(found)
   }
 
@@ -93,19 +99,11 @@ fn diagnose_alone(station: Station, turn: Turn) -> Diagnosis {
 }
 
 // The placed turns that could be in this one's way, nearest first.
-fn neighbors(plan: Plan, left_out: Size) -> List<Size> {
+fn placed_overlapping(plan: Plan, spans: [Span], left_out: Size) -> List<Size> {
   turn = plan.entries[left_out].turn
-  longest_move = plan.station.paths.map(path => path.takes).max() else panic("the turn has a path")
-  reach = 2 * longest_move + plan.station.margin
-  var found = List<Size>()
-  for index, entry in plan.entries {
-    is_near = entry.turn.first_time() < turn.last_time() + reach
-      and turn.first_time() < entry.turn.last_time() + reach
-    if is_near and entry.stops is not none { found.push(index) }
-  }
-
-  found.sort_by_int(other => closest_trains(turn, plan.entries[other].turn))
-  found
+  timespan.overlapping(spans, left_out, List.filled_by(spans.size, other => Size(other)))
+    .filter(other => plan.entries[other].stops is not none)
+    .sorted_by(other => closest_trains(turn, plan.entries[other].turn))
 }
 
 fn closest_trains(turn: Turn, other: Turn) -> Int {
@@ -118,8 +116,9 @@ fn closest_trains(turn: Turn, other: Turn) -> Int {
 }
 
 // Regular turns are spared first, so that the blame falls on extra ones where it can.
-fn find_blockers(plan: Plan, left_out: Size, neighbors: [Size]) -> List<Size> {
-  order = neighbors.reversed().sorted_by(other => not plan.entries[other].turn.has_regular_train())
+fn find_blockers(plan: Plan, left_out: Size, overlapping: [Size]) -> List<Size> {
+  order =
+    overlapping.reversed().sorted_by(other => not plan.entries[other].turn.has_regular_train())
   limit = cost.of_leaving_out(plan.entries[left_out].turn)
   blockers.find(plan.station, plan.entries, left_out, order, limit).sorted()
 }

@@ -19,7 +19,7 @@ test "the model agrees with each diagnosis, and needs every blocker withdrawn" (
   plan = planner.make_plan(world.station, world.turns, 1)
   for index, entry in plan.entries {
     if entry.stops is not none { continue }
-    :no_room(no_room) = diagnose(plan, index) else {
+    :no_room(no_room) = diagnose(plan, spans_of(plan), index) else {
       expect model.options(world.station, entry.turn).is_empty()
       continue
     }
@@ -39,7 +39,7 @@ test "the margin is blamed just if the turn would fit an empty station without i
     drivable = model.drivable_options(world.station, entry.turn)
     fits_alone =
       drivable.any(option => model.keeps_own_margin(world.station, entry.turn, option.stops))
-    diagnosis = diagnose(plan, index)
+    diagnosis = diagnose(plan, spans_of(plan), index)
     expect (diagnosis is :no_room(_)) == fits_alone
     expect (diagnosis is :no_margin) == (not fits_alone and not drivable.is_empty())
   }
@@ -50,7 +50,7 @@ test "the model can't fit the turns of a conflict either" (seed: u32) {
   plan = planner.make_plan(world.station, world.turns, 0)  // A poor plan invites a false conflict.
   for index, entry in plan.entries {
     if entry.stops is not none { continue }
-    :no_room(no_room) = diagnose(plan, index) else continue
+    :no_room(no_room) = diagnose(plan, spans_of(plan), index) else continue
     group = match no_room.conflict {
       :crowd(crowd) => crowd.turns
       :clash(turns) => turns
@@ -67,7 +67,7 @@ test "each turn of a crowd needs one of the tracks that it names, at its moment"
   plan = planner.make_plan(world.station, world.turns, 0)
   for index, entry in plan.entries {
     if entry.stops is not none { continue }
-    :no_room(no_room) = diagnose(plan, index) else continue
+    :no_room(no_room) = diagnose(plan, spans_of(plan), index) else continue
     :crowd(crowd) = no_room.conflict else continue
     expect Set.of(crowd.turns).size == crowd.turns.size
     expect Set.of(crowd.tracks).size == crowd.tracks.size

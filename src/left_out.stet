@@ -1,14 +1,16 @@
 // The part of the report about the trains that aren't in the plan.
 import ./clock
-import ./diagnosis { NoRoom }
+import ./diagnosis { Diagnosis, NoRoom }
 import ./plan { Plan }
 import ./turn { Turn }
 
 pub fn format(plan: Plan) -> Text {
+  spans = diagnosis.spans_of(plan)
   var paragraphs = List<Text>()
   for index, entry in plan.entries {
     if entry.stops is none {
-      paragraphs.push("{describe(entry.turn)}\n{explain(plan, index)}")
+      reason = diagnosis.diagnose(plan, spans, index)
+      paragraphs.push("{describe(entry.turn)}\n{explain(plan, reason)}")
     }
   }
 
@@ -20,8 +22,8 @@ pub fn describe(turn: Turn) -> Text {
   "{turn.title()} ({times}{if turn.has_regular_train() { ", regular" } else { "" }})"
 }
 
-fn explain(plan: Plan, left_out: Size) -> Text {
-  match diagnosis.diagnose(plan, left_out) {
+fn explain(plan: Plan, reason: Diagnosis) -> Text {
+  match reason {
     :too_long(cars) => "  No platform is long enough for {cars.with_noun("car", "cars")}.\n"
     :no_path(train, cars) => {
       line = plan.station.places[train.line].name

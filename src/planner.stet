@@ -28,9 +28,9 @@ pub const default_effort = 50
 
 // These tune the search, and don't limit what a plan may be.
 const tries_per_pass = 10
-const max_neighbors = 24
+const max_nearest = 24
 const max_reworked = 14
-const max_steps_per_neighbor = 32
+const max_steps_per_overlap = 32
 const wild_share = 0.15
 
 const first_seed = 1  // It's fixed, so the same input gives the same plan.
@@ -136,7 +136,7 @@ fn Search.mend(edit self, passes: Int) {
 }
 
 fn Search.work_on(edit self, turn: Size, goal: Goal) {
-  neighbors = @neighbors(turn)
+  nearest = @draw_nearest(turn)
   for attempt in 0..tries_per_pass {
     if not @is_unhappy(turn) or (goal is :fit and not @draft.is_left_out(turn)) { return }
     if @pushes and attempt == 0 {
@@ -144,7 +144,7 @@ fn Search.work_on(edit self, turn: Size, goal: Goal) {
     } else if @pushes and attempt == 1 {
       @push(turn, @pick_steps(turn, goal), goal)
     } else {
-      @rework(@pick_group(turn, neighbors), goal)
+      @rework(@pick_group(turn, nearest), goal)
     }
   }
 }
@@ -168,15 +168,16 @@ fn Search.is_unhappy(self, turn: Size) -> Bool { @draft.cost(turn) > @ideal[turn
 
 // The other turns that could be in this one's way.
 fn Search.overlapping(self, turn: Size) -> List<Size> {
-  @admitted.filter(other => other != turn and @spans[other].overlaps(@spans[turn]))
+  timespan.overlapping(@spans, turn, @admitted)
 }
 
 fn Search.overlaps_any(self, turn: Size, others: [Size]) -> Bool {
   others.any(other => @spans[other].overlaps(@spans[turn]))
 }
 
-// The turns that are nearest to some moment of this one, nearest first.
-fn Search.neighbors(edit self, turn: Size) -> List<Size> {
+// The turns that are nearest to a drawn moment of this one, nearest first. They needn't overlap it,
+// since a turn that's in its way may only be able to move if others do.
+fn Search.draw_nearest(edit self, turn: Size) -> List<Size> {
   trains = @draft.entries[turn].turn.trains
   moment = if @rng.chance(0.5) {
     Int(trains[@rng.below(trains.size)].time)
@@ -187,15 +188,15 @@ fn Search.neighbors(edit self, turn: Size) -> List<Size> {
   var others = @admitted.filter(other => other != turn)
   @rng.shuffle(edit others)
   others.sort_by_int(other => @draft.entries[other].turn.distance_to(moment))
-  others.truncate(max_neighbors)
+  others.truncate(max_nearest)
   others
 }
 
-// The turn and a few of its neighbors, in the order in which they'll be placed.
-fn Search.pick_group(edit self, turn: Size, neighbors: [Size]) -> List<Size> {
+// The turn and a few of the nearest, in the order in which they'll be placed.
+fn Search.pick_group(edit self, turn: Size, nearest: [Size]) -> List<Size> {
   count = @rng.between(1, max_reworked)
-  nearest = neighbors.first_items(@rng.between(count, max_neighbors))
-  var group = @rng.sample(nearest, count)
+  candidates = nearest.first_items(@rng.between(count, max_nearest))
+  var group = @rng.sample(candidates, count)
   group.insert(if @rng.chance(0.5) { 0 } else { @rng.between(0, group.size) }, turn)
   group
 }

@@ -1,5 +1,5 @@
-// How the search pushes a turn into the plan. Unlike a group of neighbors, the turns that this
-// reworks are chosen by who's in whose way, so they may be any number, and hours apart.
+// How the search pushes a turn into the plan. Unlike those of a rework, the turns that this
+// moves are chosen by who's in whose way, so they may be any number, and hours apart.
 part of planner
 
 // Gives an unhappy turn a better itinerary, and lifts out the turns that are in its way. For up to
@@ -31,25 +31,25 @@ fn Search.push(edit self, turn: Size, steps: Int, goal: Goal) {
   @keep_or_undo(before, goal)
 }
 
-// Most pushes have about a step for each turn nearby. A few are far longer, since a busy service
+// Most pushes have about a step per overlapping turn. A few are far longer, since a busy service
 // can take hours to get back to its usual platforms. That's worth more if it places a train.
 fn Search.pick_steps(edit self, turn: Size, goal: Goal) -> Int {
-  rarity = if goal is :fit { max_steps_per_neighbor } else { 4 * max_steps_per_neighbor }
-  max_steps_per_neighbor * @overlapping(turn).size / @rng.between(1, rarity)
+  rarity = if goal is :fit { max_steps_per_overlap } else { 4 * max_steps_per_overlap }
+  max_steps_per_overlap * @overlapping(turn).size / @rng.between(1, rarity)
 }
 
 fn Search.starts_apart(self, turn: Size, moment: Int) -> Int { (@spans[turn].from - moment).abs() }
 
-// Places the turn for less than `limit`, and returns the neighbors that it had to lift out. It
-// spares the first of them if it can.
+// Places the turn for less than `limit`, and returns the overlapping turns that it had to lift
+// out. It spares the first of them if it can.
 fn Search.force(
   edit self,
   turn: Size,
-  neighbors: [Size],
+  overlapping: [Size],
   limit: Cost,
   edit before: Before,
 ) -> List<Size> {
-  lifted = blockers.find(@draft.station, @draft.entries, turn, neighbors, limit)
+  lifted = blockers.find(@draft.station, @draft.entries, turn, overlapping, limit)
   for other in lifted { @draft.lift(other, edit before) }
   @draft.place(turn, :varied(@new_seed()))
   lifted

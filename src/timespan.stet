@@ -22,6 +22,11 @@ fn longest_move(station: Station, turn: Turn, index: Size) -> Int {
   longest
 }
 
+// The turns among `others` that could get in this one's way. All are positions in `spans`.
+pub fn overlapping(spans: [Span], turn: Size, others: [Size]) -> List<Size> {
+  others.filter(other => other != turn and spans[other].overlaps(spans[turn]))
+}
+
 // Splits these turns, which are positions in `spans`, wherever there's a moment that none of them
 // runs across. Each part has its turns in order.
 pub fn parts(spans: [Span], turns: [Size]) -> List<List<Size>> {

@@ -19,3 +19,9 @@ test "a part ends just where no span runs on, even a long one that began earlier
   expect parts(spans, [2, 3]) == [[2], [3]]
   expect parts(spans, []).is_empty()
 }
+
+test "a turn overlaps the others that share any moment with it, and not those that only touch" {
+  spans = [(10, 20), (0, 10), (0, 11), (19, 30), (20, 30)].map(((from, to)) => Span { from, to })
+  expect overlapping(spans, 0, [4, 3, 2, 1, 0]) == [3, 2]
+  expect overlapping(spans, 0, [1, 4]).is_empty()
+}
