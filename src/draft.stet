@@ -24,7 +24,7 @@ pub fn Draft.new(station: Station, turns: [Turn]) -> Draft {
 
 pub fn Draft.is_left_out(self, turn: Size) -> Bool { @entries[turn].stops is none }
 
-pub fn Draft.is_free(self, stops: Itinerary) -> Bool {
+fn Draft.is_free(self, stops: Itinerary) -> Bool {
   itinerary.holds(@station, stops).all(hold => @occupancy.is_free(hold.place, hold.from, hold.to))
 }
 
@@ -45,6 +45,13 @@ pub fn Draft.lift(edit self, turn: Size, edit before: Before) {
 pub fn Draft.restore(edit self, take before: Before) {
   for turn, _ in before { _ = @set(turn, none) }
   for turn, stops in take before { _ = @set(turn, stops) }
+}
+
+// Gives the lifted turns their itineraries back, apart from any that another turn has since taken.
+pub fn Draft.restore_where_free(edit self, take before: Before) {
+  for turn, lifted in take before {
+    if lifted is some(stops) and @is_free(stops) { _ = @set(turn, stops) }
+  }
 }
 
 // Gives a turn that's left out an itinerary, if one is free.

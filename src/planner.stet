@@ -333,12 +333,13 @@ fn Search.improve_each(edit self) -> Bool {
   var has_improved = false
   for turn in @admitted {
     score_before = (@draft.cost(turn), @draft.rank(turn))
-    before = @draft.set(turn, none)
+    var before = Before()
+    @draft.lift(turn, edit before)
     @draft.place(turn, :best)
     if (@draft.cost(turn), @draft.rank(turn)) < score_before {
       has_improved = true
     } else {
-      _ = @draft.set(turn, before)
+      @draft.restore(before)
     }
   }
 
@@ -350,12 +351,9 @@ fn Search.improve_each(edit self) -> Bool {
 fn Search.put_regular_first(edit self) -> Bool {
   extras = @admitted.filter(turn => not @is_regular(turn))
   waiting = @regular_left_out(@admitted)
-  var before = List<Itinerary?>()
-  for turn in extras { before.push(@draft.set(turn, none)) }
+  var before = Before()
+  for turn in extras { @draft.lift(turn, edit before) }
   for turn in waiting { @draft.place(turn, :best) }
-  for index, lifted in take before {
-    if lifted is some(stops) and @draft.is_free(stops) { _ = @draft.set(extras[index], stops) }
-  }
-
+  @draft.restore_where_free(before)
   waiting.any(turn => not @draft.is_left_out(turn))
 }
