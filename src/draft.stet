@@ -1,16 +1,19 @@
 // A plan that's being worked on. A turn is known by its position in `entries`.
 import ./cost { Cost, Rank }
 import ./itinerary { Itinerary }
-import ./occupancy { Occupancy }
+import ./occupancy { Occupancy, Span }
 import ./plan { Entry }
 import ./router { Aim }
 import ./station { Station }
+import ./timespan
 import ./turn { Turn }
 
 pub type Draft {
   pub readonly station: read Station,
   pub readonly entries: List<Entry>,
-  occupancy: Occupancy,  // always has just the entries' holds
+  pub readonly spans: List<Span>,  // within which each turn can get in another's way
+  pub admitted: List<Size> = [],   // the turns that are being planned so far
+  occupancy: Occupancy,            // always has just the entries' holds
 }
 
 // The itineraries that some turns had before a change, which can then be judged and taken back.
@@ -19,10 +22,26 @@ pub type Before = Map<Size, Itinerary?>
 // Every turn starts out left out.
 pub fn Draft.new(station: Station, turns: [Turn]) -> Draft {
   entries = turns.map(turn => Entry { turn, stops: none })
-  Draft { station, entries, occupancy: Occupancy(station) }
+  spans = turns.map(turn => timespan.of_turn(station, turn))
+  Draft { station, entries, spans, occupancy: Occupancy(station) }
 }
 
 pub fn Draft.is_left_out(self, turn: Size) -> Bool { @entries[turn].stops is none }
+
+pub fn Draft.is_regular(self, turn: Size) -> Bool { @entries[turn].turn.has_regular_train() }
+
+pub fn Draft.regular_left_out(self, turns: [Size]) -> List<Size> {
+  turns.filter(turn => @is_left_out(turn) and @is_regular(turn))
+}
+
+// The other admitted turns that could be in this one's way.
+pub fn Draft.overlapping(self, turn: Size) -> List<Size> {
+  timespan.overlapping(@spans, turn, @admitted)
+}
+
+pub fn Draft.overlaps_any(self, turn: Size, others: [Size]) -> Bool {
+  others.any(other => @spans[other].overlaps(@spans[turn]))
+}
 
 fn Draft.is_free(self, stops: Itinerary) -> Bool {
   itinerary.holds(@station, stops).all(hold => @occupancy.is_free(hold.place, hold.from, hold.to))
@@ -68,6 +87,12 @@ pub fn Draft.reroute(edit self, turn: Size, aim: Aim) {
 }
 
 pub fn Draft.cost(self, turn: Size) -> Cost { @cost_with(turn, @entries[turn].stops) }
+
+pub fn Draft.cost_of(self, group: [Size]) -> Cost {
+  var total = Cost {}
+  for turn in group { total = total.plus(@cost(turn)) }
+  total
+}
 
 pub fn Draft.cost_before(self, before: Before) -> Cost {
   var total = Cost {}

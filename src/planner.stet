@@ -10,13 +10,13 @@ part push, rival
 import graph
 import random
 import ./blockers
-import ./clash { DeadEnd, Verdict }
+import ./clash
 import ./cost { Cost }
 import ./crowd
 import ./draft { Before, Draft }
 import ./itinerary { Itinerary }
-import ./occupancy { Span }
 import ./plan { Entry, Plan }
+import ./regular_first { Referee }
 import ./station { Station }
 import ./timespan
 import ./turn { Turn }
@@ -37,19 +37,11 @@ const first_seed = 1  // It's fixed, so the same input gives the same plan.
 
 type Goal = fit | lower_cost
 
-// A regular turn that would fit, were the extra ones withdrawn, while these near it are left out.
-data Opening { turn: Size, missing: List<Size> }
-
 type Search {
   draft: Draft,
-  ideal: List<Cost>,  // what each turn would cost in an empty station
-  spans: List<Span>,  // within which each turn can get in another's way
+  ideal: List<Cost>,     // what each turn would cost in an empty station
   pushes: Bool = false,  // whether this is the rival search
-  admitted: List<Size> = [],  // the turns that are being planned so far
-  has_given_way: Bool = false,  // whether the regular service has lost a train to a fixed extra one
-  clashes: Map<Size, List<List<Size>>> = Map(),  // groups that each regular turn can't fit with
-  undecided: List<Size> = [],  // regular turns on which the exhaustive search has given up
-  openings: Set<Opening> = Set(),  // that have been found, each of which ruled out a change
+  referee: Referee = Referee(),
   rng: random.Rng = random.new(first_seed),
 }
 
@@ -77,23 +69,22 @@ fn Search.new(station: Station, turns: [Turn]) -> Search {
     _ = draft.set(turn, none)
   }
 
-  Search { draft, ideal, spans: turns.map(turn => timespan.of_turn(station, turn)) }
+  Search { draft, ideal }
 }
 
 // The regular service is planned first, in the same parts as if there were no extra trains. No
-// later step leaves more of it out, unless that's for a fixed train and `spares_regular_turns`
-// allows it.
+// later step leaves more of it out, unless that's for a fixed train and the referee allows it.
 fn Search.plan_all(edit self, effort: Effort) {
-  all = List.filled_by(@spans.size, turn => Size(turn))
+  all = List.filled_by(@draft.spans.size, turn => Size(turn))
   var regular = List<Size>()
-  for members in timespan.parts(@spans, all.filter(turn => @is_regular(turn))) {
+  for members in timespan.parts(@draft.spans, all.filter(turn => @draft.is_regular(turn))) {
     @rng = random.new(first_seed)
     @add(members, effort)
-    regular.append(replace(edit @admitted, []))
+    regular.append(replace(edit @draft.admitted, []))
   }
 
-  @admitted = regular
-  @add(all.filter(turn => not @is_regular(turn)), effort)
+  @draft.admitted = regular
+  @add(all.filter(turn => not @draft.is_regular(turn)), effort)
 }
 
 // Plans these turns along with those that are admitted already. Fixed turns go first.
@@ -112,7 +103,7 @@ fn Search.add(edit self, turns: [Size], effort: Effort) {
 
 fn Search.admit(edit self, newcomers: [Size]) {
   for turn in newcomers {
-    @admitted.push(turn)
+    @draft.admitted.push(turn)
     @draft.place(turn, :best)
   }
 }
@@ -121,7 +112,7 @@ fn Search.admit(edit self, newcomers: [Size]) {
 // gain. So this keeps any rework that leaves no more trains out, and `mend` has to follow it.
 fn Search.explore(edit self, passes: Int) {
   for _ in 0..passes {
-    left_out = @admitted.filter(turn => @draft.is_left_out(turn) and @is_unhappy(turn))
+    left_out = @draft.admitted.filter(turn => @draft.is_left_out(turn) and @is_unhappy(turn))
     if left_out.is_empty() { return }
     for turn in left_out { @work_on(turn, :fit) }
   }
@@ -129,7 +120,7 @@ fn Search.explore(edit self, passes: Int) {
 
 fn Search.mend(edit self, passes: Int) {
   for _ in 0..passes {
-    unhappy = @admitted.filter(turn => @is_unhappy(turn))
+    unhappy = @draft.admitted.filter(turn => @is_unhappy(turn))
     if unhappy.is_empty() { return }
     for turn in unhappy { @work_on(turn, :lower_cost) }
   }
@@ -152,9 +143,12 @@ fn Search.work_on(edit self, turn: Size, goal: Goal) {
 // Returns whether it placed any more turns.
 fn Search.make_room(edit self) -> Bool {
   var has_placed = false
-  for turn in @admitted {
+  for turn in copy @draft.admitted {
     if not @draft.is_left_out(turn) { continue }
-    if crowd.find(@draft.station, @draft.entries, turn, @overlapping(turn)) is not none { continue }
+    if crowd.find(@draft.station, @draft.entries, turn, @draft.overlapping(turn)) is not none {
+      continue
+    }
+
     :fits(members) = clash.make_room(@draft.station, @draft.entries, turn) else continue
     for member in members { _ = @draft.set(member.turn, none) }
     for member in members { _ = @draft.set(member.turn, member.stops) }
@@ -166,15 +160,6 @@ fn Search.make_room(edit self) -> Bool {
 
 fn Search.is_unhappy(self, turn: Size) -> Bool { @draft.cost(turn) > @ideal[turn] }
 
-// The other turns that could be in this one's way.
-fn Search.overlapping(self, turn: Size) -> List<Size> {
-  timespan.overlapping(@spans, turn, @admitted)
-}
-
-fn Search.overlaps_any(self, turn: Size, others: [Size]) -> Bool {
-  others.any(other => @spans[other].overlaps(@spans[turn]))
-}
-
 // The turns that are nearest to a drawn moment of this one, nearest first. They needn't overlap it,
 // since a turn that's in its way may only be able to move if others do.
 fn Search.draw_nearest(edit self, turn: Size) -> List<Size> {
@@ -185,7 +170,7 @@ fn Search.draw_nearest(edit self, turn: Size) -> List<Size> {
     @rng.between(trains[0].time, trains[trains.size - 1].time)
   }
 
-  var others = @admitted.filter(other => other != turn)
+  var others = @draft.admitted.filter(other => other != turn)
   @rng.shuffle(edit others)
   others.sort_by_int(other => @draft.entries[other].turn.distance_to(moment))
   others.truncate(max_nearest)
@@ -202,7 +187,7 @@ fn Search.pick_group(edit self, turn: Size, nearest: [Size]) -> List<Size> {
 }
 
 fn Search.rework(edit self, group: [Size], goal: Goal) {
-  affordable = @cost_of(group).left_out()
+  affordable = @draft.cost_of(group).left_out()
   var before = Before(), wild = List<Size>(), lost = Cost {}
   for turn in group { @draft.lift(turn, edit before) }
 
@@ -226,112 +211,27 @@ fn Search.rework(edit self, group: [Size], goal: Goal) {
 
 // Every change that the search tries is judged here.
 fn Search.keep_or_undo(edit self, take before: Before, goal: Goal) {
-  group = before.keys()
   cost_before = @draft.cost_before(before)
-  cost_after = @cost_of(group)
+  cost_after = @draft.cost_of(before.keys())
   is_no_worse =
     cost_after <= cost_before or (goal is :fit and cost_after.left_out() == cost_before.left_out())
 
-  missing_before = group.filter(turn => before[turn] is none and @is_regular(turn))
-  if is_no_worse and @spares_regular_turns(group, missing_before) { return }
+  if is_no_worse and @referee.allows(@draft, before) { return }
   @draft.restore(before)
 }
 
 fn Search.new_seed(edit self) -> Int { @rng.below(Int.max_value()) }
 
-fn Search.cost_of(self, group: [Size]) -> Cost {
-  var total = Cost {}
-  for turn in group { total = total.plus(@draft.cost(turn)) }
-  total
-}
-
-// Whether a rework may stand, as far as the regular service goes. The cost alone would give up a
-// regular turn for a fixed extra one, but that's only allowed if regular turns keep it out too.
-// Once one has given way, even a swap that loses no more trains has to be checked.
-fn Search.spares_regular_turns(edit self, group: [Size], missing_before: [Size]) -> Bool {
-  missing = @regular_left_out(group)
-  dropped = missing.filter(turn => not missing_before.has(turn))
-  if dropped.is_empty() { return true }
-  if not @has_given_way and @loss(missing) <= @loss(missing_before) { return true }
-
-  // If no regular turn has come in, the plan before shows that the dropped ones fit with the rest.
-  if missing_before.all(turn => missing.has(turn)) { return false }
-  if not @is_regular_service_full(dropped) { return false }
-  @has_given_way = true
-  true
-}
-
-// The fixed and the regular trains in these turns.
-fn Search.loss(self, turns: [Size]) -> (Int, Int) {
-  var total = Cost {}
-  for turn in turns {
-    total = total.plus(cost.of_leaving_out(@draft.entries[turn].turn))
-  }
-
-  (total.fixed_left_out, total.regular_left_out)
-}
-
-// Whether no more regular turns would fit, even with every extra one withdrawn. That has to be
-// certain of those that have just been dropped, and of any that could use their room. Turns at
-// another time that can't be decided were left out already, and don't hold up this change.
-fn Search.is_regular_service_full(edit self, dropped: [Size]) -> Bool {
-  // The dropped turns are the likeliest to fit, so they're tried first.
-  for turn in @regular_left_out(@admitted).sorted_by(turn => not dropped.has(turn)) {
-    if @is_shut_out(turn) { continue }
-    opening = Opening { turn, missing: @regular_left_out(@overlapping(turn)) }
-    if @openings.has(opening) { return false }
-    match @fit_with_regular(turn) {
-      :cannot_fit(dead_end) => @clashes.get_or_insert(turn, []).push(dead_end.turns)
-      :fits(_) => {
-        @openings.add(opening)
-        return false
-      }
-      :gave_up => if @overlaps_any(turn, dropped) { return false }
-    }
-  }
-
-  true
-}
-
-// Counting comes first, since it would take far too long to try a crowd at every platform.
-fn Search.fit_with_regular(edit self, turn: Size) -> Verdict {
-  near = @overlapping(turn).filter(other => @is_regular(other))
-  if crowd.find(@draft.station, @draft.entries, turn, near) is some(found) {
-    return :cannot_fit(DeadEnd { turns: found.turns, depths: [] })
-  }
-
-  if @undecided.has(turn) { return :gave_up }
-  entries = @draft.entries.map(entry => {
-    Entry { ..entry, stops: if entry.turn.has_regular_train() { entry.stops } else { none } }
-  })
-
-  verdict = clash.make_room(@draft.station, entries, turn)
-  if verdict is :gave_up { @undecided.push(turn) }
-  verdict
-}
-
-// Whether the turn is already known not to fit with some regular turns that are all placed.
-fn Search.is_shut_out(self, turn: Size) -> Bool {
-  known = @clashes.get(turn) else return false
-  known.any(turns => turns.all(other => other == turn or not @draft.is_left_out(other)))
-}
-
-fn Search.regular_left_out(self, turns: [Size]) -> List<Size> {
-  turns.filter(turn => @draft.is_left_out(turn) and @is_regular(turn))
-}
-
-fn Search.is_regular(self, turn: Size) -> Bool { @draft.entries[turn].turn.has_regular_train() }
-
 // Goes on until no turn can do better alone, and no regular turn is kept out just by extra ones.
 // A lower rank counts as better, which takes back the search's arbitrary choices.
 fn Search.settle(edit self) {
-  while @improve_each() or @put_regular_first() {}
+  while @improve_each() or regular_first.reclaim_room(edit @draft) {}
 }
 
 // Returns whether any turn did better.
 fn Search.improve_each(edit self) -> Bool {
   var has_improved = false
-  for turn in @admitted {
+  for turn in copy @draft.admitted {
     score_before = (@draft.cost(turn), @draft.rank(turn))
     var before = Before()
     @draft.lift(turn, edit before)
@@ -344,16 +244,4 @@ fn Search.improve_each(edit self) -> Bool {
   }
 
   has_improved
-}
-
-// Fitting extra turns moves regular ones about, which can open up room for one that was left out.
-// It takes that room, even from an extra turn. Returns whether any did.
-fn Search.put_regular_first(edit self) -> Bool {
-  extras = @admitted.filter(turn => not @is_regular(turn))
-  waiting = @regular_left_out(@admitted)
-  var before = Before()
-  for turn in extras { @draft.lift(turn, edit before) }
-  for turn in waiting { @draft.place(turn, :best) }
-  @draft.restore_where_free(before)
-  waiting.any(turn => not @draft.is_left_out(turn))
 }

@@ -301,8 +301,8 @@ test "a path that the search tried and gave up doesn't keep a train off its firs
 // The search seldom ends on a bad plan, so this hands its last step an arbitrary one.
 fn settled_from_anywhere(world: worlds.World, seed: Int) -> Plan {
   var search = Search(world.station, world.turns), rng = random.new(seed)
-  search.admitted = List.filled_by(world.turns.size, turn => Size(turn))
-  for turn in rng.sample(search.admitted, world.turns.size) {
+  search.draft.admitted = List.filled_by(world.turns.size, turn => Size(turn))
+  for turn in rng.sample(search.draft.admitted, world.turns.size) {
     search.draft.place(turn, :wild(rng.below(1000)))
   }
 

@@ -5,10 +5,10 @@ part of planner
 // Gives an unhappy turn a better itinerary, and lifts out the turns that are in its way. For up to
 // `steps` more, one of the lifted turns does the same.
 fn Search.push(edit self, turn: Size, steps: Int, goal: Goal) {
-  span = @spans[turn]
+  span = @draft.spans[turn]
   moment = if @rng.chance(0.5) { span.from } else { @rng.between(span.from, span.to) }
   limit = @draft.cost(turn)
-  var before = Before(), near = @overlapping(turn)
+  var before = Before(), near = @draft.overlapping(turn)
   @draft.lift(turn, edit before)
   @rng.shuffle(edit near)
   var lifted = @force(turn, near, limit, edit before)
@@ -22,7 +22,7 @@ fn Search.push(edit self, turn: Size, steps: Int, goal: Goal) {
     placed_at[next] = step
     @draft.place(next, :varied(@new_seed()))
     if not @draft.is_left_out(next) { continue }
-    near = @overlapping(next)
+    near = @draft.overlapping(next)
     near.sort_by(other => (-(placed_at.get(other) else 0), @starts_apart(other, moment)))
     lifted.append(@force(next, near, @draft.cost(next), edit before))
   }
@@ -35,10 +35,12 @@ fn Search.push(edit self, turn: Size, steps: Int, goal: Goal) {
 // can take hours to get back to its usual platforms. That's worth more if it places a train.
 fn Search.pick_steps(edit self, turn: Size, goal: Goal) -> Int {
   rarity = if goal is :fit { max_steps_per_overlap } else { 4 * max_steps_per_overlap }
-  max_steps_per_overlap * @overlapping(turn).size / @rng.between(1, rarity)
+  max_steps_per_overlap * @draft.overlapping(turn).size / @rng.between(1, rarity)
 }
 
-fn Search.starts_apart(self, turn: Size, moment: Int) -> Int { (@spans[turn].from - moment).abs() }
+fn Search.starts_apart(self, turn: Size, moment: Int) -> Int {
+  (@draft.spans[turn].from - moment).abs()
+}
 
 // Places the turn for less than `limit`, and returns the overlapping turns that it had to lift
 // out. It spares the first of them if it can.
@@ -58,7 +60,8 @@ fn Search.force(
 // Tries the lifted turns again, along with all that were left out at any time during them. That's
 // how one long stay makes way for several short ones.
 fn Search.fill_room_of(edit self, lifted: [Size], edit before: Before) {
-  var waiting = @admitted.filter(turn => @draft.is_left_out(turn) and @overlaps_any(turn, lifted))
+  var waiting =
+    @draft.admitted.filter(turn => @draft.is_left_out(turn) and @draft.overlaps_any(turn, lifted))
   @rng.shuffle(edit waiting)
   for turn in waiting {
     @draft.lift(turn, edit before)

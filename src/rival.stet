@@ -3,7 +3,7 @@
 part of planner
 
 fn Search.improve(edit self, effort: Effort) {
-  if effort > 0 and @admitted.any(turn => @is_unhappy(turn)) {
+  if effort > 0 and @draft.admitted.any(turn => @is_unhappy(turn)) {
     var rival = Search { ..self, pushes: true }
     rival.run(effort)
     @run(effort)
@@ -23,7 +23,7 @@ fn Search.run(edit self, effort: Effort) {
 // itineraries whatever the others do. Those that cost less that way do so.
 fn Search.take_best_of(edit self, rival: Search) {
   theirs = rival.draft.entries
-  different = @admitted.filter(turn => @draft.entries[turn].stops != theirs[turn].stops)
+  different = @draft.admitted.filter(turn => @draft.entries[turn].stops != theirs[turn].stops)
   var linked = graph.UnionFind.new()
   for turn in different {
     holds = itinerary.holds(@draft.station, theirs[turn].stops else continue)
@@ -34,7 +34,7 @@ fn Search.take_best_of(edit self, rival: Search) {
 
   labels = linked.labels(theirs.size)
   for group in different.group_by(turn => labels[turn]).values() {
-    if rival.cost_of(group) >= @cost_of(group) { continue }
+    if rival.draft.cost_of(group) >= @draft.cost_of(group) { continue }
     var before = Before()
     for turn in group { @draft.lift(turn, edit before) }
     for turn in group { _ = @draft.set(turn, theirs[turn].stops) }
