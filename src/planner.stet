@@ -27,7 +27,6 @@ pub type Effort = Size
 pub const default_effort = 50
 
 // These tune the search, and don't limit what a plan may be.
-const tries_per_pass = 10
 const max_nearest = 24
 const max_reworked = 14
 const max_steps_per_overlap = 32
@@ -37,10 +36,19 @@ const first_seed = 1  // It's fixed, so the same input gives the same plan.
 
 type Goal = fit | lower_cost
 
+// A way of changing the plan around an unhappy turn.
+type Tactic =
+  | rework      // Takes it out with a few turns near it, and puts them back in another order.
+  | short_push  // Forces it in, and lets those in its way take whatever room is left.
+  | long_push   // Forces it in, and those in its way go on to force themselves in.
+
+// What a search tries for each unhappy turn in one pass, in order.
+const main_tactics = List.filled(10, Tactic.rework)
+const rival_tactics: List<Tactic> = [:short_push, :long_push] + List.filled(8, Tactic.rework)
+
 type Search {
   draft: Draft,
-  ideal: List<Cost>,     // what each turn would cost in an empty station
-  pushes: Bool = false,  // whether this is the rival search
+  ideal: List<Cost>,  // what each turn would cost in an empty station
   referee: Referee = Referee(),
   rng: random.Rng = random.new(first_seed),
 }
@@ -95,7 +103,7 @@ fn Search.add(edit self, turns: [Size], effort: Effort) {
     @admit(newcomers)
     @improve(effort)
     while effort > 0 and @make_room() {
-      @mend(effort)
+      @mend(main_tactics, effort)
       @settle()
     }
   }
@@ -110,32 +118,30 @@ fn Search.admit(edit self, newcomers: [Size]) {
 
 // Room for a train is often several reworks away, and each alone would move a regular train for no
 // gain. So this keeps any rework that leaves no more trains out, and `mend` has to follow it.
-fn Search.explore(edit self, passes: Int) {
+fn Search.explore(edit self, tactics: [Tactic], passes: Int) {
   for _ in 0..passes {
     left_out = @draft.admitted.filter(turn => @draft.is_left_out(turn) and @is_unhappy(turn))
     if left_out.is_empty() { return }
-    for turn in left_out { @work_on(turn, :fit) }
+    for turn in left_out { @work_on(turn, tactics, :fit) }
   }
 }
 
-fn Search.mend(edit self, passes: Int) {
+fn Search.mend(edit self, tactics: [Tactic], passes: Int) {
   for _ in 0..passes {
     unhappy = @draft.admitted.filter(turn => @is_unhappy(turn))
     if unhappy.is_empty() { return }
-    for turn in unhappy { @work_on(turn, :lower_cost) }
+    for turn in unhappy { @work_on(turn, tactics, :lower_cost) }
   }
 }
 
-fn Search.work_on(edit self, turn: Size, goal: Goal) {
+fn Search.work_on(edit self, turn: Size, tactics: [Tactic], goal: Goal) {
   nearest = @draw_nearest(turn)
-  for attempt in 0..tries_per_pass {
+  for tactic in tactics {
     if not @is_unhappy(turn) or (goal is :fit and not @draft.is_left_out(turn)) { return }
-    if @pushes and attempt == 0 {
-      @push(turn, 0, goal)
-    } else if @pushes and attempt == 1 {
-      @push(turn, @pick_steps(turn, goal), goal)
-    } else {
-      @rework(@pick_group(turn, nearest), goal)
+    match tactic {
+      :rework => @rework(@pick_group(turn, nearest), goal)
+      :short_push => @push(turn, 0, goal)
+      :long_push => @push(turn, @pick_steps(turn, goal), goal)
     }
   }
 }

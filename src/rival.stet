@@ -4,18 +4,18 @@ part of planner
 
 fn Search.improve(edit self, effort: Effort) {
   if effort > 0 and @draft.admitted.any(turn => @is_unhappy(turn)) {
-    var rival = Search { ..self, pushes: true }
-    rival.run(effort)
-    @run(effort)
+    var rival = copy self
+    rival.run(rival_tactics, effort)
+    @run(main_tactics, effort)
     @take_best_of(rival)
   }
 
   @settle()
 }
 
-fn Search.run(edit self, effort: Effort) {
-  @explore(effort)
-  @mend(effort)
+fn Search.run(edit self, tactics: [Tactic], effort: Effort) {
+  @explore(tactics, effort)
+  @mend(tactics, effort)
   @settle()
 }
 
