@@ -1,3 +1,4 @@
+import ./itinerary { Itinerary }
 import ./model
 import ./samples { describe, fixed_turns_of, small_station, turns_of }
 import ./station { PlaceId }
@@ -299,21 +300,21 @@ test "a path that the search tried and gave up doesn't keep a train off its firs
 }
 
 // The search seldom ends on a bad plan, so this hands its last step an arbitrary one.
-fn settled_from_anywhere(world: worlds.World, seed: Int) -> Plan {
-  var search = Search(world.station, world.turns), rng = random.new(seed)
-  search.draft.admitted = List.filled_by(world.turns.size, turn => Size(turn))
-  for turn in rng.sample(search.draft.admitted, world.turns.size) {
-    search.draft.place(turn, :wild(rng.below(1000)))
+fn polished_from_anywhere(world: worlds.World, seed: Int) -> Plan {
+  var draft = Draft(world.station, world.turns), rng = random.new(seed)
+  draft.admitted = List.filled_by(world.turns.size, turn => Size(turn))
+  for turn in rng.sample(draft.admitted, world.turns.size) {
+    draft.place(turn, :wild(rng.below(1000)))
   }
 
-  search.settle()
-  Plan.checked(world.station, search.draft.entries) else panic("the plan is unsafe")
+  polish(edit draft)
+  Plan.checked(world.station, draft.entries) else panic("the plan is unsafe")
 }
 
 test "a regular turn is never left out with only extra trains in its way" (seed: u32) {
   world = worlds.draw(seed, 7, each(worlds.Style.all))
   choices = world.turns.map(turn => model.options(world.station, turn))
-  for plan in [make_plan(world.station, world.turns, 1), settled_from_anywhere(world, seed)] {
+  for plan in [make_plan(world.station, world.turns, 1), polished_from_anywhere(world, seed)] {
     var kept = List<model.Option>()
     for turn, option in chosen_options(plan, choices) {
       if world.turns[turn].has_regular_train() { kept.push(option) }
@@ -343,7 +344,7 @@ fn is_as_prompt(one: Itinerary, other: Itinerary) -> Bool {
 test "no turn could take an earlier path, or a longer trip, at the same cost" (seed: u32) {
   world = worlds.draw(seed, 6, each(worlds.Style.all))
   choices = world.turns.map(turn => model.options(world.station, turn))
-  for plan in [make_plan(world.station, world.turns, 1), settled_from_anywhere(world, seed)] {
+  for plan in [make_plan(world.station, world.turns, 1), polished_from_anywhere(world, seed)] {
     chosen = chosen_options(plan, choices)
     for turn, option in chosen {
       if plan.entries[turn].stops is none { continue }

@@ -2,6 +2,8 @@
 // moves are chosen by who's in whose way, so they may be any number, and hours apart.
 part of planner
 
+const max_steps_per_overlap = 32  // This tunes the search, and doesn't limit what a plan may be.
+
 // Gives an unhappy turn a better itinerary, and lifts out the turns that are in its way. For up to
 // `steps` more, one of the lifted turns does the same.
 fn Search.push(edit self, turn: Size, steps: Int, goal: Goal) {

@@ -2,21 +2,20 @@
 // times of the day, and the two seldom get stuck at the same ones.
 part of planner
 
-fn Search.improve(edit self, effort: Effort) {
-  if effort > 0 and @draft.admitted.any(turn => @is_unhappy(turn)) {
-    var rival = copy self
-    rival.run(rival_tactics, effort)
-    @run(main_tactics, effort)
-    @take_best_of(rival)
-  }
+const rival_tactics: List<Tactic> = [:short_push, :long_push] + List.filled(8, Tactic.rework)
 
-  @settle()
+fn Search.search_with_rival(edit self, effort: Effort) {
+  if not @draft.admitted.any(turn => @is_unhappy(turn)) { return }
+  var rival = copy self
+  rival.search_alone(rival_tactics, effort)
+  @search_alone(main_tactics, effort)
+  @take_best_of(rival)
 }
 
-fn Search.run(edit self, tactics: [Tactic], effort: Effort) {
-  @explore(tactics, effort)
-  @mend(tactics, effort)
-  @settle()
+fn Search.search_alone(edit self, tactics: [Tactic], effort: Effort) {
+  @fit_more_turns(tactics, effort)
+  @lower_costs(tactics, effort)
+  polish(edit @draft)
 }
 
 // The turns on which the two differ fall into groups, each of which can take the rival's
