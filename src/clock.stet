@@ -2,9 +2,11 @@
 
 const max_hours = 9999
 
+pub const last_time = (max_hours + 1) * 3600 - 1
+
 // Seconds since the midnight that begins the timetable. Hours go on past 24, as railways write
 // them.
-pub type Time = Int where 0 <= it < (max_hours + 1) * 3600
+pub type Time = Int where 0 <= it <= last_time
 
 pub type Seconds = Int where 0 <= it <= max_hours * 3600
 

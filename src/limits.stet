@@ -2,9 +2,9 @@
 part of router
 
 // The leg can't set off along the path before this time.
-data Limit { leg: Leg, path: PathId, until: Int }
+pub data Limit { leg: Leg, path: PathId, until: Int }
 
-Limit is Ordered
+pub Limit is Ordered
 
 fn Router.limits_set_by(self, leg: Leg, move: Move) -> List<Limit> {
   until = move.end + @station.margin
@@ -46,7 +46,7 @@ fn Router.limits_after(self, earlier: [Limit], index: Size, move: Move) -> List<
     if limit.leg > train { limits.push(limit) }
   }
 
-  if @is_retiming() { thin_limits(edit limits, move.end) }
+  @schedule.prune_limits(edit limits, move.end)
   limits.sort()
   limits.dedup()
   limits

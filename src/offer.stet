@@ -4,6 +4,7 @@ import ./clock { Time }
 import ./itinerary
 import ./occupancy { Occupancy }
 import ./plan { Entry, Plan }
+import ./retiming
 import ./router
 import ./rules { only_adds_offers, is_within_limits }
 import ./station { Station }
@@ -31,7 +32,7 @@ pub fn add_to(plan: Plan, max_shift: Minutes) -> Plan {
   for index in 0..entries.size { occupancy.book(plan.holds(index)) }
   for index in queue(plan) {
     published = plan.entries[index].turn
-    times = router.best_times(station, occupancy, published, max_shift) else continue
+    times = retiming.best_times(station, occupancy, published, max_shift) else continue
     retimed = at_times(published, times)
     stops = router.route(station, occupancy, retimed) else panic("the turn fits at those times")
     occupancy.book(itinerary.holds(station, stops))

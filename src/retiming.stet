@@ -1,8 +1,12 @@
-// How the router finds new times for a turn: each time that a train may take is one more choice.
-//
-// Only the times are wanted, so a score's rank leaves out the paths and trips. Its seconds say how
-// early the trains are, as a number with a digit for each train.
-part of router
+// Finds new times for a turn, for an offer. The router does the search, with each time that a train
+// may take as one more choice.
+import ./clock { Time }
+import ./cost { Cost, Rank }
+import ./occupancy { Occupancy, Span }
+import ./router { Exit, Limit, Schedule, Score, Way }
+import ./station { Station }
+import ./timetable { Train }
+import ./turn { Turn }
 
 // The times at which the turn fits with the fewest minutes moved, then at the least cost, and then
 // with its first trains the latest. If there are any such times at all, it finds them.
@@ -12,54 +16,88 @@ pub fn best_times(
   turn: Turn,
   max_shift: Int,
 ) -> List<Time>? {
-  var router = Router { station, occupancy, turn, aim: :best, max_shift }
-  stops = try router.find()
+  schedule = Retiming { max_shift, turnround: station.turnround }
+  stops = try router.route_by(schedule, station, occupancy, turn, :best)
   List.filled_by(stops.size, index => {
     move = stops[index].move
     Time(if turn.trains[index].event is :arrive { move.end } else { move.start })
   })
 }
 
-fn Router.is_retiming(self) -> Bool { @max_shift > 0 }
-
-// The least time from the train before this one.
-fn Router.least_gap(self, index: Size) -> Int {
-  min(@turn.trains[index].time - @turn.trains[index - 1].time, @station.turnround)
+// Only the times are wanted, so this leaves out the rank of the paths and trips.
+data OfferScore {
+  minutes: Int = 0,  // that the trains have moved, in all
+  cost: Cost = Cost {},
+  earliness: Int = 0,  // a number with a digit for each train, which is 0 at the latest time of all
 }
 
-fn Router.shift_score(self, shift: Int) -> Score {
-  Score { minutes: shift.abs(), rank: Rank { seconds: @max_shift - shift } }
-}
+OfferScore is Ordered
 
-// Makes room in each way's rank for the next train's digit. Only their order is kept, or a long
-// turn's number would overflow.
-fn Router.renumber(self, edit ways: [Way]) {
-  var ranks = ways.map(way => way.score.rank).sorted()
-  ranks.dedup()
-  for edit way in ways {
-    position = ranks.partition_point(rank => rank < way.score.rank)
-    way.score.rank = Rank { seconds: position * (2 * @max_shift + 1) }
+OfferScore is Score {
+  fn plus(self, other: OfferScore) -> OfferScore {
+    OfferScore {
+      minutes: @minutes + other.minutes,
+      cost: @cost.plus(other.cost),
+      earliness: @earliness + other.earliness,
+    }
   }
 }
 
-// The rest drops what can't lead to better times, since there are many more choices than for a
-// plan. A plan does without it, as it would change which of two equal itineraries is taken.
+// An offer's schedule. It has many more choices than a plan's, so it prunes all that it can.
+data Retiming { max_shift: Int, turnround: Int }
 
-// The limits that every way to this choice sets.
-fn Router.unavoidable(self, index: Size, choice: Choice) -> List<Limit> {
-  if @is_retiming() { @limits_after([], index, choice.stop.move) } else { [] }
+Retiming is Schedule {
+  Score = OfferScore
+
+  // It leaves out the times that a timetable can't hold.
+  fn window(self, train: Train) -> Span {
+    reach = train.reach(@max_shift)
+    earlier = min(reach, train.time / 60)
+    later = min(reach, (clock.last_time - train.time) / 60)
+    Span { from: train.time - earlier * 60, to: train.time + later * 60 }
+  }
+
+  fn least_gap(self, turn: Turn, index: Size) -> Int {
+    min(turn.trains[index].time - turn.trains[index - 1].time, @turnround)
+  }
+
+  fn score(self, cost: Cost, _rank: Rank) -> OfferScore { OfferScore { cost } }
+
+  fn score_time(self, train: Train, time: Int) -> OfferScore {
+    shift = (time - train.time) / 60
+    OfferScore { minutes: shift.abs(), earliness: @max_shift - shift }
+  }
+
+  fn prune_ways(self, edit ways: List<Way<OfferScore>>) {
+    drop_beaten_ways(edit ways)
+    make_room_for_digit(edit ways, 2 * @max_shift + 1)
+  }
+
+  fn prune_exits(self, edit exits: List<Exit<OfferScore>>) { drop_beaten_exits(edit exits) }
+
+  // Keeps the strictest limit on each leg and path, unless it's over by `now`.
+  fn prune_limits(self, edit limits: List<Limit>, now: Int) {
+    limits.retain(limit => limit.until > now)
+    limits.sort_by(limit => (limit.leg, limit.path, -limit.until))
+    limits.dedup_by(limit => (limit.leg, limit.path))
+  }
+
+  fn unavoidable(self, set_by_choice: fn() -> List<Limit>) -> List<Limit> { set_by_choice() }
 }
 
-// Keeps the strictest limit on each leg and path, unless it's over by `now`.
-fn thin_limits(edit limits: List<Limit>, now: Int) {
-  limits.retain(limit => limit.until > now)
-  limits.sort_by(limit => (limit.leg, limit.path, -limit.until))
-  limits.dedup_by(limit => (limit.leg, limit.path))
+// Makes room in each way's earliness for the next train's digit. Only their order is kept, or a
+// long turn's number would overflow.
+fn make_room_for_digit(edit ways: [Way<OfferScore>], base: Int) {
+  var numbers = ways.map(way => way.score.earliness).sorted()
+  numbers.dedup()
+  for edit way in ways {
+    way.score.earliness = base * numbers.partition_point(number => number < way.score.earliness)
+  }
 }
 
-fn thin_ways(edit ways: List<Way>) {
+fn drop_beaten_ways(edit ways: List<Way<OfferScore>>) {
   ways.sort_by(way => (way.stop.move.path, way.time, way.score))
-  var kept = List<Way>(), first = 0
+  var kept = List<Way<OfferScore>>(), first = 0
   for way in ways {
     if first < kept.size and kept[first].stop != way.stop { first = kept.size }
     if not kept[first..].any(better => are_as_loose(better.limits, way.limits)) { kept.push(way) }
@@ -69,8 +107,8 @@ fn thin_ways(edit ways: List<Way>) {
   ways = kept
 }
 
-fn thin_exits(edit exits: List<Exit>) {
-  var kept = List<Exit>()
+fn drop_beaten_exits(edit exits: List<Exit<OfferScore>>) {
+  var kept = List<Exit<OfferScore>>()
   for exit in exits.sorted_by(exit => (exit.score, exit.out.end)) {
     is_beaten = kept.any(better => {
       better.out.end <= exit.out.end
@@ -84,7 +122,7 @@ fn thin_exits(edit exits: List<Exit>) {
   exits = kept
 }
 
-// Whether `limits` allow all that `others` do. Both have been thinned.
+// Whether `limits` allow all that `others` do. Both have been pruned.
 fn are_as_loose(limits: [Limit], others: [Limit]) -> Bool {
   limits.all(limit => {
     others.get(others.partition_point(other => other < limit)) is some(other)

@@ -3,15 +3,15 @@
 // It goes through the turn's trains in order, and keeps the best way of reaching each stop that
 // the next train could make, for each set of limits that a way puts on the turn's later moves. So
 // if there's any itinerary at all, it finds one.
-part limits, retiming
+part limits, schedule
 
 import random
-import ./clock { Time }
 import ./cost { Cost, Rank }
 import ./itinerary { Itinerary, Move, Stop, Trip }
 import ./occupancy { Occupancy, Span }
 import ./spacing
 import ./station { PathId, PlaceId, Station, TrackPath }
+import ./timetable { Train }
 import ./turn { Leg, Turn }
 
 // Which of the free itineraries to choose. A seed makes the choice one of many.
@@ -20,27 +20,15 @@ pub type Aim =
   | varied(Int)  // one of the cheapest
   | wild(Int)    // one of any cost, or perhaps none, since it only tries some times for each trip
 
-data Score { minutes: Int = 0, cost: Cost = Cost {}, rank: Rank }
-
-Score is Ordered
-
-fn Score.plus(self, other: Score) -> Score {
-  Score {
-    minutes: @minutes + other.minutes,
-    cost: @cost.plus(other.cost),
-    rank: @rank.plus(other.rank),
-  }
-}
-
 // A stop that one train could make.
-data Choice { stop: Stop, time: Int, score: Score }
+data Choice<S> { stop: Stop, time: Int, score: S }
 
 // A way to a choice, which comes from the previous train's way at `previous`, by `trip`
 // if there is one.
-data Way {
+pub data Way<S> {
   stop: Stop,
   time: Int,
-  score: Score,
+  score: S,
   limits: List<Limit>,
   previous: Size = 0,
   trip: Trip? = none,
@@ -48,27 +36,38 @@ data Way {
 
 // The best ways so far to one choice: the one that sets no limits but the `unavoidable`, and one
 // for each other set of them.
-type BestWays {
+type BestWays<S: Score> {
   unavoidable: List<Limit> = [],
-  free: Way? = none,
-  limited: Map<List<Limit>, Way> = Map(),
+  free: Way<S>? = none,
+  limited: Map<List<Limit>, Way<S>> = Map(),
 }
 
 // The first half of a trip, which continues the way at `previous`, whose train ran at `time`.
-data Exit { out: Move, time: Int, score: Score, limits: List<Limit>, previous: Size }
+pub data Exit<S> { out: Move, time: Int, score: S, limits: List<Limit>, previous: Size }
 
-type Router {
+type Router<T: Schedule> {
   station: read Station,
   occupancy: read Occupancy,
   turn: read Turn,
   aim: Aim,
-  max_shift: Int = 0,                       // the minutes that a train may be moved, for an offer
-  choices: List<List<Choice>> = [],         // for each train
-  kept_apart: Map<Leg, List<Leg>> = Map(),  // the later legs on which a leg sets limits
+  schedule: T,
+  choices: List<List<Choice<T.Score>>> = [],  // for each train
+  kept_apart: Map<Leg, List<Leg>> = Map(),    // the later legs on which a leg sets limits
 }
 
+// Routes the turn at its published times.
 pub fn route(station: Station, occupancy: Occupancy, turn: Turn, aim: Aim = :best) -> Itinerary? {
-  var router = Router { station, occupancy, turn, aim }
+  route_by(Published {}, station, occupancy, turn, aim)
+}
+
+pub fn route_by<T: Schedule>(
+  take schedule: T,
+  station: Station,
+  occupancy: Occupancy,
+  turn: Turn,
+  aim: Aim,
+) -> Itinerary? {
+  var router = Router { station, occupancy, turn, aim, schedule }
   router.find()
 }
 
@@ -92,7 +91,7 @@ fn Router.find(edit self) -> Itinerary? {
 }
 
 fn Router.search(self) -> Itinerary? {
-  var layers: List<List<Way>> = [
+  var layers: List<List<Way<T.Score>>> = [
     @choices[0].map(choice => Way {
       stop: choice.stop,
       time: choice.time,
@@ -102,11 +101,7 @@ fn Router.search(self) -> Itinerary? {
   ]
   for index in 1..@turn.trains.size {
     if layers[index - 1].is_empty() { return none }
-    if @is_retiming() {
-      thin_ways(edit layers[index - 1])
-      @renumber(edit layers[index - 1])
-    }
-
+    @schedule.prune_ways(edit layers[index - 1])
     layers.push(@extend(layers[index - 1], index))
   }
 
@@ -124,22 +119,21 @@ fn Router.search(self) -> Itinerary? {
 
 // Every path that this train can take, at each of its times for which the path is clear. They're in
 // order of path, and then of time.
-fn Router.find_choices(self, index: Size) -> List<Choice> {
+fn Router.find_choices(self, index: Size) -> List<Choice<T.Score>> {
   train = @turn.trains[index]
   cars = @turn.cars_at(index)
-  reach = train.reach(@max_shift)
-  var choices = List<Choice>()
+  window = @schedule.window(train)
+  var choices = List<Choice<T.Score>>()
   for id: PathId, path in @station.paths {
     if not train.can_take(@station, path, cars) { continue }
     platform = train.platform_of(path)
     lead = if train.event is :arrive { Int(path.takes) } else { 0 }
-    for shift in -reach..=reach {
-      time = Time.of(train.time + shift * 60) else continue
+    for time in window.from..=window.to by 60 {
       move = Move { path: id, start: time - lead, end: time - lead + path.takes }
       if not @occupancy.is_clear(@station, move) { continue }
       score = @score(cost.of_platform(train, platform), Rank { paths: Int(id) }, id)
       stop = Stop { move, platform }
-      choices.push(Choice { stop, time, score: score.plus(@shift_score(shift)) })
+      choices.push(Choice { stop, time, score: score.plus(@schedule.score_time(train, time)) })
     }
   }
 
@@ -147,9 +141,12 @@ fn Router.find_choices(self, index: Size) -> List<Choice> {
 }
 
 // Continues the ways so far to each of this train's choices that they can reach.
-fn Router.extend(self, ways: [Way], index: Size) -> List<Way> {
-  least_gap = @least_gap(index)
-  var best = @choices[index].map(choice => BestWays { unavoidable: @unavoidable(index, choice) })
+fn Router.extend(self, ways: [Way<T.Score>], index: Size) -> List<Way<T.Score>> {
+  least_gap = @schedule.least_gap(@turn, index)
+  var best = @choices[index].map(choice => BestWays<T.Score> {
+    unavoidable: @schedule.unavoidable(() => @limits_after([], index, choice.stop.move)),
+  })
+
   for at, choice in @choices[index] {
     for previous, way in ways {
       if choice.time - way.time < least_gap or not @can_stay(way.stop, choice.stop) { continue }
@@ -172,7 +169,7 @@ fn Router.extend(self, ways: [Way], index: Size) -> List<Way> {
     }
   }
 
-  var kept = List<Way>()
+  var kept = List<Way<T.Score>>()
   for BestWays { free, limited, unavoidable: _ } in take best {
     if free is some(way) { kept.push(way) }
     kept.append(limited.values())
@@ -182,20 +179,31 @@ fn Router.extend(self, ways: [Way], index: Size) -> List<Way> {
 }
 
 // Whether this is the turn's last train, and staying for it already beats any trip to a siding.
-fn Router.needs_no_trip(self, ways: [Way], index: Size, best: [BestWays]) -> Bool {
+fn Router.needs_no_trip(
+  self,
+  ways: [Way<T.Score>],
+  index: Size,
+  best: [BestWays<T.Score>],
+) -> Bool {
   if index < @turn.trains.size - 1 or @aim is :wild(_) { return false }
   way = ways.min_by(way => way.score) else return false
   choice = @choices[index].min_by(choice => choice.score) else return false
-  least = way.score.plus(choice.score).plus(Score { cost: Cost { trips: 1 }, rank: Rank {} })
+  least = way.score.plus(choice.score).plus(@schedule.score(Cost { trips: 1 }, Rank {}))
   best.any(known => known.free is some(stay) and stay.score < least)
 }
 
 // The moves by which the ways to the train at `index` can reach a siding that's free for `span`.
 // Only the earliest along each path matters, since it needs the platform for the least time, and
 // sets the fewest limits.
-fn Router.exits(self, ways: [Way], index: Size, siding: PlaceId, span: Span) -> List<Exit> {
+fn Router.exits(
+  self,
+  ways: [Way<T.Score>],
+  index: Size,
+  siding: PlaceId,
+  span: Span,
+) -> List<Exit<T.Score>> {
   trip = Leg { train: index, is_trip: true }
-  var exits = List<Exit>()
+  var exits = List<Exit<T.Score>>()
   for id: PathId, path in @station.paths {
     if path.to != siding { continue }
     for previous, way in ways {
@@ -207,12 +215,12 @@ fn Router.exits(self, ways: [Way], index: Size, siding: PlaceId, span: Span) -> 
       rank = Rank { seconds: out.end - way.time, paths: Int(id) }
       score = @score(wait.plus(Cost { trips: 1 }), rank, id)
       var limits = way.limits + @limits_set_by(trip, out)
-      if @is_retiming() { thin_limits(edit limits, out.end + @station.dwell) }
+      @schedule.prune_limits(edit limits, out.end + @station.dwell)
       exits.push(Exit { out, time: way.time, score: way.score.plus(score), limits, previous })
     }
   }
 
-  if @is_retiming() { thin_exits(edit exits) }
+  @schedule.prune_exits(edit exits)
   exits
 }
 
@@ -220,11 +228,11 @@ fn Router.exits(self, ways: [Way], index: Size, siding: PlaceId, span: Span) -> 
 // later trains, it also tries one that's just early enough for the last of those, and so on.
 fn Router.try_trips(
   self,
-  exits: [Exit],
+  exits: [Exit<T.Score>],
   index: Size,
   siding: PlaceId,
   span: Span,
-  edit best: [BestWays],
+  edit best: [BestWays<T.Score>],
 ) {
   cheapest = exits.min_by(exit => exit.score) else return
   for id: PathId, path in @station.paths {
@@ -236,7 +244,7 @@ fn Router.try_trips(
       while @occupancy.latest_move(@station, id, Span { ..span, to }) is some(back) {
         if not @occupancy.is_free(next.platform, back.start, next.move.end) { break }
         var limits = @limits_set_by(Leg { train: index - 1, is_trip: true }, back)
-        if @is_retiming() { limits.retain(limit => limit.until > next.move.start) }
+        @schedule.prune_limits(edit limits, next.move.start)
         @try_back(exits, back, limits, index, choice, edit best[at])
         last = limits.max_by(limit => limit.until) else break
         to = last.until - 1 - @station.margin
@@ -248,19 +256,19 @@ fn Router.try_trips(
 // Ends each exit's trip with this move back, which sets `back_limits`, and keeps what's better.
 fn Router.try_back(
   self,
-  exits: [Exit],
+  exits: [Exit<T.Score>],
   back: Move,
   back_limits: [Limit],
   index: Size,
-  choice: Choice,
-  edit best: BestWays,
+  choice: Choice<T.Score>,
+  edit best: BestWays<T.Score>,
 ) {
   next = choice.stop
   if not allows(back_limits, Leg { train: index }, next.move) { return }
   wait = cost.of_wait(@station, back, next.move)
   rank = Rank { seconds: choice.time - back.start, paths: Int(back.path) }
   rest = choice.score.plus(@score(wait, rank, back.path))
-  least_gap = @least_gap(index)
+  least_gap = @schedule.least_gap(@turn, index)
   for exit in exits {
     is_allowed = exit.out.end + @station.dwell <= back.start
       and choice.time - exit.time >= least_gap
@@ -280,11 +288,11 @@ fn Router.try_back(
 }
 
 // The score for one part of an itinerary.
-fn Router.score(self, cost: Cost, rank: Rank, path: PathId) -> Score {
+fn Router.score(self, cost: Cost, rank: Rank, path: PathId) -> T.Score {
   match @aim {
-    :best => Score { cost, rank: if @is_retiming() { Rank {} } else { rank } }
-    :varied(seed) => Score { cost, rank: noise(seed, path) }
-    :wild(seed) => Score { rank: noise(seed, path) }
+    :best => @schedule.score(cost, rank)
+    :varied(seed) => @schedule.score(cost, noise(seed, path))
+    :wild(seed) => @schedule.score(Cost {}, noise(seed, path))
   }
 }
 
@@ -296,8 +304,8 @@ fn noise(seed: Int, path: PathId) -> Rank {
 // The time within which a trip can be made before this train. Trips take all of a siding's free
 // time that they can, so a wild aim cuts some off, or two turns might never share a siding.
 fn Router.trip_span(self, index: Size) -> Span {
-  from = @turn.trains[index - 1].time - @max_shift * 60 + @station.dwell
-  to = @turn.trains[index].time + @max_shift * 60 - @station.dwell
+  from = @schedule.window(@turn.trains[index - 1]).from + @station.dwell
+  to = @schedule.window(@turn.trains[index]).to - @station.dwell
   if @aim is :wild(seed) and from < to {
     var rng = random.stream(seed, -index)
     cut = rng.between(from, to)
@@ -314,9 +322,9 @@ fn Router.can_stay(self, stop: Stop, next: Stop) -> Bool {
 }
 
 // Whether a way with this score would be of no use, whatever its limits.
-fn BestWays.beats(self, score: Score) -> Bool { @free is some(known) and known.score <= score }
+fn BestWays.beats(self, score: S) -> Bool { @free is some(known) and known.score <= score }
 
-fn BestWays.keep(edit self, take way: Way) {
+fn BestWays.keep(edit self, take way: Way<S>) {
   if @beats(way.score) { return }
   if way.limits == @unavoidable {
     @free = way

@@ -1,6 +1,7 @@
 // Small stations and helpers that several modules' tests share.
 import ./clock
-import ./itinerary { Itinerary, moves }
+import ./itinerary { Hold, Itinerary, moves }
+import ./occupancy { Occupancy }
 import ./station { Station }
 import ./station_file
 import ./timetable
@@ -64,6 +65,18 @@ pub const fixed_header = "train,event,time,line,cars,from,usual,fixed\n"
 pub fn small_station() -> Station { station_file.parse(small_layout) }
 
 pub fn at(time: Str) -> Int { clock.parse_time(time) else panic("the test gives a time") }
+
+// The small station, while others hold each (place, from, to).
+pub fn holding(held: [(Text, Text, Text)]) -> Occupancy {
+  station = small_station()
+  var occupancy = Occupancy(station)
+  for (name, from, to) in held {
+    place = station.find(name) else panic("the test names a place")
+    occupancy.book([Hold { place, from: at(from), to: at(to) }])
+  }
+
+  occupancy
+}
 
 pub fn turns_of(station: Station, rows: Str) -> List<Turn> {
   turn.group(timetable.parse("{header}{rows}", station))
