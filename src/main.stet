@@ -10,13 +10,14 @@ import ./report
 import ./rules { only_adds_offers }
 import ./station_file
 import ./timetable { Train }
+import ./timetable_file
 import ./turn
 
 // The plan that's reported is for the station that was read. It has each train that was read just
 // once, unchanged, and no others.
 claim before report.format(plan, _, _) {
   any station_file.parse(_) returned station { plan.station == station }
-    and any timetable.parse(_, _, _) returned trains {
+    and any timetable_file.parse(_, _, _) returned trains {
       every train: Train {
         plan.entries.sum(entry => entry.turn.trains.count_of(train)) == Int(trains.has(train))
       }
@@ -79,7 +80,7 @@ fn run(options: Options) -> Outcome {
 
   station = load(options.station, text => station_file.parse(text))
   turns = load(options.timetable, text => {
-    turn.group(timetable.parse(text, station, reads_leeway: options.offer is not none))
+    turn.group(timetable_file.parse(text, station, reads_leeway: options.offer is not none))
   })
 
   plan = planner.make_plan(station, turns, options.effort)

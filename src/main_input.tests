@@ -8,7 +8,7 @@ import ./planner
 import ./report
 import ./samples { header, small_layout, through_layout }
 import ./station_file
-import ./timetable
+import ./timetable_file
 import ./turn
 
 test "bad input is refused with its file and line, and no plan" with scenarios {
@@ -85,7 +85,7 @@ fn damaged(text: Str, position: Int, new_byte: u8?) -> Text {
 fn plan_or_mistake(layout: Str, trains: Str) -> Text {
   {
     station = station_file.parse(layout)
-    plan = planner.make_plan(station, turn.group(timetable.parse(trains, station)), 1)
+    plan = planner.make_plan(station, turn.group(timetable_file.parse(trains, station)), 1)
     report.format(plan, chart.Options { width: 60, shows_sections: true }, offer.add_to(plan, 5))
   } catch mistake {
     mistake.message

@@ -3,7 +3,7 @@ import ./itinerary { Itinerary, Move, Stop, Trip }
 import ./model
 import ./planner
 import ./samples { at, describe, header, small_station, turns_of }
-import ./timetable
+import ./timetable_file
 import ./worlds
 
 // Only platform 1 is long enough for any of these, and the regular turn has it until 9:10.
@@ -44,7 +44,7 @@ fn accepts(cells: Str, arrives: Str, departs: Str, max_shift: Minutes = 5) -> Bo
     H,arrive,9:07,Main,12,,{cells}
     I,depart,9:19,Main,12,H,,
     """
-  turns = turn.group(timetable.parse(rows, station, reads_leeway: true))
+  turns = turn.group(timetable_file.parse(rows, station, reads_leeway: true))
   plan = planner.make_plan(station, turns, 0)
   retimed = at_times(turns[1], [at(arrives), at(departs)])
   offer = Entry { turn: retimed, stops: router.route(station, Occupancy(station), retimed) }

@@ -4,7 +4,7 @@ import ./itinerary { Hold, Itinerary, moves }
 import ./occupancy { Occupancy }
 import ./station { Station }
 import ./station_file
-import ./timetable
+import ./timetable_file
 import ./turn { Turn }
 
 // Both platforms are reached over section X, and platform 2 has a slower way round by Y.
@@ -79,12 +79,12 @@ pub fn holding(held: [(Text, Text, Text)]) -> Occupancy {
 }
 
 pub fn turns_of(station: Station, rows: Str) -> List<Turn> {
-  turn.group(timetable.parse("{header}{rows}", station))
+  turn.group(timetable_file.parse("{header}{rows}", station))
 }
 
 // These rows have one more cell, which is `fixed`.
 pub fn fixed_turns_of(station: Station, rows: Str) -> List<Turn> {
-  turn.group(timetable.parse("{fixed_header}{rows}", station))
+  turn.group(timetable_file.parse("{fixed_header}{rows}", station))
 }
 
 // Each move's path and start, such as "M1 08:59, M1 10:00".

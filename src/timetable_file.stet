@@ -1,0 +1,203 @@
+// Reads a timetable's CSV file, which README.md describes.
+import csv
+import ./clock
+import ./input { Mistake }
+import ./station { PlaceId, Station }
+import ./timetable { Event, Train }
+
+const columns: List<Text> = ["train", "event", "time", "line", "cars", "from", "usual"]
+
+// The leeway column is ignored like any other, unless it's asked for.
+pub fn parse(text: Str, station: Station, reads_leeway: Bool = false) -> List<Train> {
+  claim if succeeds { has_no_repeats(result) }
+  claim if succeeds {
+    every train: Train { result.count_of(train) <= 1 }
+  }
+
+  read_trains(text, station, reads_leeway) catch csv.ParseError(e) {
+    fail Mistake { line: e.line, message: "{e.kind.message()}" }
+  }
+}
+
+// A name stands for one arrival at most, and for one departure.
+pub spec fn has_no_repeats(trains: [Train]) -> Bool {
+  every later, train in trains {
+    every earlier in trains[..later] { earlier.event != train.event or earlier.name != train.name }
+  }
+}
+
+fn read_trains(text: Str, station: Station, reads_leeway: Bool) -> List<Train> {
+  claim if succeeds { has_no_repeats(result) }
+
+  var reader = csv.reader(text, ',')
+  headings = read_header(edit reader)
+  has_leeway = reads_leeway and headings.has("leeway")
+  if has_leeway { check_column(headings, "leeway", reader.line) }
+
+  var trains = List<Train>(), seen = Set<(Event, Text)>()
+  while reader.next() {
+    invariant has_no_repeats(trains)
+      and every train in trains { seen.has((train.event, train.name)) }
+
+    if reader.row.all(cell => cell.is_blank()) { continue }  // Spreadsheets save their empty rows.
+    if has_row_in_cell(reader.row, headings.size) or is_two_rows(reader.row, headings.size) {
+      fail stray_quote(reader.line)
+    }
+
+    if reader.row.size != headings.size {
+      fail csv.ParseError { line: reader.line, kind: :wrong_cell_count }
+    }
+
+    row = Row { headings, cells: reader.row, line: reader.line }
+    train = read_train(row, station, has_leeway)
+    if seen.has((train.event, train.name)) {
+      fail Mistake {
+        line: train.row,
+        message: "{train.name} is listed to {train.event.name} twice",
+      }
+    }
+
+    seen.add((train.event, train.name))
+    trains.push(train)
+  }
+
+  trains
+}
+
+// csv.named_reader would refuse any repeated name, even of a column that isn't needed.
+fn read_header(edit reader: csv.Reader) -> List<Text> {
+  _ = reader.next()  // An empty file leaves the row empty.
+  if has_row_in_cell(reader.row, reader.row.size) or runs_over_trains(reader.row, 1) {
+    fail stray_quote(reader.line)
+  }
+
+  headings = reader.row.map(name => input.normalize(name).lower_ascii())
+  for column in columns { check_column(headings, column, reader.line) }
+  if headings.has("fixed") { check_column(headings, "fixed", reader.line) }
+  headings
+}
+
+// A ditto mark opens a quoted cell, which takes in all that comes before the next one.
+fn has_row_in_cell(cells: [Text], width: Int) -> Bool {
+  cells.any(cell => has_line_break(cell) and cell.count(",") >= width - 1)
+}
+
+// Ditto marks in several columns can share a row's commas among several cells.
+fn is_two_rows(cells: [Text], width: Int) -> Bool {
+  cells.sum(cell => cell.count(",")) >= width - 1 and runs_over_trains(cells, 2)
+}
+
+// Whether the cells take several lines, which were typed with this many events and times.
+fn runs_over_trains(cells: [Text], count: Int) -> Bool {
+  if not cells.any(cell => has_line_break(cell)) { return false }
+  typed = cells.join(",").replace("\n", ",")
+  words = typed.split(',').map(word => input.normalize(word).lower_ascii())
+  words.count(word => Event.from_name(word) is not none) >= count
+    and words.count(word => clock.parse_time(word) is not none) >= count
+}
+
+fn has_line_break(cell: Str) -> Bool { cell.has('\n') or cell.has('\r') }
+
+fn stray_quote(line: Int) -> Mistake {
+  message = "a cell runs on over what looks like another row: look for a stray quote (\")"
+  Mistake { line, message }
+}
+
+fn check_column(headings: [Text], column: Str, line: Int) {
+  count = headings.count(heading => heading == column)
+  if count == 1 { return }
+  amount = if count == 0 { "no" } else { "more than one" }
+  fail Mistake { line, message: "the header has {amount} column called \"{column}\"" }
+}
+
+data Row { headings: [Text], cells: [Text], line: Int }
+
+fn Row.cell(self, column: Str) -> Text {
+  input.normalize(@cells[@headings.find(column) else panic("the header has every column")])
+}
+
+fn Row.bad_cell(self, column: Str, expected: Str) -> Mistake {
+  Mistake { line: @line, message: "\"{@cell(column)}\" isn't {expected}" }
+}
+
+fn read_train(row: Row, station: Station, has_leeway: Bool) -> Train {
+  name = row.cell("train")
+  input.check_name(name, row.line)
+  if name.has('+') {
+    fail Mistake { line: row.line, message: "a train's name can't have a + in it" }
+  }
+
+  event = Event.from_name(row.cell("event").lower_ascii())
+    else fail row.bad_cell("event", "arrive or depart")
+  time = clock.parse_time(row.cell("time"))
+    else fail row.bad_cell("time", "a time such as 9:05 or 24:10:30")
+  Train {
+    name,
+    event,
+    time,
+    line: read_line(row, station),
+    cars: input.parse_cars(row.cell("cars"), row.line),
+    formed_from: read_sources(row.cell("from"), event, row.line),
+    usual: read_platform(row, station, "usual", "one of the station's platforms"),
+    fixed: read_fixed(row, station),
+    leeway: if has_leeway { read_leeway(row) } else { none },
+    row: row.line,
+  }
+}
+
+fn read_line(row: Row, station: Station) -> PlaceId {
+  if station.find(row.cell("line")) is some(line) and station.places[line].kind is :line {
+    return line
+  }
+
+  fail row.bad_cell("line", "one of the station's lines")
+}
+
+fn read_platform(row: Row, station: Station, column: Str, expected: Str) -> PlaceId? {
+  name = row.cell(column)
+  if name.is_empty() { return none }
+  if station.find(name) is some(platform) and station.places[platform].kind is :platform(_) {
+    return platform
+  }
+
+  fail row.bad_cell(column, expected)
+}
+
+fn read_fixed(row: Row, station: Station) -> PlaceId? {
+  if not row.headings.has("fixed") { return none }
+  read_platform(row, station, "fixed", "one of the station's platforms, as \"fixed\" has to be")
+}
+
+fn read_leeway(row: Row) -> Size? {
+  text = row.cell("leeway")
+  if not text.bytes.all(byte => byte.is_digit()) {
+    fail row.bad_cell("leeway", "a leeway in whole minutes, such as 0 or 5")
+  }
+
+  // An empty cell is no cap, and nor is a number that's too large to hold.
+  Size.of(try text.parse_digits(10))
+}
+
+fn read_sources(text: Str, event: Event, row: Int) -> List<Text> {
+  if event is :arrive {
+    if text.is_empty() { return [] }
+    fail Mistake { line: row, message: "an arrival has to leave \"from\" empty" }
+  }
+
+  if text.is_empty() {
+    fail Mistake { line: row, message: "\"from\" has to name the arrivals that form this train" }
+  }
+
+  var names = List<Text>()
+  for part in text.split('+') {
+    name = part.trim()
+    input.check_name(name, row)
+    if names.has(name) {
+      fail Mistake { line: row, message: "\"from\" names {name} twice" }
+    }
+
+    names.push(name)
+  }
+
+  names
+}
