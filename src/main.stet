@@ -57,7 +57,12 @@ fn load<T: Owned>(file: cli.File, parse: fn(Str) -> T fails Mistake) -> T {
   }
 
   parse(text) catch mistake {
-    position = if mistake.line is some(line) { "{file.text()}:{line}" } else { "{file.text()}" }
+    position = if mistake.line_number is some(number) {
+      "{file.text()}:{number}"
+    } else {
+      "{file.text()}"
+    }
+
     fail Failure { outcome: :bad_input, message: "{position}: {mistake.message}" }
   }
 }

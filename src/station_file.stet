@@ -19,7 +19,7 @@ table Statement | form: Str {
   path          | "path NAME from|between PLACE to|and PLACE takes 60s via SECTION..."
 }
 
-type Reader { station: Station, settings_seen: Set<Statement> = Set(), line: Int = 0 }
+type Reader { station: Station, settings_seen: Set<Statement> = Set(), line_number: Int = 0 }
 
 pub fn parse(text: Str) -> Station {
   var reader = Reader {
@@ -33,17 +33,20 @@ pub fn parse(text: Str) -> Station {
     },
   }
 
-  for line in text.trim_prefix("\u{feff}").lines() { reader.read_line(line) }
+  for typed in text.trim_prefix("\u{feff}").lines() { reader.read_statement(typed) }
   if not reader.settings_seen.has(:margin) {
-    fail Mistake { line: none, message: "the margin is missing: add a line such as \"margin 90s\"" }
+    fail Mistake {
+      line_number: none,
+      message: "the margin is missing: add a line such as \"margin 90s\"",
+    }
   }
 
   reader.station
 }
 
-fn Reader.read_line(edit self, line: Str) {
-  @line += 1
-  normalized = input.normalize(line)
+fn Reader.read_statement(edit self, typed: Str) {
+  @line_number += 1
+  normalized = input.normalize(typed)
   if normalized.starts_with("#") { return }
   all_words = normalized.words().list()
   words = all_words[..all_words.find("#") else all_words.size]
@@ -66,8 +69,10 @@ fn Reader.read_line(edit self, line: Str) {
     (:turnround, [length]) => @station.turnround = @setting(statement, length)
     (:lines, [_, ..]) => for name in words[1..] { @add_place(name, :line) }
     (:sections, [_, ..]) => for name in words[1..] { @add_place(name, :section) }
-    (:platform, [name, cars, "cars"]) => @add_place(name, :platform(input.parse_cars(cars, @line)))
-    (:siding, [name, cars, "cars"]) => @add_place(name, :siding(input.parse_cars(cars, @line)))
+    (:platform, [name, cars, "cars"]) =>
+      @add_place(name, :platform(input.parse_cars(cars, @line_number)))
+    (:siding, [name, cars, "cars"]) =>
+      @add_place(name, :siding(input.parse_cars(cars, @line_number)))
     (:path, [name, "from", from, "to", to, "takes", takes, "via", _, ..]) => {
       @station.paths.push(@path(name, from, to, takes, words[9..]))
     }
@@ -80,7 +85,7 @@ fn Reader.read_line(edit self, line: Str) {
   }
 }
 
-fn Reader.mistake(self, message: Str) -> Mistake { Mistake { line: @line, message } }
+fn Reader.mistake(self, message: Str) -> Mistake { Mistake { line_number: @line_number, message } }
 
 fn Reader.seconds(self, text: Str) -> Seconds {
   clock.parse_seconds(text) else fail @mistake("\"{text}\" isn't a time such as 90s, 3m or 1h")
@@ -93,7 +98,7 @@ fn Reader.setting(edit self, statement: Statement, text: Str) -> Seconds {
 }
 
 fn Reader.add_place(edit self, name: Str, kind: Kind) {
-  input.check_name(name, @line)
+  input.check_name(name, @line_number)
   if @station.find(name) is not none { fail @mistake("{name} is declared twice") }
   @station.places.push(Place { name, kind })
 }
@@ -110,7 +115,7 @@ table can_be_joined(from: Kind, to: Kind) -> Bool {
 }
 
 fn Reader.path(self, name: Str, from: Str, to: Str, takes: Str, via: [Str]) -> TrackPath {
-  input.check_name(name, @line)
+  input.check_name(name, @line_number)
   if @station.paths.any(path => path.name == name) {
     fail @mistake("path {name} is declared twice")
   }

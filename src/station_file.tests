@@ -37,7 +37,7 @@ test "the turnround is 10 minutes unless it's set" {
   expect parse("{layout}\nturnround 90s").turnround == 90
   expect mistake_in("turnround 7") == "\"7\" isn't a time such as 90s, 3m or 1h"
   expect parse("turnround 7m\nturnround 7m") fails Mistake {
-    line: 2,
+    line_number: 2,
     message: "the turnround is given twice",
   }
 }
@@ -47,11 +47,13 @@ test "full-width text, CR LF and a byte-order mark are understood" {
   expect parse(typed) == parse(layout)
 }
 
-test "the margin has no default" { expect parse("lines Main") fails Mistake { line: none, .. } }
+test "the margin has no default" {
+  expect parse("lines Main") fails Mistake { line_number: none, .. }
+}
 
-fn mistake_in(line: Str) -> Text {
-  _ = parse("{layout}\n{line}") catch mistake {
-    expect mistake.line == 9
+fn mistake_in(statement: Str) -> Text {
+  _ = parse("{layout}\n{statement}") catch mistake {
+    expect mistake.line_number == 9
     return mistake.message
   }
 
@@ -81,7 +83,7 @@ test "a path has to make sense" {
 
 test "a # in a name doesn't cut a path's sections short" {
   numbered = "{layout}\nsections SW#1 SW#2\npath P from Main to 1 takes 1m via SW#1 A"
-  expect parse(numbered) fails Mistake { line: 9, .. }
+  expect parse(numbered) fails Mistake { line_number: 9, .. }
 }
 
 // Distinct names, some with punctuation at their start, in the middle or at their end.
@@ -109,7 +111,7 @@ test "a path has every section that was written, or else the file is refused" (s
     """
   has_hash = names.any(name => name.has('#') or name.contains("＃"))
   station = parse(text) catch mistake {
-    expect has_hash and mistake.line == 10
+    expect has_hash and mistake.line_number == 10
     return
   }
 

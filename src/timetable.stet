@@ -10,13 +10,13 @@ pub data Train {
   name: Text,
   event: Event,
   time: Time,
-  line: PlaceId,
+  line: PlaceId,  // the railway line that it comes from or goes to
   cars: Cars,
   formed_from: List<Text>,  // the arrivals whose cars a departure takes
   usual: PlaceId?,          // a regular service's platform
   fixed: PlaceId?,          // the only platform that it may use, if one has been announced
   leeway: Size?,            // the most minutes that an offer may move it, if it has a cap
-  row: Int,                 // its line in the file
+  line_number: Int,         // on which its row begins in the file
 }
 
 pub fn Train.is_regular(self) -> Bool { @usual is not none }
@@ -47,4 +47,6 @@ pub fn Train.reach(self, max_shift: Int) -> Int {
   if @leeway is some(leeway) { min(leeway, max_shift) } else { max_shift }
 }
 
-pub fn mistake(train: Train, message: Str) -> Mistake { Mistake { line: train.row, message } }
+pub fn mistake(train: Train, message: Str) -> Mistake {
+  Mistake { line_number: train.line_number, message }
+}

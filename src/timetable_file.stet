@@ -15,7 +15,7 @@ pub fn parse(text: Str, station: Station, reads_leeway: Bool = false) -> List<Tr
   }
 
   read_trains(text, station, reads_leeway) catch csv.ParseError(e) {
-    fail Mistake { line: e.line, message: "{e.kind.message()}" }
+    fail Mistake { line_number: e.line, message: "{e.kind.message()}" }
   }
 }
 
@@ -48,11 +48,11 @@ fn read_trains(text: Str, station: Station, reads_leeway: Bool) -> List<Train> {
       fail csv.ParseError { line: reader.line, kind: :wrong_cell_count }
     }
 
-    row = Row { headings, cells: reader.row, line: reader.line }
+    row = Row { headings, cells: reader.row, line_number: reader.line }
     train = read_train(row, station, has_leeway)
     if seen.has((train.event, train.name)) {
       fail Mistake {
-        line: train.row,
+        line_number: train.line_number,
         message: "{train.name} is listed to {train.event.name} twice",
       }
     }
@@ -98,33 +98,33 @@ fn runs_over_trains(cells: [Text], count: Int) -> Bool {
 
 fn has_line_break(cell: Str) -> Bool { cell.has('\n') or cell.has('\r') }
 
-fn stray_quote(line: Int) -> Mistake {
+fn stray_quote(line_number: Int) -> Mistake {
   message = "a cell runs on over what looks like another row: look for a stray quote (\")"
-  Mistake { line, message }
+  Mistake { line_number, message }
 }
 
-fn check_column(headings: [Text], column: Str, line: Int) {
+fn check_column(headings: [Text], column: Str, line_number: Int) {
   count = headings.count(heading => heading == column)
   if count == 1 { return }
   amount = if count == 0 { "no" } else { "more than one" }
-  fail Mistake { line, message: "the header has {amount} column called \"{column}\"" }
+  fail Mistake { line_number, message: "the header has {amount} column called \"{column}\"" }
 }
 
-data Row { headings: [Text], cells: [Text], line: Int }
+data Row { headings: [Text], cells: [Text], line_number: Int }
 
 fn Row.cell(self, column: Str) -> Text {
   input.normalize(@cells[@headings.find(column) else panic("the header has every column")])
 }
 
 fn Row.bad_cell(self, column: Str, expected: Str) -> Mistake {
-  Mistake { line: @line, message: "\"{@cell(column)}\" isn't {expected}" }
+  Mistake { line_number: @line_number, message: "\"{@cell(column)}\" isn't {expected}" }
 }
 
 fn read_train(row: Row, station: Station, has_leeway: Bool) -> Train {
   name = row.cell("train")
-  input.check_name(name, row.line)
+  input.check_name(name, row.line_number)
   if name.has('+') {
-    fail Mistake { line: row.line, message: "a train's name can't have a + in it" }
+    fail Mistake { line_number: row.line_number, message: "a train's name can't have a + in it" }
   }
 
   event = Event.from_name(row.cell("event").lower_ascii())
@@ -136,12 +136,12 @@ fn read_train(row: Row, station: Station, has_leeway: Bool) -> Train {
     event,
     time,
     line: read_line(row, station),
-    cars: input.parse_cars(row.cell("cars"), row.line),
-    formed_from: read_sources(row.cell("from"), event, row.line),
+    cars: input.parse_cars(row.cell("cars"), row.line_number),
+    formed_from: read_sources(row.cell("from"), event, row.line_number),
     usual: read_platform(row, station, "usual", "one of the station's platforms"),
     fixed: read_fixed(row, station),
     leeway: if has_leeway { read_leeway(row) } else { none },
-    row: row.line,
+    line_number: row.line_number,
   }
 }
 
@@ -178,22 +178,22 @@ fn read_leeway(row: Row) -> Size? {
   Size.of(try text.parse_digits(10))
 }
 
-fn read_sources(text: Str, event: Event, row: Int) -> List<Text> {
+fn read_sources(text: Str, event: Event, line_number: Int) -> List<Text> {
   if event is :arrive {
     if text.is_empty() { return [] }
-    fail Mistake { line: row, message: "an arrival has to leave \"from\" empty" }
+    fail Mistake { line_number, message: "an arrival has to leave \"from\" empty" }
   }
 
   if text.is_empty() {
-    fail Mistake { line: row, message: "\"from\" has to name the arrivals that form this train" }
+    fail Mistake { line_number, message: "\"from\" has to name the arrivals that form this train" }
   }
 
   var names = List<Text>()
   for part in text.split('+') {
     name = part.trim()
-    input.check_name(name, row)
+    input.check_name(name, line_number)
     if names.has(name) {
-      fail Mistake { line: row, message: "\"from\" names {name} twice" }
+      fail Mistake { line_number, message: "\"from\" names {name} twice" }
     }
 
     names.push(name)

@@ -15,13 +15,13 @@ test "a spreadsheet's file is read, with its own columns, empty rows and full-wi
   text = "\u{feff}Note,Usual,From,Cars,Line,Time,Event,Train\r\n,,,,,,,\r\n"
     + "holiday,,,８,Main,９：００,Arrive, はやぶさ１号 \r\n"
   trains = parse(text, small_station())
-  expect trains.map(train => (train.name, Int(train.time), train.row))
+  expect trains.map(train => (train.name, Int(train.time), train.line_number))
     == [("はやぶさ1号", 32400, 3)]
 }
 
 test "every column is needed, so that a misspelled one isn't ignored" {
   expect parse("train,event,time,line,cars,from,usaul\n", small_station()) fails Mistake {
-    line: 1,
+    line_number: 1,
     message: "the header has no column called \"usual\"",
   }
 
@@ -30,7 +30,7 @@ test "every column is needed, so that a misspelled one isn't ignored" {
 
 fn mistake_in(row: Str) -> Text {
   _ = parse("{header}1M,arrive,9:00,Main,8,,\n{row}\n", small_station()) catch mistake {
-    expect mistake.line == 3
+    expect mistake.line_number == 3
     return mistake.message
   }
 
@@ -76,10 +76,10 @@ test "a column is ignored unless it repeats a needed one, which is refused" (see
 
   text = "{names.join(",")}\n{cells.join(",")}"
   if has_repeat {
-    expect parse(text, small_station()) fails Mistake { line: 1, .. }
+    expect parse(text, small_station()) fails Mistake { line_number: 1, .. }
   } else {
     expect parse(text, small_station()) == expected
-    expect parse("{text},shifted", small_station()) fails Mistake { line: 2, .. }
+    expect parse("{text},shifted", small_station()) fails Mistake { line_number: 2, .. }
   }
 }
 
@@ -96,14 +96,14 @@ test "a leeway is a whole number of minutes, or empty for no cap" {
 test "any other leeway is refused, but only if the column is asked for" {
   cell = each("soon", "-1", "+1", "1.5", "5m", "1 0")
   message = "\"{cell}\" isn't a leeway in whole minutes, such as 0 or 5"
-  expect leeway_of(with_leeway(cell)) fails Mistake { line: 2, message }
+  expect leeway_of(with_leeway(cell)) fails Mistake { line_number: 2, message }
   expect parse(with_leeway(cell), small_station())[0].leeway is none
 }
 
 test "two leeway columns are refused, but only if the column is asked for" {
   text = with_leeway("1,2").replace("Leeway", "Leeway,leeway")
   expect leeway_of(text) fails Mistake {
-    line: 1,
+    line_number: 1,
     message: "the header has more than one column called \"leeway\"",
   }
 
@@ -123,13 +123,13 @@ test "a train is fixed to a platform, or to none, and that doesn't make it regul
 test "a train can't be fixed to anything but one platform" {
   cell = each("S", "Main", "X", "M1", "3", "1+2", "yes")
   message = "\"{cell}\" isn't one of the station's platforms, as \"fixed\" has to be"
-  expect parse(with_fixed(cell), small_station()) fails Mistake { line: 2, message }
+  expect parse(with_fixed(cell), small_station()) fails Mistake { line_number: 2, message }
 }
 
 test "two fixed columns are refused, even if they agree" {
   text = with_fixed(each("1,2", "1,1", ",")).replace("Fixed", "Fixed,fixed")
   expect parse(text, small_station()) fails Mistake {
-    line: 1,
+    line_number: 1,
     message: "the header has more than one column called \"fixed\"",
   }
 }
@@ -149,7 +149,7 @@ fn with_notes(edit rng: random.Rng, rows: [Text], notes: [Text]) -> Text {
 }
 
 fn trains_in(text: Str) -> List<Train> {
-  parse(text, small_station()).map(train => Train { ..train, row: 0 })
+  parse(text, small_station()).map(train => Train { ..train, line_number: 0 })
 }
 
 test "whatever is typed in the notes, every train is read or the file is refused" (seed: u32) {
@@ -180,8 +180,8 @@ test "whatever is typed in the notes, every train is read or the file is refused
   }
 }
 
-fn is_refused_at(text: Str, line: Int) -> Bool {
-  _ = parse(text, small_station()) catch mistake { return mistake == stray_quote(line) }
+fn is_refused_at(text: Str, line_number: Int) -> Bool {
+  _ = parse(text, small_station()) catch mistake { return mistake == stray_quote(line_number) }
   false
 }
 

@@ -4,7 +4,7 @@ import ./samples { small_station, turns_of }
 fn titles(rows: Str) -> List<Text> { turns_of(small_station(), rows).map(turn => turn.title()) }
 
 fn mistake_in(rows: Str) -> Text {
-  _ = titles(rows) catch mistake { return "{mistake.line else 0}: {mistake.message}" }
+  _ = titles(rows) catch mistake { return "{mistake.line_number else 0}: {mistake.message}" }
   "no mistake"
 }
 
@@ -69,7 +69,7 @@ fn drawn_trains(seed: Int) -> List<Train> {
     var standing = List<Text>(), time = 0, arrivals = rng.below(5)
     while arrivals > 0 or not standing.is_empty() {
       time += rng.between(1, 3)
-      var train = Train { ..sample, name: "T{trains.size}", time, row: trains.size }
+      var train = Train { ..sample, name: "T{trains.size}", time, line_number: trains.size }
       if arrivals > 0 and (standing.is_empty() or rng.chance(0.5)) {
         arrivals -= 1
         train.cars = rng.between(1, 3)
