@@ -5,7 +5,21 @@ import ./input { Mistake }
 import ./station { PlaceId, Station }
 import ./timetable { Event, Train }
 
-const columns: List<Text> = ["train", "event", "time", "line", "cars", "from", "usual"]
+// A column that isn't needed may be missing, which is the same as its being empty throughout.
+table Column | is_needed: Bool {
+  train      | true
+  event      | true
+  time       | true
+  line       | true
+  cars       | true
+  from       | true
+  usual      | true
+  fixed      | false
+  leeway     | false
+}
+
+// `width` also counts the columns that are ignored.
+data Header { width: Size, positions: Map<Column, Size> }
 
 // The leeway column is ignored like any other, unless it's asked for.
 pub fn parse(text: Str, station: Station, reads_leeway: Bool = false) -> List<Train> {
@@ -30,9 +44,8 @@ fn read_trains(text: Str, station: Station, reads_leeway: Bool) -> List<Train> {
   claim if succeeds { has_no_repeats(result) }
 
   var reader = csv.reader(text, ',')
-  headings = read_header(edit reader)
-  has_leeway = reads_leeway and headings.has("leeway")
-  if has_leeway { check_column(headings, "leeway", reader.line) }
+  columns = Column.all.filter(column => column is not :leeway or reads_leeway)
+  header = read_header(edit reader, columns)
 
   var trains = List<Train>(), seen = Set<(Event, Text)>()
   while reader.next() {
@@ -40,16 +53,16 @@ fn read_trains(text: Str, station: Station, reads_leeway: Bool) -> List<Train> {
       and every train in trains { seen.has((train.event, train.name)) }
 
     if reader.row.all(cell => cell.is_blank()) { continue }  // Spreadsheets save their empty rows.
-    if has_row_in_cell(reader.row, headings.size) or is_two_rows(reader.row, headings.size) {
+    if has_row_in_cell(reader.row, header.width) or is_two_rows(reader.row, header.width) {
       fail stray_quote(reader.line)
     }
 
-    if reader.row.size != headings.size {
+    if reader.row.size != header.width {
       fail csv.ParseError { line: reader.line, kind: :wrong_cell_count }
     }
 
-    row = Row { headings, cells: reader.row, line_number: reader.line }
-    train = read_train(row, station, has_leeway)
+    row = Row { header, cells: reader.row, line_number: reader.line }
+    train = read_train(row, station)
     if seen.has((train.event, train.name)) {
       fail Mistake {
         line_number: train.line_number,
@@ -65,16 +78,26 @@ fn read_trains(text: Str, station: Station, reads_leeway: Bool) -> List<Train> {
 }
 
 // csv.named_reader would refuse any repeated name, even of a column that isn't needed.
-fn read_header(edit reader: csv.Reader) -> List<Text> {
+fn read_header(edit reader: csv.Reader, columns: [Column]) -> Header {
   _ = reader.next()  // An empty file leaves the row empty.
   if has_row_in_cell(reader.row, reader.row.size) or runs_over_trains(reader.row, 1) {
     fail stray_quote(reader.line)
   }
 
   headings = reader.row.map(name => input.normalize(name).lower_ascii())
-  for column in columns { check_column(headings, column, reader.line) }
-  if headings.has("fixed") { check_column(headings, "fixed", reader.line) }
-  headings
+  var positions = Map<Column, Size>()
+  for column in columns {
+    count = headings.count(heading => heading == column.name)
+    if count > 1 or (count == 0 and column.is_needed) {
+      amount = if count == 0 { "no" } else { "more than one" }
+      message = "the header has {amount} column called \"{column.name}\""
+      fail Mistake { line_number: reader.line, message }
+    }
+
+    if headings.find(column.name) is some(position) { positions[column] = position }
+  }
+
+  Header { width: headings.size, positions }
 }
 
 // A ditto mark opens a quoted cell, which takes in all that comes before the next one.
@@ -103,57 +126,56 @@ fn stray_quote(line_number: Int) -> Mistake {
   Mistake { line_number, message }
 }
 
-fn check_column(headings: [Text], column: Str, line_number: Int) {
-  count = headings.count(heading => heading == column)
-  if count == 1 { return }
-  amount = if count == 0 { "no" } else { "more than one" }
-  fail Mistake { line_number, message: "the header has {amount} column called \"{column}\"" }
+data Row { header: read Header, cells: [Text], line_number: Int }
+
+fn Row.cell(self, column: Column) -> Text {
+  position = @header.positions.get(column) else return ""
+  input.normalize(@cells[position])
 }
 
-data Row { headings: [Text], cells: [Text], line_number: Int }
-
-fn Row.cell(self, column: Str) -> Text {
-  input.normalize(@cells[@headings.find(column) else panic("the header has every column")])
-}
-
-fn Row.bad_cell(self, column: Str, expected: Str) -> Mistake {
+fn Row.bad_cell(self, column: Column, expected: Str) -> Mistake {
   Mistake { line_number: @line_number, message: "\"{@cell(column)}\" isn't {expected}" }
 }
 
-fn read_train(row: Row, station: Station, has_leeway: Bool) -> Train {
-  name = row.cell("train")
+fn read_train(row: Row, station: Station) -> Train {
+  name = row.cell(:train)
   input.check_name(name, row.line_number)
   if name.has('+') {
     fail Mistake { line_number: row.line_number, message: "a train's name can't have a + in it" }
   }
 
-  event = Event.from_name(row.cell("event").lower_ascii())
-    else fail row.bad_cell("event", "arrive or depart")
-  time = clock.parse_time(row.cell("time"))
-    else fail row.bad_cell("time", "a time such as 9:05 or 24:10:30")
+  event = Event.from_name(row.cell(:event).lower_ascii())
+    else fail row.bad_cell(:event, "arrive or depart")
+  time = clock.parse_time(row.cell(:time))
+    else fail row.bad_cell(:time, "a time such as 9:05 or 24:10:30")
   Train {
     name,
     event,
     time,
     line: read_line(row, station),
-    cars: input.parse_cars(row.cell("cars"), row.line_number),
-    formed_from: read_sources(row.cell("from"), event, row.line_number),
-    usual: read_platform(row, station, "usual", "one of the station's platforms"),
-    fixed: read_fixed(row, station),
-    leeway: if has_leeway { read_leeway(row) } else { none },
+    cars: input.parse_cars(row.cell(:cars), row.line_number),
+    formed_from: read_sources(row.cell(:from), event, row.line_number),
+    usual: read_platform(row, station, :usual, "one of the station's platforms"),
+    fixed: read_platform(
+      row,
+      station,
+      :fixed,
+      "one of the station's platforms, as \"fixed\" has to be",
+    ),
+    leeway: read_leeway(row),
     line_number: row.line_number,
   }
 }
 
 fn read_line(row: Row, station: Station) -> PlaceId {
-  if station.find(row.cell("line")) is some(line) and station.places[line].kind is :line {
+  if station.find(row.cell(:line)) is some(line) and station.places[line].kind is :line {
     return line
   }
 
-  fail row.bad_cell("line", "one of the station's lines")
+  fail row.bad_cell(:line, "one of the station's lines")
 }
 
-fn read_platform(row: Row, station: Station, column: Str, expected: Str) -> PlaceId? {
+fn read_platform(row: Row, station: Station, column: Column, expected: Str) -> PlaceId? {
   name = row.cell(column)
   if name.is_empty() { return none }
   if station.find(name) is some(platform) and station.places[platform].kind is :platform(_) {
@@ -163,15 +185,10 @@ fn read_platform(row: Row, station: Station, column: Str, expected: Str) -> Plac
   fail row.bad_cell(column, expected)
 }
 
-fn read_fixed(row: Row, station: Station) -> PlaceId? {
-  if not row.headings.has("fixed") { return none }
-  read_platform(row, station, "fixed", "one of the station's platforms, as \"fixed\" has to be")
-}
-
 fn read_leeway(row: Row) -> Size? {
-  text = row.cell("leeway")
+  text = row.cell(:leeway)
   if not text.bytes.all(byte => byte.is_digit()) {
-    fail row.bad_cell("leeway", "a leeway in whole minutes, such as 0 or 5")
+    fail row.bad_cell(:leeway, "a leeway in whole minutes, such as 0 or 5")
   }
 
   // An empty cell is no cap, and nor is a number that's too large to hold.

@@ -57,15 +57,17 @@ test "two columns that aren't needed may have the same name" {
   expect parse(text, small_station()).map(train => train.name) == ["1M"]
 }
 
+const needed: List<Text> = ["train", "event", "time", "line", "cars", "from", "usual"]
+
 test "a column is ignored unless it repeats a needed one, which is refused" (seed: u32) {
-  var rng = random.new(seed), names = copy columns, has_repeat = false
+  var rng = random.new(seed), names = copy needed, has_repeat = false
   var cells: List<Text> = ["2M", "depart", "9:00", "Main", "8", "1M", "2"]
   expected = parse("{header}{cells.join(",")}", small_station())
   others: List<Text> = ["note", "Note", " note", "ｎｏｔｅ", "備考", "", " ", "times", "time 2"]
   for _ in 0..rng.below(6) {
     position = rng.between(0, names.size)
     if rng.chance(0.1) {
-      names.insert(position, columns[rng.below(columns.size)].upper_ascii())
+      names.insert(position, needed[rng.below(needed.size)].upper_ascii())
       has_repeat = true
     } else {
       names.insert(position, others[rng.below(others.size)])
@@ -139,7 +141,7 @@ const ditto = "\""
 // The same trains, with one to four columns of notes put in anywhere. Each has a drawn heading.
 fn with_notes(edit rng: random.Rng, rows: [Text], notes: [Text]) -> Text {
   var lines = rows.map(row => row.split(',').map(cell => Text(cell)))
-  position = rng.between(0, columns.size)
+  position = rng.between(0, needed.size)
   for _ in 0..rng.between(1, 4) {
     column = if rng.chance(0.7) { position } else { rng.between(0, lines[0].size) }
     for edit cells in lines { cells.insert(column, notes[rng.below(notes.size)]) }
