@@ -2,6 +2,7 @@
 import csv
 import ./clock
 import ./input { Mistake }
+import ./quotes
 import ./station { PlaceId, Station }
 import ./timetable { Event, Train }
 
@@ -53,10 +54,7 @@ fn read_trains(text: Str, station: Station, reads_leeway: Bool) -> List<Train> {
       and every train in trains { seen.has((train.event, train.name)) }
 
     if reader.row.all(cell => cell.is_blank()) { continue }  // Spreadsheets save their empty rows.
-    if has_row_in_cell(reader.row, header.width) or is_two_rows(reader.row, header.width) {
-      fail stray_quote(reader.line)
-    }
-
+    quotes.check(:row, reader.row, header.width, reader.line)
     if reader.row.size != header.width {
       fail csv.ParseError { line: reader.line, kind: :wrong_cell_count }
     }
@@ -80,10 +78,7 @@ fn read_trains(text: Str, station: Station, reads_leeway: Bool) -> List<Train> {
 // csv.named_reader would refuse any repeated name, even of a column that isn't needed.
 fn read_header(edit reader: csv.Reader, columns: [Column]) -> Header {
   _ = reader.next()  // An empty file leaves the row empty.
-  if has_row_in_cell(reader.row, reader.row.size) or runs_over_trains(reader.row, 1) {
-    fail stray_quote(reader.line)
-  }
-
+  quotes.check(:header, reader.row, reader.row.size, reader.line)
   headings = reader.row.map(name => input.normalize(name).lower_ascii())
   var positions = Map<Column, Size>()
   for column in columns {
@@ -98,32 +93,6 @@ fn read_header(edit reader: csv.Reader, columns: [Column]) -> Header {
   }
 
   Header { width: headings.size, positions }
-}
-
-// A ditto mark opens a quoted cell, which takes in all that comes before the next one.
-fn has_row_in_cell(cells: [Text], width: Int) -> Bool {
-  cells.any(cell => has_line_break(cell) and cell.count(",") >= width - 1)
-}
-
-// Ditto marks in several columns can share a row's commas among several cells.
-fn is_two_rows(cells: [Text], width: Int) -> Bool {
-  cells.sum(cell => cell.count(",")) >= width - 1 and runs_over_trains(cells, 2)
-}
-
-// Whether the cells take several lines, which were typed with this many events and times.
-fn runs_over_trains(cells: [Text], count: Int) -> Bool {
-  if not cells.any(cell => has_line_break(cell)) { return false }
-  typed = cells.join(",").replace("\n", ",")
-  words = typed.split(',').map(word => input.normalize(word).lower_ascii())
-  words.count(word => Event.from_name(word) is not none) >= count
-    and words.count(word => clock.parse_time(word) is not none) >= count
-}
-
-fn has_line_break(cell: Str) -> Bool { cell.has('\n') or cell.has('\r') }
-
-fn stray_quote(line_number: Int) -> Mistake {
-  message = "a cell runs on over what looks like another row: look for a stray quote (\")"
-  Mistake { line_number, message }
 }
 
 data Row { header: read Header, cells: [Text], line_number: Int }

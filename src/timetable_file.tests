@@ -183,7 +183,11 @@ test "whatever is typed in the notes, every train is read or the file is refused
 }
 
 fn is_refused_at(text: Str, line_number: Int) -> Bool {
-  _ = parse(text, small_station()) catch mistake { return mistake == stray_quote(line_number) }
+  message = "a cell runs on over what looks like another row: look for a stray quote (\")"
+  _ = parse(text, small_station()) catch mistake {
+    return mistake == Mistake { line_number, message }
+  }
+
   false
 }
 
