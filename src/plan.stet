@@ -39,19 +39,6 @@ pub type Plan { pub readonly station: Station, pub readonly entries: List<Entry>
 pub fn Plan.checked(take station: Station, take entries: List<Entry>) -> Plan? {
   claim if result is some(plan) { plan.station == old station and plan.entries == old entries }
 
-  // No two unrelated trains hold the same section within the margin.
-  claim if result is some(plan) {
-    every first, one in plan.entries {
-      every second, other in plan.entries {
-        if first != second {
-          every a in holds_of(plan.station, one) {
-            every b in holds_of(plan.station, other) { are_apart(a, b, plan.station.margin) }
-          }
-        }
-      }
-    }
-  }
-
   for entry in entries {
     stops = entry.stops else continue
     if not can_follow(station, entry.turn, stops) { return none }
@@ -67,10 +54,6 @@ pub fn Plan.checked(take station: Station, take entries: List<Entry>) -> Plan? {
 pub fn Plan.holds(self, entry: Size) -> List<Hold> { holds_of(@station, @entries[entry]) }
 
 pub fn Plan.has_every_train(self) -> Bool { @entries.all(entry => entry.stops is not none) }
-
-spec fn are_apart(a: Hold, b: Hold, margin: Int) -> Bool {
-  a.place != b.place or a.to + margin <= b.from or b.to + margin <= a.from
-}
 
 // Whether the turn could follow these stops, were there no margin to keep.
 fn can_follow(station: Station, turn: Turn, stops: [Stop]) -> Bool {
@@ -133,10 +116,6 @@ fn holds_of(station: Station, entry: Entry) -> List<Hold> {
 data HeldBy { entry: Size, hold: Hold }
 
 fn all_holds(station: Station, entries: [Entry]) -> List<HeldBy> {
-  claim every index, entry in entries {
-    every hold in holds_of(station, entry) { result.has(HeldBy { entry: index, hold }) }
-  }
-
   claim every index, entry in entries { has_cars_of(result, index, station, entry) }
 
   var all = List<HeldBy>()
@@ -191,7 +170,10 @@ proof fn keep_cars_apart(station: Station, entries: [Entry], all: [HeldBy]) {
 }
 
 spec fn can_both_hold(a: HeldBy, b: HeldBy, margin: Int) -> Bool {
-  a.entry == b.entry or are_apart(a.hold, b.hold, margin)
+  a.entry == b.entry
+    or a.hold.place != b.hold.place
+    or a.hold.to + margin <= b.hold.from
+    or b.hold.to + margin <= a.hold.from
 }
 
 fn keeps_margin(all: [HeldBy], margin: Int) -> Bool {

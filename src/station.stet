@@ -10,8 +10,17 @@ pub type Kind = line | section | platform(Cars) | siding(Cars)
 
 pub data Place { name: Text, kind: Kind }
 
+// Every move takes some time, or the rules, which go second by second, wouldn't see it.
+pub type RunningTime = Seconds where it >= 1
+
 // A way in one direction. A train holds every section in `via` for all the time that it takes.
-pub data TrackPath { name: Text, from: PlaceId, to: PlaceId, via: List<PlaceId>, takes: Seconds }
+pub data TrackPath {
+  name: Text,
+  from: PlaceId,
+  to: PlaceId,
+  via: List<PlaceId>,
+  takes: RunningTime,
+}
 
 pub data Station {
   places: List<Place>,

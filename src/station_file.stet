@@ -1,7 +1,7 @@
 // Reads a station file, which README.md describes.
 import ./clock { Seconds }
 import ./input { Mistake }
-import ./station { Kind, Place, PlaceId, Station, TrackPath }
+import ./station { Kind, Place, PlaceId, RunningTime, Station, TrackPath }
 
 const default_dwell = 3 * 60
 const default_layover = 30 * 60
@@ -125,10 +125,9 @@ fn Reader.path(self, name: Str, from: Str, to: Str, takes: Str, via: [Str]) -> T
     from: @place(from),
     to: @place(to),
     via: via.map(section => @place(section)),
-    takes: @seconds(takes),
+    takes: RunningTime.of(@seconds(takes)) else fail @mistake("a path has to take at least 1s"),
   }
 
-  if path.takes == 0 { fail @mistake("a path has to take at least 1s") }
   if not can_be_joined(@station.places[path.from].kind, @station.places[path.to].kind) {
     fail @mistake("a path has to join a platform to a line or a siding")
   }
