@@ -2,6 +2,7 @@
 // times of the day, and the two seldom get stuck at the same ones.
 part of planner
 
+// It has as many tries as the main search, and spends the first two on pushes.
 const rival_tactics: List<Tactic> = [:short_push, :long_push] + List.filled(8, Tactic.rework)
 
 fn Search.search_with_rival(edit self, effort: Effort) {

@@ -3,6 +3,8 @@
 // It goes through the turn's trains in order, and keeps the best way of reaching each stop that
 // the next train could make, for each set of limits that a way puts on the turn's later moves. So
 // if there's any itinerary at all, it finds one.
+//
+// For a plan, each train has just its published time, and the schedule's `prune_` calls do nothing.
 part limits, schedule
 
 import random

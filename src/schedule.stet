@@ -4,6 +4,7 @@ part of router
 // An itinerary's score is the sum of its parts' scores, and the lowest wins.
 pub trait Score: Ordered + Plain { plus(self, other: Self) -> Self }
 
+// A plan's is `Published`, below. An offer's, in retiming.stet, lets the trains move.
 pub trait Schedule: Plain {
   type Score: Score
 
@@ -12,6 +13,8 @@ pub trait Schedule: Plain {
 
   // The least time from the train before the one at `index`.
   least_gap(self, turn: Turn, index: Size) -> Int
+
+  // The scores for a part of an itinerary, and for running a train at this time.
   score(self, cost: Cost, rank: Rank) -> Self.Score
   score_time(self, train: Train, time: Int) -> Self.Score
 

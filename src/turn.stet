@@ -133,7 +133,7 @@ pub fn Turn.shares_car(self, earlier: Leg, later: Leg) -> Bool {
 
   spec arrival = brought_by(@trains, position, earlier.train + 1)
   prove carries(@trains, earlier, arrival, position)
-  prove carries(@trains, later, arrival, position)
+  prove carries(@trains, later, arrival, position)  // So that one car is in both legs.
   true
 }
 
